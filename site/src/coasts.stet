@@ -16,11 +16,10 @@ data Mound { column: F64, row: F64, wide: F64, long: F64, rise: F64, lean: F64 =
 pub fn Coast.reef(self) -> Reef {
   match self {
     :sandbar => slope_with([
-      Mound { column: 24.0, row: 23.0, wide: 6.5, long: 4.2, rise: 640.0 },
-      Mound { column: 24.0, row: 32.0, wide: 12.0, long: 8.0, rise: 110.0 },
-      Mound { column: 0.0, row: 32.0, wide: 10.0, long: 8.0, rise: -260.0 },
-      Mound { column: 11.0, row: 20.0, wide: 5.0, long: 5.0, rise: 190.0 },
-      Mound { column: 37.0, row: 20.0, wide: 5.0, long: 5.0, rise: 190.0 },
+      Mound { column: 24.0, row: 27.0, wide: 7.0, long: 7.5, rise: 640.0 },
+      Mound { column: 24.0, row: 17.0, wide: 5.0, long: 4.0, rise: 90.0 },
+      Mound { column: 0.0, row: 20.0, wide: 7.0, long: 7.0, rise: 170.0 },
+      Mound { column: 0.0, row: 35.0, wide: 12.0, long: 6.0, rise: -260.0 },
     ])
     :spit => slope_with([
       Mound { column: 27.0, row: 24.0, wide: 8.0, long: 13.0, rise: 420.0, lean: 0.6 },
@@ -60,7 +59,10 @@ fn slope_with(mounds: [Mound]) -> Reef {
 }
 
 // The slope is steep by the beach, and levels off at about the sow's depth.
-fn slope_height(row: Int) -> F64 { 1180.0 * (F64(beach_rows - 1 - row) / 10.0).exp() - 480.0 }
+fn slope_height(row: Int) -> F64 {
+  out = F64(row - beach_rows + 1)
+  1000.0 * (-out / 6.5).exp() - 300.0 - 5.0 * out
+}
 
 fn Mound.height(self, cell: Cell) -> F64 {
   half = F64(columns / 2)

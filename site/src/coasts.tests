@@ -1,6 +1,6 @@
 test "the sandbar stands above the channel behind it" {
   reef = Coast.sandbar.reef()
-  expect reef.height(Cell { column: 24, row: 23 }) > 300
+  expect reef.height(Cell { column: 24, row: 27 }) > 200
   expect reef.height(Cell { column: 24, row: 16 }) < 0
 }
 

@@ -37,15 +37,15 @@ pub fn plan(wader: Wader) -> List<Trip> {
 }
 
 fn plan_trip(wader: Wader, room: [Int], number: Int, leeway: Int = 0) -> Trip {
-  (start, end) = (wader.pig.home(number), wader.pig.home(number + 1))
+  (from, to) = (wader.pig.home(number), wader.pig.home(number + 1))
+  start = Cell { ..from, column: from.column + wader.pig.turning_room() }
+  end = Cell { ..to, column: to.column - wader.pig.turning_room() }
   lane = Lane { first: start.column - leeway, last: end.column + leeway }
-  (outward, homeward) = (Routes(wader, start, lane), Routes(wader, end, lane))
+  outward = Routes(wader, start, lane)
   curl = best_curl(outward, room, lane)
-  Trip {
-    way_out: outward.way_home(curl.cell).reversed(),
-    curl,
-    way_home: homeward.way_home(curl.cell),
-  }
+  way_out = outward.way_home(curl.cell).reversed()
+  way_home = Routes(wader, end, lane).way_home(curl.cell)
+  Trip { way_out: [from] + way_out, curl, way_home: way_home + [to] }
 }
 
 fn best_curl(routes: Routes, room: [Int], lane: Lane) -> Curl {

@@ -1,0 +1,115 @@
+// Turns a trip, which goes from cell to cell, into the flowing line that a pig really walks.
+//
+// The line is drawn taut like a string that's wound round three pegs: the curl, and a turn at each
+// end. A footprint only moves if the strides on both sides of it stay within the pig's depth.
+import ./pigs { Pig }
+import ./reef { Cell, Spot, cell_size }
+import ./trips { Curl, Trip }
+import ./wading { Wader }
+
+const step_length = 300.0
+
+// A footprint that's this near to the line between its neighbors doesn't show.
+const unseen_bend = 12.0
+
+data Peg { center: Spot, radius: F64 }
+
+pub fn footprints(wader: Wader, trip: Trip) -> List<Spot> {
+  var spots = in_short_steps(outline(trip))
+  last = spots.size - 1
+  curl = Peg { center: trip.curl.cell.center(), radius: F64(trip.curl.radius) }
+  turns = [turn_at(spots[0], wader.pig), turn_at(spots[last], wader.pig)]
+  for _ in 0..last / 3 {
+    for at in 1..last { ease(edit spots, at, wader, curl, turns[2 * at / last]) }
+    for at in reverse 1..last { ease(edit spots, at, wader, curl, turns[2 * at / last]) }
+  }
+
+  thinned(spots, wader)
+}
+
+// A pig leaves and arrives along the beach, so that one trip flows into the next without a kink.
+fn turn_at(home: Spot, pig: Pig) -> Peg {
+  radius = pig.turning_room() * cell_size
+  Peg { center: Spot { ..home, out: home.out + radius }, radius: F64(radius) }
+}
+
+// Out to the curl, around its far side, and home.
+fn outline(trip: Trip) -> List<Spot> {
+  way_out = as_far_as(trip.curl, trip.way_out)
+  way_back = as_far_as(trip.curl, trip.way_home.reversed())
+  start = bearing(trip.curl, way_out)
+  sweep = bearing(trip.curl, way_back) + 360.0.to_radians() - start
+  steps = (sweep * F64(trip.curl.radius) / step_length).ceil().to_int_clamped(1)
+  around =
+    List.filled_by(steps + 1, step => on_curl(trip.curl, start + sweep * F64(step) / F64(steps)))
+  way_out + around + way_back.reversed()
+}
+
+// The way from the beach, up to its first spot inside the curl.
+fn as_far_as(curl: Curl, way: [Cell]) -> List<Spot> {
+  var spots = List<Spot>()
+  for cell in way {
+    spots.push(cell.center())
+    if cell.center().distance_to(curl.cell.center()) <= F64(curl.radius) { break }
+  }
+
+  spots
+}
+
+// The side of the curl that a way comes from, as an angle where zero is the shore's side.
+fn bearing(curl: Curl, way: [Spot]) -> F64 {
+  (from, center) = (way[max(way.size - 2, 0)], curl.cell.center())
+  F64(from.along - center.along).atan2(F64(center.out - from.out))
+}
+
+fn on_curl(curl: Curl, angle: F64) -> Spot {
+  shifted(curl.cell.center(), F64(curl.radius) * angle.sin(), F64(-curl.radius) * angle.cos())
+}
+
+fn shifted(spot: Spot, along: F64, out: F64) -> Spot {
+  Spot {
+    along: spot.along + along.round().to_int_clamped(),
+    out: spot.out + out.round().to_int_clamped(),
+  }
+}
+
+fn toward(from: Spot, to: Spot, share: F64) -> Spot {
+  shifted(from, F64(to.along - from.along) * share, F64(to.out - from.out) * share)
+}
+
+fn in_short_steps(corners: [Spot]) -> List<Spot> {
+  var spots: List<Spot> = [corners[0]]
+  for at in 1..corners.size {
+    (from, to) = (corners[at - 1], corners[at])
+    steps = (from.distance_to(to) / step_length).ceil().to_int_clamped()
+    for step in 1..=steps { spots.push(toward(from, to, F64(step) / F64(steps))) }
+  }
+
+  spots
+}
+
+// Moves one footprint toward the middle of its neighbors, if the water there allows it.
+fn ease(edit spots: [Spot], at: Int, wader: Wader, curl: Peg, turn: Peg) {
+  (before, after) = (spots[at - 1], spots[at + 1])
+  middle = Spot { along: (before.along + after.along) / 2, out: (before.out + after.out) / 2 }
+  wanted = curl.pushed_out(turn.pushed_out(middle))
+  if wanted == spots[at] { return }
+  if wader.can_stride(before, wanted) and wader.can_stride(wanted, after) { spots[at] = wanted }
+}
+
+fn Peg.pushed_out(self, spot: Spot) -> Spot {
+  distance = @center.distance_to(spot)
+  if 0.0 < distance < @radius { toward(@center, spot, @radius / distance) } else { spot }
+}
+
+fn thinned(spots: [Spot], wader: Wader) -> List<Spot> {
+  var kept: List<Spot> = [spots[0]]
+  for at in 1..spots.size - 1 {
+    (before, after) = (kept[kept.size - 1], spots[at + 1])
+    is_seen = spots[at].distance_to(toward(before, after, 0.5)) > unseen_bend
+    if is_seen or not wader.can_stride(before, after) { kept.push(spots[at]) }
+  }
+
+  kept.push(spots[spots.size - 1])
+  kept
+}

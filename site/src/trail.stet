@@ -1,0 +1,49 @@
+// A pig's whole walk through one stretch. The planning and the footwork only propose a line, and
+// this file decides whether it's walked, so nothing else has to be proved.
+import ./footwork
+import ./pigs { Pig }
+import ./reef { Cell, Spot, columns, stretch_length }
+import ./trips
+import ./wading { Wader, is_between, is_within_depth }
+
+pub type Trail { pub readonly wader: Wader, pub readonly spots: List<Spot> }
+  claim @spots.size >= 2
+  // The pig is within its depth at every footprint, and everywhere between one and the next.
+  claim every at in 1..@spots.size {
+    every spot: Spot {
+      if is_between(spot, @spots[at - 1], @spots[at]) { is_within_depth(@wader, spot) }
+    }
+  }
+  // It sets out from its home, and ends exactly where the next stretch's trail begins.
+  claim @spots[0] == @wader.pig.home(0).center()
+  claim @spots[@spots.size - 1].along == @spots[0].along + stretch_length
+  claim @spots[@spots.size - 1].out == @spots[0].out
+
+pub fn Trail.new(wader: Wader) -> Trail {
+  claim result.wader == wader
+
+  proposed = propose(wader)
+  Trail { wader, spots: if can_walk(wader, proposed) { proposed } else { along_the_beach(wader) } }
+}
+
+fn propose(wader: Wader) -> List<Spot> {
+  var spots: List<Spot> = [wader.pig.home(0).center()]
+  for trip in trips.plan(wader) { spots.extend(footwork.footprints(wader, trip)[1..]) }
+  spots
+}
+
+fn can_walk(wader: Wader, spots: [Spot]) -> Bool {
+  home = wader.pig.home(0)
+  spots.size >= 2
+    and spots[0] == home.center()
+    and spots[spots.size - 1] == Cell { ..home, column: home.column + columns }.center()
+    and every at in 1..spots.size { wader.can_stride(spots[at - 1], spots[at]) }
+}
+
+// No reef is known to need this, but it's safe on all of them.
+fn along_the_beach(wader: Wader) -> List<Spot> {
+  claim can_walk(wader, result)
+
+  home = wader.pig.home(0)
+  List.filled_by(columns + 1, step => Cell { ..home, column: home.column + step }.center())
+}

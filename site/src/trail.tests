@@ -1,0 +1,66 @@
+import random
+import ./coasts { Coast }
+import ./reef { Reef }
+import ./wading { Tide }
+
+// Square blocks of any height, which is far rougher than anyone could mold.
+fn rubble(seed: Int, block_size: Int) -> Reef {
+  Reef.shaped(cell => {
+    var rng = random.stream(seed, cell.row / block_size * columns + cell.column / block_size)
+    rng.between(-600, 700)
+  })
+}
+
+fn reach(pig: Pig, coast: Coast, tide: Tide) -> Int {
+  Trail(Wader { pig, reef: coast.reef(), tide }).spots.map(spot => spot.out).max() else 0
+}
+
+test "a proposed walk is never refused" (pig: Pig, tide: Tide, seed: u16) {
+  reef = if seed % 5 == 0 { coasts.surprise(seed) } else { rubble(seed, seed % 5) }
+  wader = Wader { pig, reef, tide }
+  expect can_walk(wader, propose(wader))
+}
+
+test "a walk isn't refused when the sea is dug out or filled in" {
+  height = each(-5000, 5000)
+  wader = Wader { pig: each(Pig.all), reef: Reef.shaped(_ => height), tide: each(0, 60) }
+  expect can_walk(wader, propose(wader))
+}
+
+test "each trip comes within a meter of water that's over the chin" (
+  pig: Pig,
+  tide: Tide,
+  seed: u16,
+) {
+  wader = Wader { pig, reef: coasts.surprise(seed), tide }
+  cells = List.filled_by(columns * reef.rows, Cell.at_index)
+  too_deep = cells.filter(cell => tide * 10 - wader.reef.height(cell) > pig.chin)
+  for trip in trips.plan(wader) {
+    spots = footwork.footprints(wader, trip)
+    expect too_deep.any(cell => spots.any(spot => spot.distance_to_repeat(cell.center()) < 1250.0))
+  }
+}
+
+test "a walk through deep water is refused" {
+  at_low_tide = Wader { pig: :piglet, reef: Coast.sandbar.reef(), tide: 0 }
+  expect not can_walk(Wader { ..at_low_tide, tide: 40 }, propose(at_low_tide))
+}
+
+test "a bigger pig goes farther out" {
+  reaches = Pig.all.map(pig => reach(pig, :slope, 30))
+  expect reaches[0] > reaches[1] > reaches[2] > reaches[3]
+}
+
+test "one centimeter of tide gives the piglet the sandbar" {
+  reaches = List.filled_by(31, tide => reach(:piglet, :sandbar, tide))
+  expect any tide in 15..30 { reaches[tide] > reaches[tide + 1] + 7000 }
+}
+
+test "one stretch flows into the next without a kink" {
+  spots =
+    Trail(Wader { pig: each(Pig.all), reef: each(Coast.all).reef(), tide: each(0, 30, 60) }).spots
+  last = spots.size - 1
+  for (from, to) in [(spots[0], spots[1]), (spots[last - 1], spots[last])] {
+    expect (to.out - from.out).abs() * 3 < to.along - from.along
+  }
+}
