@@ -1,0 +1,44 @@
+import ./coasts
+
+test "a straight shore is one line, between the rows that it separates" {
+  contours = trace_all(Reef.shaped(cell => if cell.row <= 12 { 100 } else { -300 }), 0)
+  expect contours.size == 1 and contours[0].runs_on
+  expect contours[0].spots
+    == List.filled_by(48, column => Spot { along: column * 500 + 250, out: 6375 })
+}
+
+test "both sides of a barrier reef run forward" {
+  contours = trace_all(Reef.shaped(cell => if cell.row == 25 { 100 } else { -300 }), 0)
+  expect contours.size == 3
+  expect contours.all(
+    contour => contour.runs_on and contour.spots[0].along < contour.spots[1].along
+  )
+}
+
+fn is_filled(rings: [List<Point>], point: Point) -> Bool {
+  var crossings = 0
+  for ring in rings {
+    for index, from in ring {
+      to = ring[(index + 1) % ring.size]
+      if (from.y > point.y) == (to.y > point.y) { continue }
+      x = F64(from.x) + F64((to.x - from.x) * (point.y - from.y)) / F64(to.y - from.y)
+      if x > F64(point.x) { crossings += 1 }
+    }
+  }
+
+  crossings % 2 == 1
+}
+
+test "the outlines fill just the cells that are high enough" {
+  (reef, board, height) = (coasts.surprise(each(1..4)), each(Board.all), each(-400, 0))
+  rings = outlines(reef, height, board)
+  for column in 0..columns * board.stretches() by 7 {
+    for row in 0..rows {
+      cell = Cell { column, row }
+
+      // A cell at just this height has its center on the line itself.
+      if (reef.height(cell) - height).abs() < 20 { continue }
+      expect is_filled(rings, board.place(cell.center())) == (reef.height(cell) > height)
+    }
+  }
+}
