@@ -1,0 +1,77 @@
+// The sign itself. This one view draws both the screen and the saved file, so it has no handlers
+// and relies on no style sheet.
+import ./board { Area, Board, frame_width, sea_radius }
+import ./paints { Paints, trim }
+import ./pigs { Pig }
+import ./scene { Chart, Stripe, brush_width }
+
+pub view Sign(board: Board, paints: Paints, chart: Chart, stripes: [Stripe]) {
+  edge = board.area(sea_radius + frame_width)
+
+  <svg
+    xmlns="http://www.w3.org/2000/svg"
+    id="sign"
+    viewBox="{-edge.half_width} {-edge.half_height} {2 * edge.half_width} {2 * edge.half_height}"
+    role="img"
+    aria-label="Your sign"
+  >
+    <defs>
+      for pig in Pig.all {
+        <path id="shallows-{pig.name}" d={chart.shallows[Int(pig)]} fill-rule="evenodd"/>
+      }
+      for stripe in stripes {
+        <path
+          id="stripe-{stripe.pig.name}"
+          d={stripe.path}
+          fill="none"
+          stroke-linejoin="round"
+          stroke-linecap="round"
+        />
+      }
+    </defs>
+    <Panel area={edge} radius={420} fill={trim(paints).frame}/>
+    <Panel area={board.area(sea_radius + 45)} radius={260} fill={paints.enamel(:yearling)}/>
+    <g id="sea">
+      <Panel area={board.area(sea_radius)} radius={220} fill={paints.ocean}/>
+      for pig in Pig.all {
+        <use href="#shallows-{pig.name}" fill={paints.shallows} fill-opacity="0.24"/>
+      }
+      <path id="sand" d={chart.sand} fill={paints.sand} fill-rule="evenodd"/>
+    </g>
+    for stripe in stripes { <Enamel pig={stripe.pig} paints={paints}/> }
+  </svg>
+}
+
+view Panel(area: Area, radius: Int, fill: Literal) {
+  <rect
+    x={-area.half_width}
+    y={-area.half_height}
+    width={2 * area.half_width}
+    height={2 * area.half_height}
+    rx={radius}
+    fill={fill}
+  />
+}
+
+// A shadow below and a highlight above make the stripe look like a bead of wet paint.
+pub view Enamel(pig: Pig, paints: Paints) {
+  width = brush_width(pig)
+
+  <use
+    href="#stripe-{pig.name}"
+    x="8"
+    y="14"
+    stroke={trim(paints).ink}
+    stroke-width={width + 14}
+    stroke-opacity="0.55"
+  />
+  <use href="#stripe-{pig.name}" stroke={paints.enamel(pig)} stroke-width={width}/>
+  <use
+    href="#stripe-{pig.name}"
+    x={-width / 7}
+    y={-width / 5}
+    stroke="#fff"
+    stroke-width={width / 5}
+    stroke-opacity="0.6"
+  />
+}
