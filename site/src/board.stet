@@ -70,30 +70,34 @@ fn Board.place_in_first_half(self, stretch: Int, along: Int, out: Int) -> Point 
   if stretch < @across {
     Point { x: stretch * stretch_width + along / scale - right, y: -bottom - radius }
   } else if stretch == @across {
-    (forward, outward) = round_corner(along, radius)
+    (forward, outward) = round_corner(along, out)
     Point { x: right + forward, y: -bottom - outward }
   } else if stretch <= @across + @down {
     Point { x: right + radius, y: (stretch - @across - 1) * stretch_width + along / scale - bottom }
   } else {
-    (forward, outward) = round_corner(along, radius)
+    (forward, outward) = round_corner(along, out)
     Point { x: right + outward, y: bottom + forward }
   }
 }
 
 // Each half of a corner is measured from its own end, so that both ends are exact.
-fn round_corner(along: Int, radius: Int) -> (Int, Int) {
-  claim if radius >= corner_radius { max(result.0, result.1) >= corner_radius * diagonal / unit }
+fn round_corner(along: Int, out: Int) -> (Int, Int) {
+  claim if out >= 0 { max(result.0, result.1) >= corner_radius * diagonal / unit }
 
   from_end = min(along, stretch_length - along)
-  var near = 0, far = radius
+  var near = 0, far = corner_radius + out / scale
   if from_end > 0 {
     angle = (90.0 * F64(from_end) / F64(stretch_length)).to_radians()
+    radius = corner_radius + (F64(out) * swell(angle)).to_int_clamped(0) / scale
     near = radius * (angle.sin() * F64(unit)).to_int_clamped(0, diagonal) / unit
     far = radius * (angle.cos() * F64(unit)).to_int_clamped(diagonal, unit) / unit
   }
 
   if from_end == along { (near, far) } else { (far, near) }
 }
+
+// Bending a stretch widens its loops, so the sea swells into the corner to keep them round.
+fn swell(angle: F64) -> F64 { 1.0 + 0.34 * (2.0 * angle).sin().powi(4) }
 
 // At any distance from shore, each stretch ends exactly where the next begins, all the way round.
 pub proof fn stretches_join(board: Board, stretch: Int, next: Int, out: Int) {

@@ -9,9 +9,9 @@ test "the middle of each side" {
 }
 
 test "a quarter of the way round each corner" {
-  // At a radius of 1000 and 22.5 degrees, the sine is 382 and the cosine 923.
-  expect [3.25, 5.25, 9.25, 11.25].map(stretches => at(stretches, 2000))
-    == [(3982, -2123), (4523, 1582), (-3982, 2123), (-4523, -1582)]
+  // The radius is 800 + 200 * 1.085, and at 22.5 degrees that gives sides of 389 and 939.
+  expect [3.25, 5.25, 9.25, 11.25].map(stretches => at(stretches, 2001))
+    == [(3989, -2139), (4539, 1589), (-3989, 2139), (-4539, -1589)]
 }
 
 test "a spot that's before the first stretch or past the last goes round again" {
@@ -24,6 +24,12 @@ test "a ring has no jump in it, even where it closes" {
   expect ring.size == 240 * board.stretches()
   for index, point in ring {
     next = ring[(index + 1) % ring.size]
-    expect 3.0 < F64(next.x - point.x).hypot(F64(next.y - point.y)) < 21.0
+    expect 3.0 < F64(next.x - point.x).hypot(F64(next.y - point.y)) < 27.0
   }
+}
+
+test "the sea stays inside the frame" {
+  board = each(Board.all)
+  ring = board.ring(List.filled_by(240, step => Spot { along: step * 100, out: sea_width }))
+  expect not ring.any(point => board.area(sea_radius).is_clear_of(point, 1))
 }

@@ -16,10 +16,12 @@ data Mound { column: F64, row: F64, wide: F64, long: F64, rise: F64, lean: F64 =
 pub fn Coast.reef(self) -> Reef {
   match self {
     :sandbar => slope_with([
-      Mound { column: 24.0, row: 27.0, wide: 7.0, long: 7.5, rise: 640.0 },
-      Mound { column: 24.0, row: 17.0, wide: 5.0, long: 4.0, rise: 90.0 },
-      Mound { column: 0.0, row: 20.0, wide: 7.0, long: 7.0, rise: 170.0 },
-      Mound { column: 0.0, row: 35.0, wide: 12.0, long: 6.0, rise: -260.0 },
+      Mound { column: 24.0, row: 28.0, wide: 6.5, long: 6.0, rise: 640.0 },
+      Mound { column: 24.0, row: 19.0, wide: 5.0, long: 4.0, rise: 85.0 },
+      Mound { column: 0.0, row: 24.0, wide: 7.0, long: 6.0, rise: 210.0 },
+      Mound { column: 12.0, row: 20.0, wide: 5.0, long: 6.0, rise: -90.0 },
+      Mound { column: 36.0, row: 20.0, wide: 5.0, long: 6.0, rise: -90.0 },
+      Mound { column: 0.0, row: 38.0, wide: 15.0, long: 8.0, rise: -260.0 },
     ])
     :spit => slope_with([
       Mound { column: 27.0, row: 24.0, wide: 8.0, long: 13.0, rise: 420.0, lean: 0.6 },
@@ -58,10 +60,10 @@ fn slope_with(mounds: [Mound]) -> Reef {
   })
 }
 
-// The slope is steep by the beach, and levels off at about the sow's depth.
+// The beach drops to a shelf for the piglets, which falls away to about the sow's depth.
 fn slope_height(row: Int) -> F64 {
   out = F64(row - beach_rows + 1)
-  1000.0 * (-out / 6.5).exp() - 300.0 - 5.0 * out
+  500.0 * (-out / 2.5).exp() + 680.0 * (-(out / 16.0).powi(2)).exp() - 480.0
 }
 
 fn Mound.height(self, cell: Cell) -> F64 {
