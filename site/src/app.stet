@@ -1,9 +1,17 @@
 import ./coasts { Coast }
+import ./board { Board }
+import ./lettering { Words }
 import ./pigs { Pig }
 import ./scene { Chart, Stripe }
 import ./sign { Sign }
 import ./trail { Trail }
 import ./wading { Tide, Wader, highest_tide }
+
+const words = Words {
+  above: "Mālō e lelei",
+  name: "The Salty Snout",
+  below: "Fresh clams & cold coconuts",
+}
 
 var reef = Coast.sandbar.reef()
 var tide: Tide = 26
@@ -18,6 +26,7 @@ view Page() {
       paints={:lagoon}
       chart={Chart(@reef, @tide, :shopfront)}
       stripes={@stripes}
+      lines={words.set_in(Board.shopfront.room_for_words())}
     />
     <label>"Tide" <input type="range" min="0" max={highest_tide} value={edit @tide}/></label>
   </main>

@@ -1,11 +1,13 @@
 // The sign itself. This one view draws both the screen and the saved file, so it has no handlers
 // and relies on no style sheet.
 import ./board { Area, Board, frame_width, sea_radius }
+import ./lettering { Line }
+import ./letters { Letters }
 import ./paints { Paints, trim }
 import ./pigs { Pig }
 import ./scene { Chart, Stripe, brush_width }
 
-pub view Sign(board: Board, paints: Paints, chart: Chart, stripes: [Stripe]) {
+pub view Sign(board: Board, paints: Paints, chart: Chart, stripes: [Stripe], lines: [Line]) {
   edge = board.area(sea_radius + frame_width)
 
   <svg
@@ -39,6 +41,7 @@ pub view Sign(board: Board, paints: Paints, chart: Chart, stripes: [Stripe]) {
       <path id="sand" d={chart.sand} fill={paints.sand} fill-rule="evenodd"/>
     </g>
     for stripe in stripes { <Enamel pig={stripe.pig} paints={paints}/> }
+    <Letters lines={lines} room={board.room_for_words()} trim={trim(paints)}/>
   </svg>
 }
 

@@ -1,0 +1,120 @@
+// Sets the words on the island, as large as they'll go.
+import unicode
+import ./alphabet
+import ./board { Area }
+
+// These are in the alphabet's units. A line has room for accents, the brush and the shadow.
+pub const line_height = 176
+pub const headroom = 42
+pub const side_margin = 30
+const letter_gap = 38
+
+pub data Words { above: Text, name: Text, below: Text }
+
+pub data Mark { x: Int, strokes: Literal, is_accent: Bool = false }
+
+// A line's letters. `marks` is none if the alphabet lacks one of them, and a font has to stand in.
+pub data Run { text: Text, marks: List<Mark>?, width: Int } where width > 0
+
+// A run that's centered on the board, and scaled so that its line is `height` high.
+pub data Line { run: Run, top: Int, height: Int, is_name: Bool = false }
+
+pub spec fn is_inside(line: Line, room: Area) -> Bool {
+  -room.half_height <= line.top
+    and line.height > 0
+    and line.top + line.height <= room.half_height
+    and line.run.width * line.height <= 2 * room.half_width * line_height
+}
+
+pub fn Words.set_in(self, room: Area) -> List<Line> {
+  claim every line in result { is_inside(line, room) }
+
+  (above, below) = (small_lines(@above, room), small_lines(@below, room))
+  left_over = 2 * room.half_height - (above + below).sum(line => line.height)
+  name = largest_lines(@name, room, left_over, most_lines: 3)
+  stacked(above + name.map(line => Line { ..line, is_name: true }) + below, room)
+}
+
+// Small words take a second line only if they'd shrink a lot on one.
+fn small_lines(text: Str, room: Area) -> List<Line> {
+  largest_lines(text, room, min(room.half_height * 9 / 20, 520), most_lines: 2)
+}
+
+// Breaks the text wherever that lets its letters be largest.
+fn largest_lines(text: Str, room: Area, total_height: Int, most_lines: Int = 1) -> List<Line> {
+  words = words_of(text)
+  var best = List<Line>(), best_height = 0
+  for count in 1..=min(most_lines, words.size) {
+    runs = balanced(words, count)
+    height = min(total_height / count, tallest_fit(widest(runs), room))
+    if height > best_height {
+      best = runs.map(run => Line { run, top: 0, height })
+      best_height = height
+    }
+  }
+
+  best
+}
+
+fn tallest_fit(width: Int, room: Area) -> Int { 2 * room.half_width * line_height / width }
+
+fn widest(runs: [Run]) -> Int {
+  runs.map(run => run.width).max() else panic("there's no run")
+}
+
+// Shares the words among `count` lines, so that the widest is as narrow as it can be.
+fn balanced(words: [Text], count: Int) -> List<Run> {
+  if count == 1 { return [Run(words.join(" "))] }
+  choices = List.filled_by(words.size - count + 1, last => {
+    [Run(words[..last + 1].join(" "))] + balanced(words[last + 1..], count - 1)
+  })
+
+  choices.min_by(runs => widest(runs)) else panic("there are fewer words than lines")
+}
+
+fn stacked(lines: [Line], room: Area) -> List<Line> {
+  claim every line in result { is_inside(line, room) }
+
+  var placed = List<Line>(), top = max(-lines.sum(line => line.height) / 2, -room.half_height)
+  for line in lines {
+    height = min(line.height, min(room.half_height - top, tallest_fit(line.run.width, room)))
+    if height <= 0 { continue }
+    placed.push(Line { ..line, top, height })
+    top += height
+  }
+
+  placed
+}
+
+// A character that an SVG file can't hold counts as a space.
+pub fn words_of(text: Str) -> List<Text> {
+  var clean = ""
+  for letter in text.chars {
+    is_forbidden = letter < ' ' or letter is '\u{fffe}' | '\u{ffff}'
+    clean.push_char(if is_forbidden { ' ' } else { letter })
+  }
+
+  clean.words().list().map(word => "{word}")
+}
+
+fn Run.new(text: Str) -> Run {
+  var marks = List<Mark>(), x = side_margin, middle = side_margin
+  for letter in unicode.nfd(unicode.upper(text)).chars {
+    if alphabet.accent(letter) is some(strokes) {
+      marks.push(Mark { x: middle, strokes, is_accent: true })
+      continue
+    }
+
+    glyph = alphabet.glyph(letter) else return Run.in_a_font(text)
+    marks.push(Mark { x, strokes: glyph.strokes })
+    middle = x + glyph.width / 2
+    x += glyph.width + letter_gap
+  }
+
+  Run { text, marks, width: max(x - letter_gap, side_margin) + side_margin }
+}
+
+// The width is a guess, and the font is squeezed or stretched to match it.
+fn Run.in_a_font(text: Str) -> Run {
+  Run { text, marks: none, width: 70 * unicode.display_width(text) + 2 * side_margin }
+}

@@ -1,0 +1,83 @@
+// Paints the words, with a block shadow under the larger ones and a gleam on top.
+import ./alphabet { accent_scale }
+import ./board { Area }
+import ./lettering { Line, Run, headroom, line_height, side_margin }
+import ./paints { Trim }
+
+pub view Letters(lines: [Line], room: Area, trim: Trim) {
+  // A font's letters can be any height, so they're cut off where the room ends.
+  <clipPath id="room">
+    <rect
+      x={-room.half_width}
+      y={-room.half_height}
+      width={2 * room.half_width}
+      height={2 * room.half_height}
+    />
+  </clipPath>
+  <g id="words" clip-path="url(#room)" fill="none" stroke-linecap="round" stroke-linejoin="round">
+    for index, line in lines key index {
+      size = (F64(line.height) / F64(line_height)).to_fixed(3)
+      <g
+        transform="translate(0 {line.top}) scale({size}) translate({-line.run.width / 2} {headroom})"
+        data-words={line.run.text}
+      >
+        <defs>
+          <g id="line-{index}" transform="translate(3 0) skewX(-7)"><Strokes run={line.run}/></g>
+        </defs>
+        if line.is_name {
+          for depth in [9, 6, 3] {
+            <use
+              href="#line-{index}"
+              x={depth}
+              y={depth}
+              stroke={trim.shade}
+              color={trim.shade}
+              stroke-width="23"
+            />
+          }
+          <use href="#line-{index}" stroke={trim.letters} color={trim.letters} stroke-width="23"/>
+          if line.run.marks is not none {
+            <use
+              href="#line-{index}"
+              x="-4"
+              y="-4"
+              stroke="#fff"
+              stroke-width="2.5"
+              stroke-opacity="0.55"
+            />
+          }
+        } else {
+          <use
+            href="#line-{index}"
+            stroke={trim.small_letters}
+            color={trim.small_letters}
+            stroke-width="17"
+          />
+        }
+      </g>
+    }
+  </g>
+}
+
+view Strokes(run: Run) {
+  if run.marks is some(marks) {
+    for index, mark in marks key index {
+      size = if mark.is_accent { accent_scale } else { 1.0 }
+      <path d={mark.strokes} transform="translate({mark.x} 0) scale({size})"/>
+    }
+  } else {
+    <text
+      x={side_margin}
+      y="96"
+      textLength={run.width - 2 * side_margin}
+      lengthAdjust="spacingAndGlyphs"
+      font-family="sans-serif"
+      font-size="120"
+      font-weight="bold"
+      fill="currentColor"
+      stroke="none"
+    >
+      {run.text}
+    </text>
+  }
+}
