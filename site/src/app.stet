@@ -2,7 +2,8 @@ import ./coasts { Coast }
 import ./board { Board }
 import ./lettering { Words }
 import ./pigs { Pig }
-import ./scene { Chart, Stripe }
+import ./chart { Chart }
+import ./stripe { Stripe }
 import ./sign { Sign }
 import ./trail { Trail }
 import ./wading { Tide, Wader, highest_tide }
@@ -26,6 +27,7 @@ view Page() {
       paints={:lagoon}
       chart={Chart(@reef, @tide, :shopfront)}
       stripes={@stripes}
+      progress={1.0}
       lines={words.set_in(Board.shopfront.room_for_words())}
     />
     <label>"Tide" <input type="range" min="0" max={highest_tide} value={edit @tide}/></label>

@@ -126,3 +126,7 @@ pub fn Board.ring(self, spots: [Spot]) -> List<Point> {
   for stretch in 0..@stretches() { points.append(@place_line(spots, stretch)) }
   points
 }
+
+pub fn closed_path(points: [Point]) -> Text {
+  "M{points.map(point => "{point.x},{point.y}").join(" ")}Z"
+}

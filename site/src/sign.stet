@@ -1,13 +1,22 @@
 // The sign itself. This one view draws both the screen and the saved file, so it has no handlers
 // and relies on no style sheet.
-import ./board { Area, Board, frame_width, sea_radius }
+import ./board { Area, Board, closed_path, frame_width, sea_radius }
+import ./chart { Chart }
 import ./lettering { Line }
 import ./letters { Letters }
 import ./paints { Paints, trim }
 import ./pigs { Pig }
-import ./scene { Chart, Stripe, brush_width }
+import ./portrait { Portrait }
+import ./stripe { Pose, Stripe, brush_width }
 
-pub view Sign(board: Board, paints: Paints, chart: Chart, stripes: [Stripe], lines: [Line]) {
+pub view Sign(
+  board: Board,
+  paints: Paints,
+  chart: Chart,
+  stripes: [Stripe],
+  lines: [Line],
+  progress: F64,
+) {
   edge = board.area(sea_radius + frame_width)
 
   <svg
@@ -21,10 +30,10 @@ pub view Sign(board: Board, paints: Paints, chart: Chart, stripes: [Stripe], lin
       for pig in Pig.all {
         <path id="shallows-{pig.name}" d={chart.shallows[Int(pig)]} fill-rule="evenodd"/>
       }
-      for stripe in stripes {
+      for stripe in stripes key stripe.pig {
         <path
           id="stripe-{stripe.pig.name}"
-          d={stripe.path}
+          d={closed_path(stripe.points)}
           fill="none"
           stroke-linejoin="round"
           stroke-linecap="round"
@@ -40,7 +49,16 @@ pub view Sign(board: Board, paints: Paints, chart: Chart, stripes: [Stripe], lin
       }
       <path id="sand" d={chart.sand} fill={paints.sand} fill-rule="evenodd"/>
     </g>
-    for stripe in stripes { <Enamel pig={stripe.pig} paints={paints}/> }
+    for stripe in stripes key stripe.pig {
+      // One dash covers as much as the pig has painted so far.
+      dash = stripe.pose(progress).painted.map(length => "{length.to_fixed(0)} 9999999")
+      <g id="enamel-{stripe.pig.name}" stroke-dasharray={dash}>
+        <Enamel pig={stripe.pig} paints={paints}/>
+      </g>
+    }
+    for stripe in stripes key stripe.pig {
+      <Painter pig={stripe.pig} pose={stripe.pose(progress)} paints={paints}/>
+    }
     <Letters lines={lines} room={board.room_for_words()} trim={trim(paints)}/>
   </svg>
 }
@@ -77,4 +95,25 @@ pub view Enamel(pig: Pig, paints: Paints) {
     stroke-width={width / 5}
     stroke-opacity="0.6"
   />
+}
+
+table portrait_size(pig: Pig) -> F64 {
+  :sow      => 9.0
+  :yearling => 6.8
+  :piglet   => 5.4
+  :runt     => 4.4
+}
+
+view Painter(pig: Pig, pose: Pose, paints: Paints) {
+  size = portrait_size(pig)
+
+  // A pig that's heading left is flipped, so that its feet stay below it.
+  upright = if pose.heading.abs() > 90.0 { -size } else { size }
+  swing = (24.0 * (pose.to_go / 130.0).sin()).to_int_clamped()
+
+  <g id="pig-{pig.name}" transform="translate({pose.x.to_fixed(0)} {pose.y.to_fixed(0)})">
+    <g transform="rotate({pose.heading.to_fixed(0)}) scale({size} {upright})">
+      <Portrait pig={pig} enamel={paints.enamel(pig)} swing={swing}/>
+    </g>
+  </g>
 }

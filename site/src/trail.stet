@@ -26,6 +26,11 @@ pub fn Trail.new(wader: Wader) -> Trail {
   Trail { wader, spots: if can_walk(wader, proposed) { proposed } else { along_the_beach(wader) } }
 }
 
+// The footprint that's farthest from shore.
+pub fn Trail.tip(self) -> Spot {
+  @spots.max_by(spot => spot.out) else panic("a trail is never empty")
+}
+
 fn propose(wader: Wader) -> List<Spot> {
   var spots: List<Spot> = [wader.pig.home(0).center()]
   for trip in trips.plan(wader) { spots.extend(footwork.footprints(wader, trip)[1..]) }
