@@ -1,8 +1,96 @@
 import test_tabs { css, open_tab }
+import ./board { Board }
+import ./coasts { Coast }
+import ./drawn { drawn_reach, lettered, stripe_points }
+import ./pigs { Pig }
+import ./reef { Cell }
 
-test "the tide redraws the border" with test_tabs {
+with test_tabs
+
+test "sliding the tide down wins the piglet a sandbar" {
   tab = open_tab("/")
-  before = tab.attribute(css("#stripe-piglet"), "d")
-  tab.type("Tide", "10")
-  expect tab.attribute(css("#stripe-piglet"), "d") != before
+  expect drawn_reach(tab, :piglet) < 1000
+  tab.type("Tide", "19")
+  expect tab.texts(css("#tide-height")) == ["19 cm"]
+  expect drawn_reach(tab, :piglet) > 1500 and drawn_reach(tab, :runt) < 1000
+}
+
+test "no stripe is drawn in water that's over its pig's chin" {
+  tab = open_tab("/")
+  reef = Coast.sandbar.reef()
+  for tide in [0, 19, 45, 60] {
+    tab.type("Tide", "{tide}")
+    for (pig, chin) in [(Pig.sow, 75), (Pig.yearling, 52), (Pig.piglet, 32), (Pig.runt, 20)] {
+      along_the_top = stripe_points(tab, pig).filter(point => point.x.abs() < 3600 and point.y < 0)
+      expect along_the_top.size > 200
+      for point in along_the_top {
+        cell = Cell { column: (point.x + 3600) / 50, row: (-point.y - 2000) / 50 }
+        expect tide * 10 - reef.height(cell) <= chin * 10
+      }
+    }
+  }
+}
+
+test "the words are lettered in order, and a blank line takes no room" {
+  tab = open_tab("/")
+  tab.type("Above", "Since 1874")
+  tab.type("Name", "Oink")
+  tab.type("Below", "Open late")
+  expect lettered(tab) == ["Since 1874", "Oink", "Open late"]
+  expect tab.attribute(css("#sign"), "aria-label")
+    == "A shop sign with a border painted by pigs. Since 1874 Oink Open late"
+  tab.type("Above", " ")
+  expect lettered(tab) == ["Oink", "Open late"]
+}
+
+test "the page says when it has to use a font" {
+  tab = open_tab("/")
+  expect not tab.is_visible(css("#font-note"))
+  tab.type("Name", "豚の店")
+  expect tab.is_visible(css("#font-note"))
+}
+
+test "the design is still there after a reload" {
+  tab = open_tab("/")
+  tab.type("Name", "Oink")
+  tab.type("Tide", "7")
+  tab.click("Square")
+  tab.click("Gold leaf")
+  tab.reload()
+  expect tab.value("Name") == "Oink" and tab.value("Tide") == "7"
+  expect tab.attribute(css("#sign"), "viewBox") == "-4320 -4320 8640 8640"
+  expect tab.attribute(css("#enamel-sow use:nth-child(2)"), "stroke") == "#e5b545"
+}
+
+test "two tabs each keep the other's changes" {
+  (first, second) = (open_tab("/"), open_tab("/"))
+  first.type("Name", "Oink")
+  second.type("Tide", "7")
+  expect first.value("Tide") == "7" and second.value("Name") == "Oink"
+}
+
+test "a damaged design gives way to the example" {
+  tab = open_tab("/")
+  tab.type("Tide", "7")
+  saved = tab.stored(:local, "design") else ""
+  tab.store(:local, "design", saved.replace("[700,", "["))
+  tab.reload()
+  expect tab.value("Tide") == "26"
+}
+
+test "the page still works when nothing can be stored" {
+  tab = open_tab("/")
+  tab.set_storage_full(true)
+  tab.type("Tide", "19")
+  tab.type("Name", "Oink")
+  expect drawn_reach(tab, :piglet) > 1500 and lettered(tab)[1] == "Oink"
+}
+
+test "every board fits a phone" {
+  tab = open_tab("/")
+  tab.resize(340, 700)
+  for board in Board.all {
+    tab.click(board.label)
+    expect not tab.overflows_horizontally(css("html"))
+  }
 }

@@ -17,7 +17,7 @@ pub table Board | label: Str  | across: Int | down: Int {
   tall          | "Tall"      | 1           | 2
 }
 
-Board is Json
+pub Board is Json
 
 // One unit on the board is this many millimeters of seabed.
 pub const scale = 10

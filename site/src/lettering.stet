@@ -1,4 +1,5 @@
 // Sets the words on the island, as large as they'll go.
+import json { Json }
 import unicode
 import ./alphabet
 import ./board { Area }
@@ -9,7 +10,12 @@ pub const headroom = 42
 pub const side_margin = 30
 const letter_gap = 38
 
-pub data Words { above: Text, name: Text, below: Text }
+// More than this would be too small to read. A field counts in units of up to three bytes.
+pub const most_letters = 40
+pub type Wording = Text where it.size <= 3 * most_letters
+
+pub data Words { above: Wording, name: Wording, below: Wording }
+pub Words is Json
 
 pub data Mark { x: Int, strokes: Literal, is_accent: Bool = false }
 

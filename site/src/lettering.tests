@@ -36,13 +36,7 @@ test "lines are stacked about the middle" {
 expect texts(named("  "), :square).is_empty()
 expect texts(named("a\u{1}b"), :plank) == ["a b"]
 
-test "no word is lost" (board: Board, above: Text, name: Text, below: Text) {
-  words = Words {
-    above: above.first_bytes(120),
-    name: name.first_bytes(120),
-    below: below.first_bytes(120),
-  }
-
-  expect texts(words, board).join(" ")
-    == words_of("{words.above} {words.name} {words.below}").join(" ")
+test "no word is lost" (board: Board, words: Words) {
+  written = words_of("{words.above} {words.name} {words.below}")
+  expect texts(words, board).join(" ") == written.join(" ")
 }

@@ -9,7 +9,7 @@ pub table Paints | label: Str  | ocean: Literal | shallows: Literal | sand: Lite
   ice_cream      | "Ice cream" | "#8fd6d2"      | "#f0fff6"         | "#fff6e4"
 }
 
-Paints is Json
+pub Paints is Json
 
 pub data Trim {
   frame: Literal,

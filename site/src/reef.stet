@@ -45,7 +45,7 @@ pub fn Cell.index(self) -> Int { @row * columns + @column.floor_mod(columns) }
 pub fn Cell.at_index(index: Int) -> Cell { Cell { column: index % columns, row: index / columns } }
 
 pub type Reef { heights: List<Height> } where heights.size == columns * rows
-Reef is Json
+pub Reef is Json
 
 // Makes a reef that's as near to the wanted heights as the beach and the ocean allow.
 pub fn Reef.shaped(wanted: fn(Cell) -> Int) -> Reef {

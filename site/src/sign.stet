@@ -19,12 +19,14 @@ pub view Sign(
 ) {
   edge = board.area(sea_radius + frame_width)
 
+  wording = lines.map(line => line.run.text).join(" ")
+
   <svg
     xmlns="http://www.w3.org/2000/svg"
     id="sign"
     viewBox="{-edge.half_width} {-edge.half_height} {2 * edge.half_width} {2 * edge.half_height}"
     role="img"
-    aria-label="Your sign"
+    aria-label="A shop sign with a border painted by pigs. {wording}"
   >
     <defs>
       for pig in Pig.all {

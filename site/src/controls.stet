@@ -1,0 +1,102 @@
+// The controls for the tide, the words, the board and the paints.
+import icons { Icon }
+import ./board { Board, sea_radius }
+import ./lettering { Wording, Words, most_letters }
+import ./paints { Paints }
+import ./studio
+import ./wading { highest_tide }
+
+pub view TideSlider() {
+  <div class="tide">
+    <label for="tide"><Icon name={icons.waves}/>"Tide"</label>
+    <small>"Low"</small>
+    <input
+      id="tide"
+      type="range"
+      min="0"
+      max={highest_tide}
+      aria-valuetext="{studio.tide} centimeters"
+      value={studio.tide}
+      on.input={studio.set_tide(value)}
+    />
+    <small>"High"</small>
+    <strong id="tide-height">"{studio.tide} cm"</strong>
+  </div>
+}
+
+pub view WordFields() {
+  <section class="words">
+    <h2>"Your words"</h2>
+    <WordField
+      label="Above"
+      text={studio.words.above}
+      on.write={studio.set_words(Words { ..studio.words, above: value })}
+    />
+    <WordField
+      label="Name"
+      text={studio.words.name}
+      on.write={studio.set_words(Words { ..studio.words, name: value })}
+    />
+    <WordField
+      label="Below"
+      text={studio.words.below}
+      on.write={studio.set_words(Words { ..studio.words, below: value })}
+    />
+    if studio.lines.any(line => line.run.marks is none) {
+      <p class="hint" id="font-note">
+        "The brush doesn’t know some of these letters, so their line is set in a font. "
+        "It may look a little different on another computer."
+      </p>
+    }
+  </section>
+}
+
+view WordField(label: Str, text: Str, on.write: Wording) {
+  <label>
+    {label}
+    <input
+      maxlength={most_letters}
+      autocomplete="off"
+      value={text}
+      on.input={if Wording.of(value) is some(wording) { on.write(wording) }}
+    />
+  </label>
+}
+
+pub view BoardChoices() {
+  <section>
+    <h2>"Board and paints"</h2>
+    <div class="tiles" role="group" aria-label="Board">
+      for board in Board.all {
+        area = board.area(sea_radius)
+        <button aria-pressed={board == studio.board} on.click={studio.set_board(board)}>
+          <svg viewBox="-9000 -6000 18000 12000" aria-hidden="true">
+            <rect
+              x={-area.half_width}
+              y={-area.half_height}
+              width={2 * area.half_width}
+              height={2 * area.half_height}
+              rx="900"
+              fill="none"
+              stroke="currentColor"
+              stroke-width="900"
+            />
+          </svg>
+          {board.label}
+        </button>
+      }
+    </div>
+    <div class="tiles" role="group" aria-label="Paints">
+      for paints in Paints.all {
+        <button aria-pressed={paints == studio.paints} on.click={studio.set_paints(paints)}>
+          <svg viewBox="0 0 36 24" aria-hidden="true">
+            <rect width="36" height="24" rx="5" fill={paints.ocean}/>
+            <circle cx="13" cy="12" r="7" fill={paints.enamel(:sow)}/>
+            <circle cx="24" cy="12" r="5.5" fill={paints.enamel(:yearling)}/>
+          </svg>
+          {paints.label}
+        </button>
+      }
+    </div>
+  </section>
+}
