@@ -63,18 +63,7 @@ fn bearing(curl: Curl, way: [Spot]) -> F64 {
 }
 
 fn on_curl(curl: Curl, angle: F64) -> Spot {
-  shifted(curl.cell.center(), F64(curl.radius) * angle.sin(), F64(-curl.radius) * angle.cos())
-}
-
-fn shifted(spot: Spot, along: F64, out: F64) -> Spot {
-  Spot {
-    along: spot.along + along.round().to_int_clamped(),
-    out: spot.out + out.round().to_int_clamped(),
-  }
-}
-
-fn toward(from: Spot, to: Spot, share: F64) -> Spot {
-  shifted(from, F64(to.along - from.along) * share, F64(to.out - from.out) * share)
+  curl.cell.center().shifted(F64(curl.radius) * angle.sin(), F64(-curl.radius) * angle.cos())
 }
 
 fn in_short_steps(corners: [Spot]) -> List<Spot> {
@@ -82,7 +71,7 @@ fn in_short_steps(corners: [Spot]) -> List<Spot> {
   for at in 1..corners.size {
     (from, to) = (corners[at - 1], corners[at])
     steps = (from.distance_to(to) / step_length).ceil().to_int_clamped()
-    for step in 1..=steps { spots.push(toward(from, to, F64(step) / F64(steps))) }
+    for step in 1..=steps { spots.push(from.toward(to, F64(step) / F64(steps))) }
   }
 
   spots
@@ -99,14 +88,14 @@ fn ease(edit spots: [Spot], at: Int, wader: Wader, curl: Peg, turn: Peg) {
 
 fn Peg.pushed_out(self, spot: Spot) -> Spot {
   distance = @center.distance_to(spot)
-  if 0.0 < distance < @radius { toward(@center, spot, @radius / distance) } else { spot }
+  if 0.0 < distance < @radius { @center.toward(spot, @radius / distance) } else { spot }
 }
 
 fn thinned(spots: [Spot], wader: Wader) -> List<Spot> {
   var kept: List<Spot> = [spots[0]]
   for at in 1..spots.size - 1 {
     (before, after) = (kept[kept.size - 1], spots[at + 1])
-    is_seen = spots[at].distance_to(toward(before, after, 0.5)) > unseen_bend
+    is_seen = spots[at].distance_to(before.toward(after, 0.5)) > unseen_bend
     if is_seen or not wader.can_stride(before, after) { kept.push(spots[at]) }
   }
 

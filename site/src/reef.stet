@@ -23,6 +23,15 @@ pub fn Spot.cell(self) -> Cell {
   Cell { column: @along.floor_div(cell_size), row: @out.floor_div(cell_size) }
 }
 
+pub fn Spot.shifted(self, along: F64, out: F64) -> Spot {
+  Spot { along: @along + along.round().to_int_clamped(), out: @out + out.round().to_int_clamped() }
+}
+
+// The spot that's `share` of the way to `other`.
+pub fn Spot.toward(self, other: Spot, share: F64) -> Spot {
+  @shifted(F64(other.along - @along) * share, F64(other.out - @out) * share)
+}
+
 pub fn Spot.distance_to(self, other: Spot) -> F64 {
   (along, out) = (F64(other.along - @along), F64(other.out - @out))
   (along * along + out * out).sqrt()
