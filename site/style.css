@@ -3,7 +3,6 @@
 @palette { color: #0f6b80; gray: warm }
 
 :root {
-  --font-heading: Rockwell, "Roboto Slab", Georgia, serif;
   --radius: 10px;
   --beach: #f3e8d2;
   --paper: #fffaf0;
@@ -54,7 +53,7 @@ h2 { color: var(--navy); font-size: 1.15rem; font-weight: 700 }
   color: white;
 }
 
-.tide label { display: flex; align-items: center; gap: 0.4rem; color: inherit; font: 700 1.15rem var(--font-heading) }
+.tide label { display: flex; align-items: center; gap: 0.4rem; color: inherit; font-size: 1.1rem; font-weight: 700 }
 .tide small { color: #b5dde2 }
 .tide strong { min-width: 3.2em; text-align: end; font-variant-numeric: tabular-nums }
 .tide input { flex: 1; min-width: 0; height: 2rem; appearance: none; background: none; cursor: ew-resize }
@@ -92,7 +91,7 @@ h2 { color: var(--navy); font-size: 1.15rem; font-weight: 700 }
 }
 
 .bench section { display: grid; align-content: start; gap: 0.45rem; min-width: 0 }
-.words label { grid-template-columns: 3.2rem 1fr; align-items: center }
+.words label { display: grid; grid-template-columns: 3.2rem 1fr; align-items: center }
 
 .tiles { display: grid; grid-auto-columns: minmax(0, 1fr); grid-auto-flow: column; gap: 0.35rem }
 .tiles button { flex-direction: column; gap: 0.15rem; height: auto; padding: 0.35rem 0; font-size: 0.78rem }
@@ -103,6 +102,18 @@ h2 { color: var(--navy); font-size: 1.15rem; font-weight: 700 }
   background: #dff2f1;
   box-shadow: inset 0 0 0 1px var(--primary);
 }
+
+/* The reef */
+
+.reef header { display: flex; align-items: center }
+.reef h2 { flex: 1 }
+.tools, .coasts { display: flex; flex-wrap: wrap; gap: 0.35rem }
+.tools button, .coasts button { flex: auto; padding-inline: 0.4rem }
+
+#sandbox { display: block; width: 100%; border-radius: var(--radius); cursor: crosshair; touch-action: none; user-select: none }
+#sandbox .repeat { fill: #fffaf066; stroke: white; stroke-width: 10; stroke-dasharray: 50 40 }
+#sandbox .cursor { fill: #fff3; stroke: white; stroke-width: 14; opacity: 0; filter: drop-shadow(0 0 10px black) }
+#sandbox:is(:hover, :active, :focus-visible) .cursor { opacity: 1 }
 
 @media (width < 56rem) {
   .workshop { grid-template: none / minmax(0, 1fr); padding: 0.75rem }

@@ -1,9 +1,32 @@
+import widgets/shortcuts
 import ./controls { BoardChoices, TideSlider, WordFields }
+import ./reef_panel { ReefPanel }
 import ./sign { Sign }
 import ./studio
 
+type Command = undo | redo | cancel
+
+const commands = [
+  shortcuts.Command { id: Command.undo, label: "Undo", keys: "mod+z" },
+  shortcuts.Command { id: Command.redo, label: "Redo", keys: "mod+shift+z" },
+  shortcuts.Command { id: Command.cancel, label: "Drop this stroke", keys: "escape" },
+]
+
+fn run(command: Command) {
+  match command {
+    :undo => studio.undo_reef()
+    :redo => studio.redo_reef()
+    :cancel => studio.cancel_stroke()
+  }
+}
+
 view Page() {
-  <main class="workshop light">
+  var listener = shortcuts.Listener()
+
+  <main
+    class="workshop light"
+    on.keydown={if @listener.press(event, commands) is some(command) { run(command) }}
+  >
     <header>
       <hgroup>
         <h1>"Low Tide Sign Painter"</h1>
@@ -25,6 +48,7 @@ view Page() {
     </div>
     <div class="bench">
       <WordFields/>
+      <ReefPanel/>
       <BoardChoices/>
     </div>
   </main>

@@ -5,8 +5,8 @@ import ./reef { Cell, Reef, beach_rows, columns }
 pub table Coast | label: Str {
   sandbar       | "Sandbar"
   spit          | "Spit"
-  stones        | "Stepping stones"
-  slope         | "Plain slope"
+  islets        | "Islets"
+  slope         | "Slope"
 }
 
 // Its place and spread are in cells, and its rise is in millimeters. It leans by `lean` columns
@@ -27,7 +27,7 @@ pub fn Coast.reef(self) -> Reef {
       Mound { column: 27.0, row: 24.0, wide: 8.0, long: 13.0, rise: 420.0, lean: 0.6 },
       Mound { column: 4.0, row: 28.0, wide: 9.0, long: 10.0, rise: -240.0, lean: 0.6 },
     ])
-    :stones => slope_with([
+    :islets => slope_with([
       Mound { column: 10.0, row: 16.0, wide: 5.5, long: 3.6, rise: 540.0 },
       Mound { column: 20.0, row: 23.0, wide: 5.5, long: 4.5, rise: 680.0 },
       Mound { column: 31.0, row: 30.0, wide: 6.0, long: 5.0, rise: 760.0 },

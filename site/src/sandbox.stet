@@ -1,0 +1,98 @@
+// A close view of one stretch along the top of the sign, where the seabed is molded. It shows the
+// sign's own shapes, so the two can't disagree.
+import ./board { scale, stretch_width }
+import ./molding { Tool, tool_radius }
+import ./pigs { Pig }
+import ./reef { Spot, sea_width, stretch_length }
+import ./sign { Enamel }
+import ./studio
+
+// In the board's units, the view takes in this much of the next stretches, and of the island.
+const overlap = 400
+const inland = 100
+const sea_height = sea_width / scale
+const view_width = stretch_width + 2 * overlap
+const view_height = sea_height + inland
+
+const key_step = 1000
+
+pub view Sandbox(tool: Tool) {
+  var cursor = Spot { along: stretch_length / 2, out: sea_width / 2 }
+  var pointer: Int? = none
+
+  fn press(event: PointerEvent) {
+    if event.button != 0 or studio.is_molding { return }
+    @pointer = event.id
+    @cursor = spot_under(event)
+    studio.begin_stroke(tool, @cursor)
+  }
+
+  fn follow(event: PointerEvent) {
+    if studio.is_molding and @pointer != event.id { return }
+    @cursor = spot_under(event)
+    studio.extend_stroke(@cursor)
+  }
+
+  fn press_key(event: KeyEvent) {
+    if studio.is_molding or event.alt or event.ctrl or event.meta { return }
+    match event.key {
+      "ArrowLeft" => @cursor = nudged(@cursor, -key_step, 0)
+      "ArrowRight" => @cursor = nudged(@cursor, key_step, 0)
+      "ArrowUp" => @cursor = nudged(@cursor, 0, key_step)
+      "ArrowDown" => @cursor = nudged(@cursor, 0, -key_step)
+      " " | "Enter" => studio.set_reef(tool.dab(studio.reef, @cursor))
+      else => return
+    }
+
+    event.prevent_default()
+  }
+
+  origin = studio.board.place(Spot { along: studio.board.across / 2 * stretch_length, out: 0 })
+
+  <svg
+    id="sandbox"
+    viewBox="{-overlap} {-sea_height} {view_width} {view_height}"
+    role="application"
+    aria-label="Seabed"
+    aria-describedby="sandbox-help"
+    tabindex="0"
+    on.pointerdown={press(event)}
+    on.pointermove={follow(event)}
+    on.pointerup={if @pointer == event.id { studio.finish_stroke() }}
+    on.pointercancel={if @pointer == event.id { studio.cancel_stroke() }}
+    on.keydown={press_key(event)}
+  >
+    <g transform="translate({-origin.x} {-origin.y})" pointer-events="none">
+      <use href="#sea"/>
+      for pig in Pig.all { <Enamel pig={pig} paints={studio.paints}/> }
+    </g>
+    for x in [-overlap - 20, stretch_width] {
+      <rect
+        class="repeat"
+        x={x}
+        y={-sea_height - 20}
+        width={overlap + 20}
+        height={view_height + 40}
+      />
+    }
+    <circle
+      class="cursor"
+      cx={@cursor.along / scale}
+      cy={-@cursor.out / scale}
+      r={tool_radius / scale}
+    />
+  </svg>
+}
+
+fn spot_under(event: PointerEvent) -> Spot {
+  top_left = Spot { along: -overlap * scale, out: sea_width }
+  per_pixel = F64(view_width * scale) / max(event.width, 1.0)
+  top_left.shifted(event.x * per_pixel, -event.y * per_pixel)
+}
+
+fn nudged(spot: Spot, along: Int, out: Int) -> Spot {
+  Spot {
+    along: (spot.along + along).floor_mod(stretch_length),
+    out: (spot.out + out).clamp(0, sea_width),
+  }
+}

@@ -1,0 +1,120 @@
+import json
+import test_tabs { BrowserTab, css, open_blank_tab, open_tab, wait }
+import ./coasts { Coast }
+import ./design { Design }
+import ./drawn { drawn_reach, stripe_path }
+import ./reef { Cell }
+
+with test_tabs
+
+// The sandbox counts in centimeters, from where its stretch begins on the shore.
+fn in_view(meters_along: F64, meters_out: F64) -> (F64, F64) {
+  (meters_along * 100.0, meters_out * -100.0)
+}
+
+fn point_at(tab: BrowserTab, meters_along: F64, meters_out: F64) {
+  (x, y) = in_view(meters_along, meters_out)
+  tab.point_at(css("#sandbox"), x, y)
+}
+
+// How much higher a cell of the stored reef is than it was at first.
+fn rise(tab: BrowserTab, column: Int, row: Int) -> Int {
+  stored = tab.stored(:local, "design") else return 0
+  cell = Cell { column, row }
+  json.decode<Design>(stored).reef.height(cell) - Coast.sandbar.reef().height(cell)
+}
+
+fn begin_causeway(tab: BrowserTab) {
+  point_at(tab, 12.0, 6.0)
+  tab.pointer_down()
+  point_at(tab, 12.0, 13.0)
+}
+
+test "a causeway takes the piglets to the sandbar, and is one step to undo" {
+  tab = open_tab("/")
+  before = stripe_path(tab, :runt)
+  begin_causeway(tab)
+  expect drawn_reach(tab, :runt) > 1400
+  tab.pointer_up()
+  tab.click("Undo")
+  expect stripe_path(tab, :runt) == before and tab.is_disabled("Undo")
+  tab.click("Redo")
+  tab.reload()
+  expect drawn_reach(tab, :runt) > 1400
+}
+
+test "digging happens under the pointer, for as long as it's held" {
+  tab = open_tab("/")
+  tab.click("Dig")
+  point_at(tab, 5.25, 6.25)
+  tab.pointer_down()
+  wait(500ms)
+  tab.pointer_up()
+  depth = rise(tab, 10, 12)
+  expect depth <= -180 and depth < min(rise(tab, 8, 12), rise(tab, 12, 12))
+  expect depth < min(rise(tab, 10, 10), rise(tab, 10, 14)) and rise(tab, 20, 12) == 0
+  after = stripe_path(tab, :runt)
+  point_at(tab, 12.0, 5.0)
+  wait(500ms)
+  expect stripe_path(tab, :runt) == after
+}
+
+test "Escape or Undo drops a stroke that's under way" {
+  tab = open_tab("/")
+  before = stripe_path(tab, :runt)
+  begin_causeway(tab)
+  tab.press(each("escape", "ctrl+z"))
+  point_at(tab, 12.0, 6.0)
+  tab.pointer_up()
+  expect stripe_path(tab, :runt) == before and tab.is_disabled("Undo")
+}
+
+test "a second finger neither draws nor ends the first one's stroke" {
+  tab = open_blank_tab()
+  tab.add_touch_screen()
+  tab.visit("/")
+  (left, y) = in_view(2.0, 10.0)
+  (right, _) = in_view(15.0, 10.0)
+  tab.finger_down(css("#sandbox"), left, y)
+  tab.finger_down(css("#sandbox"), right, y, finger: 2)
+  tab.finger_move(css("#sandbox"), right + 200.0, y, finger: 2)
+  tab.finger_up(finger: 2)
+  expect rise(tab, 4, 20) == 0
+  tab.finger_up()
+  expect rise(tab, 4, 20) > 0 and rise(tab, 30, 20) == 0
+
+  before = tab.attribute(css("#shallows-yearling"), "d")
+  tab.finger_down(css("#sandbox"), right, y)
+  tab.cancel_touch()
+  expect tab.attribute(css("#shallows-yearling"), "d") == before
+}
+
+test "the keyboard molds too" {
+  tab = open_tab("/")
+  tab.focus(css("#sandbox"))
+  for key in ["left", "left", "left", "left", "up", "space"] { tab.press(key) }
+  expect rise(tab, 16, 23) == 59 and rise(tab, 24, 21) == 0
+  tab.press("ctrl+z")
+  expect rise(tab, 16, 23) == 0
+  tab.press("ctrl+shift+z")
+  expect rise(tab, 16, 23) == 59
+}
+
+test "choosing a reef twice is one step to undo, and leaves later words alone" {
+  tab = open_tab("/")
+  before = stripe_path(tab, :sow)
+  tab.click("Spit")
+  tab.click("Spit")
+  tab.type("Name", "Oink")
+  expect stripe_path(tab, :sow) != before
+  tab.click("Undo")
+  expect stripe_path(tab, :sow) == before and tab.value("Name") == "Oink"
+}
+
+test "Undo can't erase another tab's reef" {
+  (first, second) = (open_tab("/"), open_tab("/"))
+  first.click("Spit")
+  expect first.is_enabled("Undo")
+  second.click("Surprise")
+  expect first.is_disabled("Undo") and stripe_path(first, :sow) == stripe_path(second, :sow)
+}
