@@ -41,6 +41,8 @@ h2 { color: var(--navy); font-size: 1.15rem; font-weight: 700 }
 
 .easel { display: grid; grid-column: 1; gap: 0.9rem }
 
+button.paint { min-width: 11rem; border-color: var(--driftwood); background: var(--paper) }
+
 #sign { display: block; width: 100%; max-height: max(20rem, 100dvh - 18rem) }
 
 .tide {

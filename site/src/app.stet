@@ -1,7 +1,7 @@
 import widgets/shortcuts
 import ./controls { BoardChoices, TideSlider, WordFields }
+import ./easel { Easel, EaselButtons }
 import ./reef_panel { ReefPanel }
-import ./sign { Sign }
 import ./studio
 
 type Command = undo | redo | cancel
@@ -32,18 +32,10 @@ view Page() {
         <h1>"Low Tide Sign Painter"</h1>
         <p>"Shape a reef, set the tide, and let wading pigs paint your shop sign."</p>
       </hgroup>
+      <EaselButtons/>
     </header>
     <div class="easel">
-      <div class="hook">
-        <Sign
-          board={studio.board}
-          paints={studio.paints}
-          chart={studio.chart}
-          stripes={studio.stripes}
-          lines={studio.lines}
-          progress={1.0}
-        />
-      </div>
+      <Easel/>
       <TideSlider/>
     </div>
     <div class="bench">

@@ -1,7 +1,15 @@
 // Reads the drawing back from the page, for the page tests.
-import test_tabs { BrowserTab, css }
+import test_tabs { BrowserTab, css, open_blank_tab }
 import ./board { Point }
 import ./pigs { Pig }
+
+// With reduced motion, the page opens with the border finished and the pigs at rest.
+pub fn open_still_tab() -> BrowserTab {
+  tab = open_blank_tab()
+  tab.set_reduced_motion(true)
+  tab.visit("/")
+  tab
+}
 
 pub fn stripe_path(tab: BrowserTab, pig: Pig) -> Text {
   tab.attribute(css("#stripe-{pig.name}"), "d") else panic("there's no stripe")
@@ -25,6 +33,6 @@ pub fn drawn_reach(tab: BrowserTab, pig: Pig) -> Int {
 
 pub fn lettered(tab: BrowserTab) -> List<Text> {
   List.filled_by(tab.count(css("#words > g")), index => {
-    tab.attribute(css("#words > g:nth-child({index + 1})"), "data-words") else ""
+    tab.attribute(css("#words > g:nth-child({index + 1})"), "aria-label") else ""
   })
 }

@@ -15,47 +15,39 @@ pub view Letters(lines: [Line], room: Area, trim: Trim) {
     />
   </clipPath>
   <g id="words" clip-path="url(#room)" fill="none" stroke-linecap="round" stroke-linejoin="round">
-    for index, line in lines key index {
-      size = (F64(line.height) / F64(line_height)).to_fixed(3)
-      <g
-        transform="translate(0 {line.top}) scale({size}) translate({-line.run.width / 2} {headroom})"
-        data-words={line.run.text}
-      >
-        <defs>
-          <g id="line-{index}" transform="translate(3 0) skewX(-7)"><Strokes run={line.run}/></g>
-        </defs>
-        if line.is_name {
-          for depth in [9, 6, 3] {
-            <use
-              href="#line-{index}"
-              x={depth}
-              y={depth}
-              stroke={trim.shade}
-              color={trim.shade}
-              stroke-width="23"
-            />
-          }
-          <use href="#line-{index}" stroke={trim.letters} color={trim.letters} stroke-width="23"/>
-          if line.run.marks is not none {
-            <use
-              href="#line-{index}"
-              x="-4"
-              y="-4"
-              stroke="#fff"
-              stroke-width="2.5"
-              stroke-opacity="0.55"
-            />
-          }
-        } else {
-          <use
-            href="#line-{index}"
-            stroke={trim.small_letters}
-            color={trim.small_letters}
-            stroke-width="17"
-          />
-        }
-      </g>
+    for index, line in lines key index { <PaintedLine line={line} trim={trim}/> }
+  </g>
+}
+
+view PaintedLine(line: Line, trim: Trim) {
+  size = (F64(line.height) / F64(line_height)).to_fixed(3)
+
+  <g
+    transform="translate(0 {line.top}) scale({size}) translate({-line.run.width / 2} {headroom})"
+    aria-label={line.run.text}
+  >
+    if line.is_name {
+      for depth in [9, 6, 3] {
+        <Coat run={line.run} offset={depth} color={trim.shade} width={23}/>
+      }
+      <Coat run={line.run} color={trim.letters} width={23}/>
+      if line.run.marks is not none {
+        <g stroke-opacity="0.5"><Coat run={line.run} offset={-4} color="#fff" width={3}/></g>
+      }
+    } else {
+      <Coat run={line.run} color={trim.small_letters} width={17}/>
     }
+  </g>
+}
+
+view Coat(run: Run, color: Literal, width: Int, offset: Int = 0) {
+  <g
+    transform="translate({offset + 3} {offset}) skewX(-7)"
+    stroke={color}
+    color={color}
+    stroke-width={width}
+  >
+    <Strokes run={run}/>
   </g>
 }
 

@@ -1,5 +1,4 @@
-// The sign itself. This one view draws both the screen and the saved file, so it has no handlers
-// and relies on no style sheet.
+// The sign itself. It's saved just as it's drawn, so nothing in it may rely on a style sheet.
 import ./board { Area, Board, closed_path, frame_width, sea_radius }
 import ./chart { Chart }
 import ./lettering { Line }
@@ -22,7 +21,6 @@ pub view Sign(
   wording = lines.map(line => line.run.text).join(" ")
 
   <svg
-    xmlns="http://www.w3.org/2000/svg"
     id="sign"
     viewBox="{-edge.half_width} {-edge.half_height} {2 * edge.half_width} {2 * edge.half_height}"
     role="img"
