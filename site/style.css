@@ -79,6 +79,51 @@ button.paint { min-width: 11rem; border-color: var(--driftwood); background: var
 
 .tide input::-moz-range-thumb { width: 20px; height: 20px; border: 3px solid white; border-radius: 50%; background: #f5533d }
 
+/* The pigs */
+
+.family { display: grid; grid-template-columns: repeat(4, minmax(0, 1fr)); gap: 0.6rem }
+.family p { grid-column: 1 / -1 }
+
+.family button {
+  position: relative;
+  justify-content: start;
+  gap: 0.55rem;
+  height: auto;
+  padding: 0.45rem 0.55rem;
+  border: 1px solid var(--driftwood);
+  border-bottom-width: 6px;
+  background: var(--paper);
+  box-shadow: 0 1px 0 1px var(--driftwood);
+  line-height: 1.3;
+  text-align: start;
+  white-space: normal;
+}
+
+.family button[aria-pressed="true"] { background: #dff2f1; box-shadow: 0 0 0 2px var(--primary) }
+.family svg { flex: none; width: 34%; max-width: 5.5rem; height: auto }
+.family .water { fill: #1aa7bd77 }
+.family span { display: grid }
+.family small { color: var(--muted-foreground); font-size: 0.78rem; font-weight: 400 }
+
+.family mark {
+  position: absolute;
+  top: -0.65rem;
+  left: 0.3rem;
+  padding: 0.05rem 0.45rem;
+  border-radius: 1rem;
+  background: #ffc83d;
+  color: var(--navy);
+  font-size: 0.72rem;
+  font-weight: 700;
+  rotate: -5deg;
+}
+
+@media (prefers-reduced-motion: no-preference) {
+  .family mark { animation: cheer 0.4s cubic-bezier(0.3, 2.2, 0.6, 1) }
+}
+
+@keyframes cheer { from { scale: 0.3 } }
+
 /* The bench of controls */
 
 .bench {
@@ -116,6 +161,10 @@ button.paint { min-width: 11rem; border-color: var(--driftwood); background: var
 #sandbox .repeat { fill: #fffaf066; stroke: white; stroke-width: 10; stroke-dasharray: 50 40 }
 #sandbox .cursor { fill: #fff3; stroke: white; stroke-width: 14; opacity: 0; filter: drop-shadow(0 0 10px black) }
 #sandbox:is(:hover, :active, :focus-visible) .cursor { opacity: 1 }
+
+@media (width < 72rem) {
+  .family { grid-template-columns: repeat(2, minmax(0, 1fr)) }
+}
 
 @media (width < 56rem) {
   .workshop { grid-template: none / minmax(0, 1fr); padding: 0.75rem }

@@ -1,6 +1,8 @@
 import widgets/shortcuts
 import ./controls { BoardChoices, TideSlider, WordFields }
 import ./easel { Easel, EaselButtons }
+import ./family { Family }
+import ./pigs { Pig }
 import ./reef_panel { ReefPanel }
 import ./studio
 
@@ -22,6 +24,7 @@ fn run(command: Command) {
 
 view Page() {
   var listener = shortcuts.Listener()
+  var picked: Pig? = none
 
   <main
     class="workshop light"
@@ -37,10 +40,11 @@ view Page() {
     <div class="easel">
       <Easel/>
       <TideSlider/>
+      <Family picked={edit @picked}/>
     </div>
     <div class="bench">
       <WordFields/>
-      <ReefPanel/>
+      <ReefPanel picked={@picked}/>
       <BoardChoices/>
     </div>
   </main>

@@ -2,10 +2,11 @@
 import icons { Icon }
 import ./coasts { Coast }
 import ./molding { Tool }
+import ./pigs { Pig }
 import ./sandbox { Sandbox }
 import ./studio
 
-pub view ReefPanel() {
+pub view ReefPanel(picked: Pig?) {
   var tool = Tool.heap
 
   <section class="reef">
@@ -30,9 +31,13 @@ pub view ReefPanel() {
         </button>
       }
     </div>
-    <Sandbox tool={@tool}/>
+    <Sandbox tool={@tool} picked={picked}/>
     <p class="hint" id="sandbox-help">
-      "Drag to mold this stretch, and it repeats all round the sign. Arrow keys and Space work too."
+      if picked is some(pig) {
+        "Past the dotted line, the water is over {pig.title}’s chin. Heap up sand to open a way."
+      } else {
+        "Drag to mold this stretch, which repeats all round the sign. Or use the arrows and Space."
+      }
     </p>
     <div class="coasts" role="group" aria-label="Start from">
       for coast in Coast.all {

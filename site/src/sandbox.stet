@@ -16,7 +16,7 @@ const view_height = sea_height + inland
 
 const key_step = 1000
 
-pub view Sandbox(tool: Tool) {
+pub view Sandbox(tool: Tool, picked: Pig?) {
   var cursor = Spot { along: stretch_length / 2, out: sea_width / 2 }
   var pointer: Int? = none
 
@@ -64,7 +64,12 @@ pub view Sandbox(tool: Tool) {
   >
     <g transform="translate({-origin.x} {-origin.y})" pointer-events="none">
       <use href="#sea"/>
-      for pig in Pig.all { <Enamel pig={pig} paints={studio.paints}/> }
+      if picked is some(pig) {
+        <use class="chin-line" href="#shallows-{pig.name}"/>
+        <Enamel pig={pig} paints={studio.paints}/>
+      } else {
+        for pig in Pig.all { <Enamel pig={pig} paints={studio.paints}/> }
+      }
     </g>
     for x in [-overlap - 20, stretch_width] {
       <rect

@@ -1,8 +1,8 @@
 import json
-import test_tabs { BrowserTab, css, open_blank_tab, open_tab, wait }
+import test_tabs { BrowserTab, css, open_blank_tab, wait }
 import ./coasts { Coast }
 import ./design { Design }
-import ./drawn { drawn_reach, stripe_path }
+import ./drawn { drawn_reach, open_still_tab, stripe_path }
 import ./reef { Cell }
 
 with test_tabs
@@ -31,7 +31,7 @@ fn begin_causeway(tab: BrowserTab) {
 }
 
 test "a causeway takes the piglets to the sandbar, and is one step to undo" {
-  tab = open_tab("/")
+  tab = open_still_tab()
   before = stripe_path(tab, :runt)
   begin_causeway(tab)
   expect drawn_reach(tab, :runt) > 1400
@@ -44,7 +44,7 @@ test "a causeway takes the piglets to the sandbar, and is one step to undo" {
 }
 
 test "digging happens under the pointer, for as long as it's held" {
-  tab = open_tab("/")
+  tab = open_still_tab()
   tab.click("Dig")
   point_at(tab, 5.25, 6.25)
   tab.pointer_down()
@@ -60,7 +60,7 @@ test "digging happens under the pointer, for as long as it's held" {
 }
 
 test "Escape or Undo drops a stroke that's under way" {
-  tab = open_tab("/")
+  tab = open_still_tab()
   before = stripe_path(tab, :runt)
   begin_causeway(tab)
   tab.press(each("escape", "ctrl+z"))
@@ -90,7 +90,7 @@ test "a second finger neither draws nor ends the first one's stroke" {
 }
 
 test "the keyboard molds too" {
-  tab = open_tab("/")
+  tab = open_still_tab()
   tab.focus(css("#sandbox"))
   for key in ["left", "left", "left", "left", "up", "space"] { tab.press(key) }
   expect rise(tab, 16, 23) == 59 and rise(tab, 24, 21) == 0
@@ -101,7 +101,7 @@ test "the keyboard molds too" {
 }
 
 test "choosing a reef twice is one step to undo, and leaves later words alone" {
-  tab = open_tab("/")
+  tab = open_still_tab()
   before = stripe_path(tab, :sow)
   tab.click("Spit")
   tab.click("Spit")
@@ -112,7 +112,7 @@ test "choosing a reef twice is one step to undo, and leaves later words alone" {
 }
 
 test "Undo can't erase another tab's reef" {
-  (first, second) = (open_tab("/"), open_tab("/"))
+  (first, second) = (open_still_tab(), open_still_tab())
   first.click("Spit")
   expect first.is_enabled("Undo")
   second.click("Surprise")

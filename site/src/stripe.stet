@@ -33,8 +33,7 @@ pub fn Stripe.new(trail: Trail, board: Board) -> Stripe {
   spots = trail.spots[..trail.spots.size - 1]
   points = board.ring(spots.map(spot => Spot { ..spot, along: spot.along + offset }))
   distances = distances_around(points)
-  tip = trail.spots.find(trail.tip()) else panic("the tip is on the trail")
-  Stripe { pig, points, distance_to_rest: distances[tip], distances }
+  Stripe { pig, points, distance_to_rest: distances[trail.tip_index()], distances }
 }
 
 // The family spreads out around the island.

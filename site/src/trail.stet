@@ -26,9 +26,14 @@ pub fn Trail.new(wader: Wader) -> Trail {
   Trail { wader, spots: if can_walk(wader, proposed) { proposed } else { along_the_beach(wader) } }
 }
 
-// The footprint that's farthest from shore.
-pub fn Trail.tip(self) -> Spot {
-  @spots.max_by(spot => spot.out) else panic("a trail is never empty")
+// Which footprint is farthest from shore.
+pub fn Trail.tip_index(self) -> Int {
+  var tip = 0
+  for index, spot in @spots {
+    if spot.out > @spots[tip].out { tip = index }
+  }
+
+  tip
 }
 
 fn propose(wader: Wader) -> List<Spot> {
