@@ -32,7 +32,7 @@ pub spec fn is_within_depth(wader: Wader, spot: Spot) -> Bool {
   0 <= spot.out < sea_width and wader.reef.height(spot.cell()) + wader.pig.chin >= wader.tide * 10
 }
 
-// A stride is too short to skip a cell, so the box around it touches only these four.
+// A stride is too short to skip a cell, so the box around it touches at most four.
 pub fn Wader.can_stride(self, from: Spot, to: Spot) -> Bool {
   claim if result {
     every spot: Spot {
@@ -40,11 +40,10 @@ pub fn Wader.can_stride(self, from: Spot, to: Spot) -> Bool {
     }
   }
 
+  if (to.along - from.along).abs() > longest_stride { return false }
+  if (to.out - from.out).abs() > longest_stride { return false }
   (start, end) = (from.cell(), to.cell())
-  (to.along - from.along).abs() <= longest_stride
-    and (to.out - from.out).abs() <= longest_stride
-    and @can_stand(start)
-    and @can_stand(end)
-    and @can_stand(Cell { column: start.column, row: end.row })
-    and @can_stand(Cell { column: end.column, row: start.row })
+  if not (@can_stand(start) and @can_stand(end)) { return false }
+  if start.column == end.column or start.row == end.row { return true }
+  @can_stand(Cell { ..start, row: end.row }) and @can_stand(Cell { ..end, row: start.row })
 }
