@@ -33,7 +33,7 @@ body { background: var(--beach) }
   gap: 0.6rem 1rem;
 }
 
-h1 { color: var(--coral); font-size: 1.75rem; font-style: italic; font-weight: 700; line-height: 1.1 }
+h1 svg { display: block; width: 21rem; max-width: 100% }
 h2 { color: var(--navy); font-size: 1.15rem; font-weight: 700 }
 .hint { color: var(--muted-foreground); font-size: 0.8rem; line-height: 1.35 }
 
@@ -46,6 +46,7 @@ button.paint { min-width: 11rem; border-color: var(--driftwood); background: var
 #sign { display: block; width: 100%; max-height: max(20rem, 100dvh - 18rem) }
 
 .tide {
+  --track: linear-gradient(to right, #fbeecb, #2fc4c4 40%, #14688a);
   display: flex;
   align-items: center;
   gap: 0.75rem;
@@ -55,14 +56,35 @@ button.paint { min-width: 11rem; border-color: var(--driftwood); background: var
   color: white;
 }
 
-.tide label { display: flex; align-items: center; gap: 0.4rem; color: inherit; font-size: 1.1rem; font-weight: 700 }
+.tide label {
+  display: flex;
+  align-items: center;
+  gap: 0.4rem;
+  color: inherit;
+  font-size: 1.1rem;
+  font-weight: 700;
+}
+
 .tide small { color: #b5dde2 }
 .tide strong { min-width: 3.2em; text-align: end; font-variant-numeric: tabular-nums }
-.tide input { flex: 1; min-width: 0; height: 2rem; appearance: none; background: none; cursor: ew-resize }
+
+.tide input {
+  flex: 1;
+  min-width: 0;
+  height: 2rem;
+  appearance: none;
+  background: none;
+  cursor: ew-resize;
+}
+
 .tide input:focus-visible { outline: 2px solid white }
 
-.tide input { --track: linear-gradient(to right, #fbeecb, #2fc4c4 40%, #14688a) }
-.tide input::-webkit-slider-runnable-track { height: 12px; border-radius: 6px; background: var(--track) }
+.tide input::-webkit-slider-runnable-track {
+  height: 12px;
+  border-radius: 6px;
+  background: var(--track);
+}
+
 .tide input::-moz-range-track { height: 12px; border-radius: 6px; background: var(--track) }
 .tide input::-moz-range-progress { background: none }
 
@@ -77,7 +99,13 @@ button.paint { min-width: 11rem; border-color: var(--driftwood); background: var
   box-shadow: none;
 }
 
-.tide input::-moz-range-thumb { width: 20px; height: 20px; border: 3px solid white; border-radius: 50%; background: #f5533d }
+.tide input::-moz-range-thumb {
+  width: 20px;
+  height: 20px;
+  border: 3px solid white;
+  border-radius: 50%;
+  background: #f5533d;
+}
 
 /* The pigs */
 
@@ -137,11 +165,21 @@ button.paint { min-width: 11rem; border-color: var(--driftwood); background: var
   background: var(--paper);
 }
 
+.bench section > * { margin: 0 }
 .bench section { display: grid; align-content: start; gap: 0.45rem; min-width: 0 }
-.words label { display: grid; grid-template-columns: 3.2rem 1fr; align-items: center }
+.words label { grid-template-columns: 3rem 1fr; align-items: center }
+.words input { grid-column: 2 }
 
 .tiles { display: grid; grid-auto-columns: minmax(0, 1fr); grid-auto-flow: column; gap: 0.35rem }
-.tiles button { flex-direction: column; gap: 0.15rem; height: auto; padding: 0.35rem 0; font-size: 0.78rem }
+
+.tiles button {
+  flex-direction: column;
+  gap: 0.15rem;
+  height: auto;
+  padding: 0.35rem 0;
+  font-size: 0.78rem;
+}
+
 .tiles svg { width: 2rem; height: 1.35rem }
 
 .bench button[aria-pressed="true"] {
@@ -157,9 +195,33 @@ button.paint { min-width: 11rem; border-color: var(--driftwood); background: var
 .tools, .coasts { display: flex; flex-wrap: wrap; gap: 0.35rem }
 .tools button, .coasts button { flex: auto; padding-inline: 0.4rem }
 
-#sandbox { display: block; width: 100%; border-radius: var(--radius); cursor: crosshair; touch-action: none; user-select: none }
+#sandbox {
+  display: block;
+  width: 100%;
+  border-radius: var(--radius);
+  cursor: crosshair;
+  touch-action: none;
+  user-select: none;
+}
+
 #sandbox .repeat { fill: #fffaf066; stroke: white; stroke-width: 10; stroke-dasharray: 50 40 }
-#sandbox .cursor { fill: #fff3; stroke: white; stroke-width: 14; opacity: 0; filter: drop-shadow(0 0 10px black) }
+
+#sandbox .chin-line {
+  stroke: white;
+  stroke-width: 24;
+  stroke-dasharray: 1 48;
+  stroke-linecap: round;
+  filter: drop-shadow(0 0 6px black);
+}
+
+#sandbox .cursor {
+  fill: #fff3;
+  stroke: white;
+  stroke-width: 14;
+  opacity: 0;
+  filter: drop-shadow(0 0 10px black);
+}
+
 #sandbox:is(:hover, :active, :focus-visible) .cursor { opacity: 1 }
 
 @media (width < 72rem) {
@@ -171,4 +233,5 @@ button.paint { min-width: 11rem; border-color: var(--driftwood); background: var
   .bench { grid-area: auto; grid-template-columns: repeat(auto-fit, minmax(min(18rem, 100%), 1fr)) }
   .tide { gap: 0.5rem; padding-inline: 0.8rem }
   .tide small { display: none }
+  .family svg { width: 28% }
 }

@@ -2,6 +2,7 @@ import widgets/shortcuts
 import ./controls { BoardChoices, TideSlider, WordFields }
 import ./easel { Easel, EaselButtons }
 import ./family { Family }
+import ./letters { Masthead }
 import ./pigs { Pig }
 import ./reef_panel { ReefPanel }
 import ./studio
@@ -32,7 +33,7 @@ view Page() {
   >
     <header>
       <hgroup>
-        <h1>"Low Tide Sign Painter"</h1>
+        <h1><Masthead text="Low Tide Sign Painter"/></h1>
         <p>"Shape a reef, set the tide, and let wading pigs paint your shop sign."</p>
       </hgroup>
       <EaselButtons/>

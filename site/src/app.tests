@@ -94,3 +94,8 @@ test "every board fits a phone" {
     expect not tab.overflows_horizontally(css("html"))
   }
 }
+
+test "nothing that's clicked or typed makes the page panic" {
+  set_time_limit(120s)
+  drawn.open_still_tab().run_random_steps(80)
+}

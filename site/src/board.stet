@@ -12,7 +12,7 @@ pub data Area { half_width: Int, half_height: Int }
 // How many straight stretches there are along the top, and down each side.
 pub table Board | label: Str  | across: Int | down: Int {
   shopfront     | "Shopfront" | 3           | 1
-  plank         | "Plank"     | 4           | 0
+  plank         | "Plank"     | 5           | 1
   square        | "Square"    | 1           | 1
   tall          | "Tall"      | 1           | 2
 }

@@ -70,7 +70,7 @@ pub view BoardChoices() {
       for board in Board.all {
         area = board.area(sea_radius)
         <button aria-pressed={board == studio.board} on.click={studio.set_board(board)}>
-          <svg viewBox="-9000 -6000 18000 12000" aria-hidden="true">
+          <svg viewBox="-9500 -6000 19000 12000" aria-hidden="true">
             <rect
               x={-area.half_width}
               y={-area.half_height}

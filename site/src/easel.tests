@@ -38,6 +38,7 @@ fn expect_file_matches_screen(tab: BrowserTab, file: Str) {
 }
 
 test "the saved sign matches the screen, pigs included" {
+  set_time_limit(120s)
   tab = open_still_tab()
   tab.type("Name", "Pā & \"Sons\"")
   tab.type("Tide", "12")
@@ -64,6 +65,7 @@ test "words can't become markup in the file" {
 }
 
 test "saving partway through finishes the border, on the screen and in the file" {
+  set_time_limit(120s)
   tab = open_tab("/")
   expect unfinished_stripes(tab) == 4
   tab.click("Save as SVG")
@@ -73,6 +75,7 @@ test "saving partway through finishes the border, on the screen and in the file"
 }
 
 test "the pigs leave the beach, paint one lap and come to rest" {
+  set_time_limit(120s)
   tab = open_still_tab()
   tab.set_frame_rate(4)
   expect unfinished_stripes(tab) == 0

@@ -46,14 +46,14 @@ fn small_lines(text: Str, room: Area) -> List<Line> {
   largest_lines(text, room, min(room.half_height * 9 / 20, 520), most_lines: 2)
 }
 
-// Breaks the text wherever that lets its letters be largest.
+// Takes another line only if that makes the letters a fifth larger.
 fn largest_lines(text: Str, room: Area, total_height: Int, most_lines: Int = 1) -> List<Line> {
   words = words_of(text)
   var best = List<Line>(), best_height = 0
   for count in 1..=min(most_lines, words.size) {
     runs = balanced(words, count)
     height = min(total_height / count, tallest_fit(widest(runs), room))
-    if height > best_height {
+    if height > best_height * 6 / 5 {
       best = runs.map(run => Line { run, top: 0, height })
       best_height = height
     }
@@ -103,7 +103,7 @@ pub fn words_of(text: Str) -> List<Text> {
   clean.words().list().map(word => "{word}")
 }
 
-fn Run.new(text: Str) -> Run {
+pub fn Run.new(text: Str) -> Run {
   var marks = List<Mark>(), x = side_margin, middle = side_margin
   for letter in unicode.nfd(unicode.upper(text)).chars {
     if alphabet.accent(letter) is some(strokes) {

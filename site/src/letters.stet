@@ -19,6 +19,22 @@ pub view Letters(lines: [Line], room: Area, trim: Trim) {
   </g>
 }
 
+// A heading for the page, in the same hand as the sign.
+pub view Masthead(text: Str) {
+  run = Run(text)
+
+  <svg
+    viewBox="10 -20 {run.width} 145"
+    role="img"
+    aria-label={text}
+    fill="none"
+    stroke-linecap="round"
+    stroke-linejoin="round"
+  >
+    <Coat run={run} color="#0a3350" width={22}/>
+  </svg>
+}
+
 view PaintedLine(line: Line, trim: Trim) {
   size = (F64(line.height) / F64(line_height)).to_fixed(3)
 

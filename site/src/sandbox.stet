@@ -65,7 +65,7 @@ pub view Sandbox(tool: Tool, picked: Pig?) {
     <g transform="translate({-origin.x} {-origin.y})" pointer-events="none">
       <use href="#sea"/>
       if picked is some(pig) {
-        <use class="chin-line" href="#shallows-{pig.name}"/>
+        <use class="chin-line" href="#shallows-{pig.name}" fill="none"/>
         <Enamel pig={pig} paints={studio.paints}/>
       } else {
         for pig in Pig.all { <Enamel pig={pig} paints={studio.paints}/> }
