@@ -24,7 +24,7 @@ pub view Masthead(text: Str) {
   run = Run(text)
 
   <svg
-    viewBox="10 -20 {run.width} 145"
+    viewBox="0 -20 {run.width} 145"
     role="img"
     aria-label={text}
     fill="none"
@@ -56,9 +56,10 @@ view PaintedLine(line: Line, trim: Trim) {
   </g>
 }
 
+// The slant and the shadow both reach to the right, so every coat starts a little to the left.
 view Coat(run: Run, color: Literal, width: Int, offset: Int = 0) {
   <g
-    transform="translate({offset + 3} {offset}) skewX(-7)"
+    transform="translate({offset - 5} {offset}) skewX(-7)"
     stroke={color}
     color={color}
     stroke-width={width}
