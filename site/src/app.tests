@@ -1,5 +1,6 @@
 import test_tabs { css, open_tab }
 import ./board { Board }
+import ./chart { Chart }
 import ./coasts { Coast }
 import ./drawn { drawn_reach, lettered, stripe_points }
 import ./pigs { Pig }
@@ -98,4 +99,14 @@ test "every board fits a phone" {
 test "nothing that's clicked or typed makes the page panic" {
   set_time_limit(120s)
   drawn.open_still_tab().run_random_steps(80)
+}
+
+test "the sea is drawn for the chosen reef, tide and board" {
+  tab = open_tab("/")
+  tab.type("Tide", "41")
+  tab.click("Islets")
+  tab.click("Tall")
+  chart = Chart(Coast.islets.reef(), 41, :tall)
+  expect tab.attribute(css("#sand"), "d") == chart.sand
+  expect tab.attribute(css("#shallows-piglet"), "d") == chart.shallows[2]
 }

@@ -118,3 +118,11 @@ test "Undo can't erase another tab's reef" {
   second.click("Surprise")
   expect first.is_disabled("Undo") and stripe_path(first, :sow) == stripe_path(second, :sow)
 }
+
+test "the view lines up with a straight stretch on every board" {
+  tab = open_still_tab()
+  for (board, top) in [("Plank", 2000), ("Square", 2000), ("Tall", 3200), ("Shopfront", 2000)] {
+    tab.click(board)
+    expect tab.attribute(css("#sandbox > g"), "transform") == "translate(1200 {top})"
+  }
+}
