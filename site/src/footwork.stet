@@ -8,6 +8,7 @@ import ./trips { Curl, Trip }
 import ./wading { Wader }
 
 const step_length = 300.0
+const shuffle_length = 60.0
 
 // A footprint that's this near to the line between its neighbors doesn't show.
 const unseen_bend = 12.0
@@ -42,8 +43,12 @@ fn outline(trip: Trip) -> List<Spot> {
   steps = (sweep * F64(trip.curl.radius) / step_length).ceil().to_int_clamped(1)
   around =
     List.filled_by(steps + 1, step => on_curl(trip.curl, start + sweep * F64(step) / F64(steps)))
-  way_out + around + way_back.reversed()
+  without_overshoot(way_out) + around + without_overshoot(way_back).reversed()
 }
+
+// A way's first leg is a long one, along the beach. If that ends inside the curl, the pig makes
+// straight for the rim, so that it needn't double back to it.
+fn without_overshoot(way: [Spot]) -> List<Spot> { if way.size == 2 { way[..1] } else { way } }
 
 // The way from the beach, up to its first spot inside the curl.
 fn as_far_as(curl: Curl, way: [Cell]) -> List<Spot> {
@@ -83,7 +88,13 @@ fn ease(edit spots: [Spot], at: Int, wader: Wader, curl: Peg, turn: Peg) {
   middle = Spot { along: (before.along + after.along) / 2, out: (before.out + after.out) / 2 }
   wanted = curl.pushed_out(turn.pushed_out(middle))
   if wanted == spots[at] { return }
-  if wader.can_stride(before, wanted) and wader.can_stride(wanted, after) { spots[at] = wanted }
+  if wader.can_stride(before, wanted) and wader.can_stride(wanted, after) {
+    spots[at] = wanted
+  } else if turn.center.distance_to(middle) < turn.radius - shuffle_length {
+    // From well inside a turn it's too far for one stride, so the footprint shuffles out.
+    nearer = middle.toward(wanted, shuffle_length / max(middle.distance_to(wanted), shuffle_length))
+    if wader.can_stride(before, nearer) and wader.can_stride(nearer, after) { spots[at] = nearer }
+  }
 }
 
 fn Peg.pushed_out(self, spot: Spot) -> Spot {

@@ -3,11 +3,19 @@ import ./reef { Cell, rows }
 import ./wading { Wader }
 
 // A strip of columns that runs out from the shore. It includes both `first` and `last`.
-pub data Lane { first: Int, last: Int }
+pub data Lane { first: Int, last: Int, pen: Pen? = none }
+
+// A block of cells that a route has to go round, from the shore out to `last_row`.
+pub data Pen { first: Int, last: Int, last_row: Int }
+
+fn Pen.has(self, cell: Cell) -> Bool { @first <= cell.column <= @last and cell.row <= @last_row }
 
 pub fn Lane.width(self) -> Int { @last - @first + 1 }
 
-fn Lane.has(self, cell: Cell) -> Bool { @first <= cell.column <= @last and 0 <= cell.row < rows }
+fn Lane.has(self, cell: Cell) -> Bool {
+  if @pen is some(pen) and pen.has(cell) { return false }
+  @first <= cell.column <= @last and 0 <= cell.row < rows
+}
 
 fn Lane.index(self, cell: Cell) -> Int { cell.row * @width() + cell.column - @first }
 

@@ -26,3 +26,10 @@ test "a route stays in its lane" {
   expect routes.reaches(Cell { column: each(0, 16), row: 9 })
   expect not routes.reaches(Cell { column: each(-1, 17), row: 9 })
 }
+
+test "a route goes round a pen" {
+  lane = Lane { first: 0, last: 16, pen: Pen { first: 3, last: 5, last_row: 6 } }
+  routes = Routes(Wader { pig: :piglet, reef: Reef.shaped(_ => 600), tide: 0 }, home, lane)
+  way = routes.way_home(Cell { column: 8, row: 1 })
+  expect way.filter(cell => 3 <= cell.column <= 5).map(cell => cell.row) == [7, 7, 7]
+}

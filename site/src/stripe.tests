@@ -1,4 +1,5 @@
 import ./coasts { Coast }
+import ./rough { molded, rubble }
 import ./wading { Tide, Wader }
 
 fn yearling_stripe() -> Stripe {
@@ -18,6 +19,54 @@ test "a stripe has no gap, and its paint stays off the words" (
     halfway = Point { x: (from.x + to.x) / 2, y: (from.y + to.y) / 2 }
     expect board.room_for_words().is_clear_of(halfway, brush_width(pig))
   }
+}
+
+// The most that a stripe turns at any one point, in degrees. No point may come twice in a row.
+fn sharpest_turn(wader: Wader, board: Board) -> F64 {
+  points = Stripe(Trail(wader), board).points
+  var sharpest = 0.0
+  for index, before in points {
+    (here, after) = (points[(index + 1) % points.size], points[(index + 2) % points.size])
+    expect here != before
+    arriving = F64(here.y - before.y).atan2(F64(here.x - before.x))
+    leaving = F64(after.y - here.y).atan2(F64(after.x - here.x))
+    sharpest = max(sharpest, (leaving - arriving).cos().acos().to_degrees())
+  }
+
+  sharpest
+}
+
+test "a stripe never doubles back on a molded reef" (
+  pig: Pig,
+  board: Board,
+  tide: Tide,
+  seed: u16,
+) {
+  expect sharpest_turn(Wader { pig, reef: molded(seed), tide }, board) < 120.0
+}
+
+test "a stripe never doubles back in rubble" (pig: Pig, board: Board, tide: Tide, seed: u16) {
+  expect sharpest_turn(Wader { pig, reef: rubble(seed, 1 + seed % 4), tide }, board) < 135.0
+}
+
+test "a stripe has no sharp corner on a ready-made reef" {
+  wader = Wader { pig: each(Pig.all), reef: each(Coast.all).reef(), tide: each(0, 19, 26, 45, 60) }
+  expect sharpest_turn(wader, :square) < 90.0
+}
+
+test "a pig that roams past its home swings round, and leaves no spike there" {
+  (pig, seed, tide) = each((Pig.runt, 88, 27), (Pig.piglet, 162, 40), (Pig.runt, 167, 45))
+  expect sharpest_turn(Wader { pig, reef: molded(seed), tide }, :square) < 90.0
+}
+
+test "a way that cuts through a turn is eased out of it" {
+  (seed, tide) = each((44, 44), (53, 53), (592, 43))
+  expect sharpest_turn(Wader { pig: :sow, reef: molded(seed), tide }, :square) < 90.0
+}
+
+test "a pig doesn't overshoot a curl that's beside its home" {
+  (seed, tide) = each((784, 52), (1034, 58))
+  expect sharpest_turn(Wader { pig: :sow, reef: molded(seed), tide }, :square) < 90.0
 }
 
 test "the yearling sets out westward from the beach at the bottom right" {

@@ -1,15 +1,7 @@
-import random
 import ./coasts { Coast }
 import ./reef { Reef }
+import ./rough { molded, rubble }
 import ./wading { Tide }
-
-// Square blocks of any height, which is far rougher than anyone could mold.
-fn rubble(seed: Int, block_size: Int) -> Reef {
-  Reef.shaped(cell => {
-    var rng = random.stream(seed, cell.row / block_size * columns + cell.column / block_size)
-    rng.between(-600, 700)
-  })
-}
 
 fn reach(pig: Pig, coast: Coast, tide: Tide) -> Int {
   Trail(Wader { pig, reef: coast.reef(), tide }).spots.map(spot => spot.out).max() else 0
@@ -18,6 +10,11 @@ fn reach(pig: Pig, coast: Coast, tide: Tide) -> Int {
 test "a proposed walk is never refused" (pig: Pig, tide: Tide, seed: u16) {
   reef = if seed % 5 == 0 { coasts.surprise(seed) } else { rubble(seed, seed % 5) }
   wader = Wader { pig, reef, tide }
+  expect can_walk(wader, propose(wader))
+}
+
+test "a walk on a molded reef is never refused" (pig: Pig, tide: Tide, seed: u16) {
+  wader = Wader { pig, reef: molded(seed), tide }
   expect can_walk(wader, propose(wader))
 }
 
@@ -62,5 +59,21 @@ test "one stretch flows into the next without a kink" {
   last = spots.size - 1
   for (from, to) in [(spots[0], spots[1]), (spots[last - 1], spots[last])] {
     expect (to.out - from.out).abs() * 3 < to.along - from.along
+  }
+}
+
+test "every trip leaves and arrives along the beach, on any reef" (
+  pig: Pig,
+  tide: Tide,
+  seed: u16,
+) {
+  reef = if seed % 2 == 0 { molded(seed) } else { rubble(seed, 1 + seed % 3) }
+  wader = Wader { pig, reef, tide }
+  for trip in trips.plan(wader) {
+    spots = footwork.footprints(wader, trip)
+    last = spots.size - 1
+    for (from, to) in [(spots[0], spots[1]), (spots[last - 1], spots[last])] {
+      expect F64(to.out - from.out).atan2(F64(to.along - from.along)).to_degrees().abs() < 20.0
+    }
   }
 }

@@ -1,6 +1,7 @@
 // Decides where each of a pig's trips goes: how far out it gets, and where it roots around.
+import ./pigs { Pig }
 import ./reef { Cell, cell_size, columns, rows }
-import ./routes { Lane, Routes }
+import ./routes { Lane, Pen, Routes }
 import ./wading { Wader }
 
 // The circle that a pig roots around.
@@ -41,14 +42,22 @@ fn plan_trip(wader: Wader, room: [Int], number: Int, leeway: Int = 0) -> Trip {
   start = Cell { ..from, column: from.column + wader.pig.turning_room() }
   end = Cell { ..to, column: to.column - wader.pig.turning_room() }
   lane = Lane { first: start.column - leeway, last: end.column + leeway }
-  outward = Routes(wader, start, lane)
-  curl = best_curl(outward, room, lane)
+  outward = Routes(wader, start, Lane { ..lane, pen: inside_of_turn(wader.pig, from) })
+  homeward = Routes(wader, end, Lane { ..lane, pen: inside_of_turn(wader.pig, to) })
+  curl = best_curl(outward, homeward, room, lane)
   way_out = outward.way_home(curl.cell).reversed()
-  way_home = Routes(wader, end, lane).way_home(curl.cell)
+  way_home = homeward.way_home(curl.cell)
   Trip { way_out: [from] + way_out, curl, way_home: way_home + [to] }
 }
 
-fn best_curl(routes: Routes, room: [Int], lane: Lane) -> Curl {
+// A pig that roams past its home has to swing round its turn there. If it cut along the beach
+// instead, its stripe would double back in a spike.
+fn inside_of_turn(pig: Pig, home: Cell) -> Pen {
+  room = pig.turning_room()
+  Pen { first: home.column - room + 1, last: home.column + room - 1, last_row: home.row + room }
+}
+
+fn best_curl(outward: Routes, homeward: Routes, room: [Int], lane: Lane) -> Curl {
   middle = (lane.first + lane.last) / 2
 
   // There's always room for the tightest curl on the beach.
@@ -57,7 +66,10 @@ fn best_curl(routes: Routes, room: [Int], lane: Lane) -> Curl {
     for column in lane.first..=lane.last {
       cell = Cell { column, row }
       curl = Curl { cell, radius: room[cell.index()] }
-      if curl.radius < tightest_curl or not routes.reaches(cell) { continue }
+      if curl.radius < tightest_curl or not (outward.reaches(cell) and homeward.reaches(cell)) {
+        continue
+      }
+
       if appeal(curl, lane) > appeal(best, lane) { best = curl }
     }
   }

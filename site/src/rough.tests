@@ -1,0 +1,27 @@
+// Reefs for the tests that are less kind than the ready-made ones.
+import random
+import ./coasts { Coast }
+import ./molding { Stroke, Tool }
+import ./reef { Reef, Spot, columns, sea_width, stretch_length }
+
+// Square blocks of any height, which is far rougher than anyone could mold.
+pub fn rubble(seed: Int, block_size: Int) -> Reef {
+  Reef.shaped(cell => {
+    var rng = random.stream(seed, cell.row / block_size * columns + cell.column / block_size)
+    rng.between(-600, 700)
+  })
+}
+
+// A ready-made reef after a few drags with Heap sand and Dig.
+pub fn molded(seed: Int) -> Reef {
+  var rng = random.new(seed)
+  var reef = Coast.all[rng.below(Coast.all.size)].reef()
+  for _ in 0..rng.between(1, 8) {
+    ends = List.filled_by(2, _ => Spot { along: rng.below(stretch_length), out: rng.below(sea_width) })
+    var stroke = Stroke(if rng.below(2) == 0 { Tool.heap } else { Tool.dig }, reef, ends[0])
+    stroke.move_to(ends[1])
+    reef = stroke.reef
+  }
+
+  reef
+}
