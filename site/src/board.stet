@@ -1,6 +1,7 @@
 // Wraps the stretch of seabed around the island. Stretches run clockwise from the top left, and
 // each corner is one whole stretch that's bent through a quarter turn.
 import json { Json }
+import ./corner { a_corner_never_tears, round_corner }
 import ./reef { Spot, sea_width, stretch_length }
 
 // A point on the board, from its center, with y pointing down.
@@ -29,9 +30,6 @@ pub const frame_width = 220
 // No part of the seabed comes this near to the room for the words.
 pub const clearance = 100
 
-const unit = 10_000
-const diagonal = 7071
-
 pub fn Board.stretches(self) -> Int { 2 * (@across + @down + 2) }
 
 // The rectangle that reaches `margin` past the centers of the four corners.
@@ -52,8 +50,11 @@ pub fn Area.is_clear_of(self, point: Point, gap: Int) -> Bool {
 pub fn Board.place(self, spot: Spot) -> Point {
   claim if spot.out >= 0 { @room_for_words().is_clear_of(result, clearance) }
 
-  stretch = spot.along.floor_div(stretch_length).floor_mod(@stretches())
-  @place_in(stretch, spot.along.floor_mod(stretch_length), spot.out)
+  @place_in(@stretch_of(spot), spot.along.floor_mod(stretch_length), spot.out)
+}
+
+fn Board.stretch_of(self, spot: Spot) -> Int {
+  spot.along.floor_div(stretch_length).floor_mod(@stretches())
 }
 
 fn Board.place_in(self, stretch: Int, along: Int, out: Int) -> Point {
@@ -80,30 +81,44 @@ fn Board.place_in_first_half(self, stretch: Int, along: Int, out: Int) -> Point 
   }
 }
 
-// Each half of a corner is measured from its own end, so that both ends are exact.
-fn round_corner(along: Int, out: Int) -> (Int, Int) {
-  claim if out >= 0 { max(result.0, result.1) >= corner_radius * diagonal / unit }
-
-  from_end = min(along, stretch_length - along)
-  var near = 0, far = corner_radius + out / scale
-  if from_end > 0 {
-    angle = (90.0 * F64(from_end) / F64(stretch_length)).to_radians()
-    radius = corner_radius + (F64(out) * swell(angle)).to_int_clamped(0) / scale
-    near = radius * (angle.sin() * F64(unit)).to_int_clamped(0, diagonal) / unit
-    far = radius * (angle.cos() * F64(unit)).to_int_clamped(diagonal, unit) / unit
-  }
-
-  if from_end == along { (near, far) } else { (far, near) }
+spec fn Point.touches(self, other: Point) -> Bool {
+  (@x - other.x).abs() <= 2 and (@y - other.y).abs() <= 2
 }
 
-// Bending a stretch widens its loops, so the sea swells into the corner to keep them round.
-fn swell(angle: F64) -> F64 { 1.0 + 0.34 * (2.0 * angle).sin().powi(4) }
+proof fn a_stretch_never_tears(board: Board, stretch: Int, along: Int, out: Int) {
+  require 0 <= stretch < board.stretches() and 0 <= along < stretch_length and 0 <= out <= sea_width
+  claim board.place_in(stretch, along, out).touches(board.place_in(stretch, along + 1, out))
 
-// At any distance from shore, each stretch ends exactly where the next begins, all the way round.
-pub proof fn stretches_join(board: Board, stretch: Int, next: Int, out: Int) {
-  require 0 <= stretch < board.stretches()
+  a_corner_never_tears(along, out)
+}
+
+// Carried on to its full length, each stretch would end exactly where the next begins.
+proof fn stretches_join(board: Board, stretch: Int, next: Int, out: Int) {
+  require 0 <= stretch < board.stretches() and 0 <= out <= sea_width
   require next == if stretch == board.stretches() - 1 { 0 } else { stretch + 1 }
   claim board.place_in(stretch, stretch_length, out) == board.place_in(next, 0, out)
+}
+
+// Spots that are a millimeter apart along the shore are drawn together, at any distance from it.
+// That covers each join between stretches, the middle of each corner, and the end of the lap.
+pub proof fn the_border_never_tears(board: Board, here: Spot, next: Spot) {
+  require next.along == here.along + 1 and next.out == here.out and 0 <= here.out <= sea_width
+  claim board.place(here).touches(board.place(next))
+
+  (stretch, along) = (board.stretch_of(here), here.along.floor_mod(stretch_length))
+  a_stretch_never_tears(board, stretch, along, here.out)
+  if along + 1 == stretch_length {
+    prove board.stretch_of(next)
+        == if stretch == board.stretches() - 1 { 0 } else { stretch + 1 } by {
+      cases board
+    }
+
+    stretches_join(board, stretch, board.stretch_of(next), here.out)
+  } else {
+    prove board.stretch_of(next) == stretch
+  }
+
+  prove board.place(next) == board.place_in(stretch, along + 1, here.out)
 }
 
 // Places a line that's given for the first stretch in another one.
