@@ -121,24 +121,72 @@ pub proof fn the_border_never_tears(board: Board, here: Spot, next: Spot) {
   prove board.place(next) == board.place_in(stretch, along + 1, here.out)
 }
 
+pub proof fn goes_round_again(board: Board, spot: Spot, a_lap_on: Spot) {
+  require a_lap_on.along == spot.along + board.stretches() * stretch_length
+  require a_lap_on.out == spot.out and 0 <= spot.out <= sea_width
+  claim board.place(a_lap_on) == board.place(spot)
+
+  prove board.stretch_of(a_lap_on) == board.stretch_of(spot) by { cases board }
+}
+
+// Reads a point on the board back to the seabed, if it's beside one of the four straight sides.
+// Each of those starts at the beginning of a stretch.
+pub spec fn Board.cell_under(self, point: Point) -> (Int, Int)? {
+  (right, bottom) = (@across * 1200, @down * 1200)
+  (along, from_island) = if point.x.abs() < right {
+    (if point.y < 0 { right + point.x } else { right - point.x }, point.y.abs() - bottom)
+  } else if point.y.abs() < bottom {
+    (if point.x > 0 { bottom + point.y } else { bottom - point.y }, point.x.abs() - right)
+  } else {
+    return none
+  }
+
+  (along / 50 % 48, (from_island - 800) / 50)
+}
+
+pub proof fn a_spot_is_drawn_over_its_cell(board: Board, spot: Spot) {
+  require 0 <= spot.out <= sea_width
+  claim if board.cell_under(board.place(spot)) is some((column, row)) {
+    column == spot.cell().column.floor_mod(48) and row == spot.cell().row
+  }
+}
+
 // Places a line that's given for the first stretch in another one.
 pub fn Board.place_line(self, spots: [Spot], stretch: Int) -> List<Point> {
   claim result.size == spots.size
+  claim every at in 0..spots.size { result[at] == @place(spots[at].repeat(stretch)) }
   claim if spots.all(spot => spot.out >= 0) {
     every point in result { @room_for_words().is_clear_of(point, clearance) }
   }
 
-  spots.map(spot => @place(Spot { ..spot, along: spot.along + stretch * stretch_length }))
+  spots.map(spot => @place(spot.repeat(stretch)))
 }
 
-// Repeats a line in every stretch, as one ring around the island.
-pub fn Board.ring(self, spots: [Spot]) -> List<Point> {
+// Repeats a line in every stretch, as one ring around the island that begins in stretch `first`.
+pub fn Board.ring(self, spots: [Spot], first: Int = 0) -> List<Point> {
+  claim result.size == @stretches() * spots.size
+  claim every index in 0..result.size {
+    result[index] == @place(spots[index % spots.size].repeat(first + index / spots.size))
+  }
+
   claim if spots.all(spot => spot.out >= 0) {
     every point in result { @room_for_words().is_clear_of(point, clearance) }
   }
 
   var points = List<Point>()
-  for stretch in 0..@stretches() { points.append(@place_line(spots, stretch)) }
+  for stretch in 0..@stretches() {
+    invariant points.size == stretch * spots.size
+    invariant every index in 0..points.size {
+      points[index] == @place(spots[index % spots.size].repeat(first + index / spots.size))
+    }
+
+    prove every index in points.size..points.size + spots.size {
+      index / spots.size == stretch and index % spots.size == index - points.size
+    }
+
+    points.append(@place_line(spots, first + stretch))
+  }
+
   points
 }
 

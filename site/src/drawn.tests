@@ -1,6 +1,8 @@
 // Reads the drawing back from the page, for the page tests.
+import json
 import test_tabs { BrowserTab, css, open_blank_tab }
 import ./board { Point }
+import ./design { Design }
 import ./pigs { Pig }
 
 // With reduced motion, the page opens with the border finished and the pigs at rest.
@@ -8,6 +10,14 @@ pub fn open_still_tab() -> BrowserTab {
   tab = open_blank_tab()
   tab.set_reduced_motion(true)
   tab.visit("/")
+  tab
+}
+
+pub fn open_finished(design: Design) -> BrowserTab {
+  tab = open_blank_tab()
+  tab.store(:local, "design", json.encode(design))
+  tab.visit("/")
+  tab.click("Finish painting")
   tab
 }
 

@@ -48,7 +48,9 @@ fn outline(trip: Trip) -> List<Spot> {
 
 // A way's first leg is a long one, along the beach. If that ends inside the curl, the pig makes
 // straight for the rim, so that it needn't double back to it.
-fn without_overshoot(way: [Spot]) -> List<Spot> { if way.size == 2 { way[..1] } else { way } }
+fn without_overshoot(way: [Spot]) -> List<Spot> {
+  if way.size == 2 { way[..1] } else { way }
+}
 
 // The way from the beach, up to its first spot inside the curl.
 fn as_far_as(curl: Curl, way: [Cell]) -> List<Spot> {

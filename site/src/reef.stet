@@ -23,6 +23,11 @@ pub fn Spot.cell(self) -> Cell {
   Cell { column: @along.floor_div(cell_size), row: @out.floor_div(cell_size) }
 }
 
+// The same spot, that many stretches farther along the shore.
+pub fn Spot.repeat(self, stretches: Int) -> Spot {
+  Spot { ..self, along: @along + stretches * stretch_length }
+}
+
 pub fn Spot.shifted(self, along: F64, out: F64) -> Spot {
   Spot { along: @along + along.round().to_int_clamped(), out: @out + out.round().to_int_clamped() }
 }

@@ -17,7 +17,8 @@ pub fn molded(seed: Int) -> Reef {
   var rng = random.new(seed)
   var reef = Coast.all[rng.below(Coast.all.size)].reef()
   for _ in 0..rng.between(1, 8) {
-    ends = List.filled_by(2, _ => Spot { along: rng.below(stretch_length), out: rng.below(sea_width) })
+    ends =
+      List.filled_by(2, _ => Spot { along: rng.below(stretch_length), out: rng.below(sea_width) })
     var stroke = Stroke(if rng.below(2) == 0 { Tool.heap } else { Tool.dig }, reef, ends[0])
     stroke.move_to(ends[1])
     reef = stroke.reef

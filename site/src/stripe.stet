@@ -1,8 +1,9 @@
 // The enamel that one pig leaves all the way round the board, and where the pig is along it.
-import ./board { Board, Point, clearance }
+import ./board { Board, Point, a_spot_is_drawn_over_its_cell, clearance, goes_round_again }
 import ./pigs { Pig }
-import ./reef { Spot, stretch_length }
+import ./reef { Cell }
 import ./trail { Trail }
+import ./wading { Wader, is_between, is_within_depth }
 
 pub table brush_width(pig: Pig) -> Int {
   :sow      => 84
@@ -24,16 +25,37 @@ pub type Stripe {
 pub data Pose { x: F64, y: F64, heading: F64, to_go: F64, painted: F64? }
 
 pub fn Stripe.new(trail: Trail, board: Board) -> Stripe {
+  claim result.pig == trail.wader.pig
+
+  // Each line of the stripe is the trail's next stride, and so is the one that closes the ring.
+  claim result.points.size == board.stretches() * (trail.spots.size - 1)
+  claim every index in 0..result.points.size { draws_stride(trail, board, result.points, index) }
+
+  // Beside a straight side, no point is drawn over water that's above the pig's chin.
+  claim every point in result.points { is_over_shallows(trail.wader, board, point) }
   claim every point in result.points { board.room_for_words().is_clear_of(point, clearance) }
 
   pig = trail.wader.pig
-  offset = first_stretch(pig, board) * stretch_length
+  points = lap(trail, board)
+  prove every index in 0..points.size { draws_stride(trail, board, points, index) } by {
+    strides_follow_on(trail, board, points, index)
+  }
 
-  // A trail's last footprint is the first of the next stretch.
-  spots = trail.spots[..trail.spots.size - 1]
-  points = board.ring(spots.map(spot => Spot { ..spot, along: spot.along + offset }))
+  prove every index in 0..points.size { is_over_shallows(trail.wader, board, points[index]) } by {
+    stays_over_shallows(trail, board, points, index)
+  }
+
   distances = distances_around(points)
   Stripe { pig, points, distance_to_rest: distances[trail.tip_index()], distances }
+}
+
+fn lap(trail: Trail, board: Board) -> List<Point> {
+  claim result.size == board.stretches() * (trail.spots.size - 1)
+  claim every index in 0..result.size { is_footprint(trail, board, result[index], index) }
+  claim every point in result { board.room_for_words().is_clear_of(point, clearance) }
+
+  // A trail's last footprint is the first of the next stretch.
+  board.ring(trail.spots[..trail.spots.size - 1], first: first_stretch(trail.wader.pig, board))
 }
 
 // The family spreads out around the island.
@@ -73,4 +95,62 @@ pub fn Stripe.pose(self, progress: F64) -> Pose {
     to_go: lap + @distance_to_rest - walked,
     painted: if walked < lap { walked } else { none },
   }
+}
+
+// The rest of this file defines what `Stripe.new` claims, and proves it.
+
+// Which stretch a stripe's point is in, and which of the trail's footprints it stands for.
+spec fn position(trail: Trail, board: Board, index: Int) -> (Int, Int) {
+  strides = trail.spots.size - 1
+  (first_stretch(trail.wader.pig, board) + index / strides, index % strides)
+}
+
+spec fn is_footprint(trail: Trail, board: Board, point: Point, index: Int) -> Bool {
+  (stretch, at) = position(trail, board, index)
+  trail.spots[at].repeat(stretch) returns _
+    and point == board.place(trail.spots[at].repeat(stretch))
+}
+
+spec fn draws_stride(trail: Trail, board: Board, points: [Point], index: Int) -> Bool {
+  (stretch, at) = position(trail, board, index)
+  points[index] == board.place(trail.spots[at].repeat(stretch))
+    and points[(index + 1) % points.size] == board.place(trail.spots[at + 1].repeat(stretch))
+}
+
+proof fn strides_follow_on(trail: Trail, board: Board, points: [Point], index: Int) {
+  require points.size == board.stretches() * (trail.spots.size - 1) and 0 <= index < points.size
+  require is_footprint(trail, board, points[index], index)
+  require is_footprint(trail, board, points[(index + 1) % points.size], (index + 1) % points.size)
+  claim draws_stride(trail, board, points, index)
+
+  (stretch, at) = position(trail, board, index)
+  next = position(trail, board, (index + 1) % points.size)
+  if index + 1 == points.size {
+    prove at + 2 == trail.spots.size and next == (stretch + 1 - board.stretches(), 0)
+    goes_round_again(board, trail.spots[0].repeat(next.0), trail.spots[at + 1].repeat(stretch))
+  } else if at + 2 == trail.spots.size {
+    prove next == (stretch + 1, 0)
+  } else {
+    prove next == (stretch, at + 1)
+  }
+}
+
+spec fn is_over_shallows(wader: Wader, board: Board, point: Point) -> Bool {
+  every cell: Cell {
+    if board.cell_under(point) == some((cell.column, cell.row)) {
+      wader.tide * 10 - wader.reef.height(cell) <= wader.pig.chin
+    }
+  }
+}
+
+proof fn stays_over_shallows(trail: Trail, board: Board, points: [Point], index: Int) {
+  require 0 <= index < points.size and is_footprint(trail, board, points[index], index)
+  claim is_over_shallows(trail.wader, board, points[index])
+
+  (stretch, at) = position(trail, board, index)
+  (spot, drawn) = (trail.spots[at], trail.spots[at].repeat(stretch))
+  prove is_between(spot, trail.spots[at], trail.spots[at + 1])
+  prove is_within_depth(trail.wader, spot)
+  prove drawn.cell().column.floor_mod(48) == spot.cell().column.floor_mod(48)
+  a_spot_is_drawn_over_its_cell(board, drawn)
 }

@@ -1,0 +1,82 @@
+import test_tabs
+import ./coasts { Coast }
+import ./design { Design }
+import ./drawn { open_finished, stripe_points }
+import ./reef { Spot }
+import ./rough { molded, rubble }
+
+with test_tabs
+
+// Undoes the wrapping, by geometry alone. `side` counts clockwise from the top, and each odd one is
+// a corner.
+fn seabed_under(board: Board, x: F64, y: F64) -> (Int, Spot) {
+  var across = x, up = -y
+  var half_length = F64(board.across * 1200), to_side = F64(board.down * 1200)
+  for side in 0..8 by 2 {
+    (past_end, outward) = (across - half_length, up - to_side)
+    if outward > 0.0 and past_end >= 0.0 {
+      angle = past_end.atan2(outward)
+      out = (past_end.hypot(outward) - 800.0) / (1.0 + 0.34 * (2.0 * angle).sin().powi(4))
+      return (side + 1, in_centimeters(angle.to_degrees() / 90.0 * 2400.0, out))
+    }
+
+    if outward > 0.0 and across >= -half_length {
+      return (side, in_centimeters(across + half_length, outward - 800.0))
+    }
+
+    // Turns the board so that the next side is on top.
+    (across, up, half_length, to_side) = (-up, across, to_side, half_length)
+  }
+
+  panic("it's in the middle of the island")
+}
+
+fn in_centimeters(along: F64, out: F64) -> Spot {
+  Spot { along: 0, out: 0 }.shifted(along * 10.0, out * 10.0)
+}
+
+// Points are drawn to a whole unit, which round a corner can move them by this many millimeters.
+const rounding = 40.0
+
+test "all round every board, no stripe is drawn in water that's over its pig's chin" {
+  board = each(Board.all)
+  (reef, tide) = each((Coast.islets.reef(), 12), (molded(88), 27), (rubble(5, 2), 40))
+  tab = open_finished(Design { ..Design.example(), board, reef, tide })
+  for (pig, chin) in [(Pig.sow, 75), (Pig.yearling, 52), (Pig.piglet, 32), (Pig.runt, 20)] {
+    points = stripe_points(tab, pig)
+    var sides = Set<Int>()
+    for index, from in points {
+      to = points[(index + 1) % points.size]
+      for (x, y) in [(2 * from.x, 2 * from.y), (from.x + to.x, from.y + to.y)] {
+        (side, spot) = seabed_under(board, F64(x) / 2.0, F64(y) / 2.0)
+        sides.add(side)
+        slack = if side % 2 == 1 { rounding } else { 0.0 }
+        expect any along in [-slack, slack] {
+          any out in [-slack, slack] {
+            tide * 10 - reef.height(spot.shifted(along, out).cell()) <= chin * 10
+          }
+        }
+      }
+    }
+
+    expect sides.size == 8
+  }
+}
+
+test "each stripe is a closed line that makes one lap, and the same trail in every stretch" {
+  board = each(Board.all)
+  tab = open_finished(Design { ..Design.example(), board, reef: molded(162), tide: 40 })
+  for pig in Pig.all {
+    expect drawn.stripe_path(tab, pig).ends_with("Z")
+    spots = stripe_points(tab, pig).map(point => seabed_under(board, F64(point.x), F64(point.y)).1)
+    per_stretch = spots.size / board.stretches()
+    var walked = 0
+    for index, spot in spots {
+      expect spot.distance_to_repeat(spots[(index + per_stretch) % spots.size]) < 2.0 * rounding
+      next = spots[(index + 1) % spots.size]
+      walked += (next.along - spot.along + 12_000).floor_mod(24_000) - 12_000
+    }
+
+    expect walked == 24_000 * (2 * board.across + 2 * board.down + 4)
+  }
+}
