@@ -1,8 +1,9 @@
 // Wraps the stretch of seabed around the island. Stretches run clockwise from the top left, and
 // each corner is one whole stretch that's bent through a quarter turn.
 import json { Json }
-import ./corner { a_corner_never_tears, round_corner }
+import ./corner { a_corner_never_tears, a_corner_stands_out, round_corner }
 import ./reef { Spot, sea_width, stretch_length }
+import ./wading { longest_stride }
 
 // A point on the board, from its center, with y pointing down.
 pub data Point { x: Int, y: Int }
@@ -29,6 +30,9 @@ pub const frame_width = 220
 
 // No part of the seabed comes this near to the room for the words.
 pub const clearance = 100
+
+// A straight line that's drawn for one stride cuts a corner a little, but keeps this far from it.
+pub const line_clearance = 90
 
 pub fn Board.stretches(self) -> Int { 2 * (@across + @down + 2) }
 
@@ -127,6 +131,31 @@ pub proof fn goes_round_again(board: Board, spot: Spot, a_lap_on: Spot) {
   claim board.place(a_lap_on) == board.place(spot)
 
   prove board.stretch_of(a_lap_on) == board.stretch_of(spot) by { cases board }
+}
+
+// Both ends are beyond the same side of the area, so all of the line between them is too.
+pub spec fn Area.is_clear_of_line(self, from: Point, to: Point, gap: Int) -> Bool {
+  min(from.x, to.x) >= @half_width + gap
+    or max(from.x, to.x) <= -@half_width - gap
+    or min(from.y, to.y) >= @half_height + gap
+    or max(from.y, to.y) <= -@half_height - gap
+}
+
+pub proof fn a_stride_keeps_clear(board: Board, from: Spot, to: Spot) {
+  require 0 <= from.out <= sea_width and 0 <= to.out <= sea_width
+  require 0 <= to.along - from.along <= longest_stride
+  claim board.room_for_words().is_clear_of_line(board.place(from), board.place(to), line_clearance)
+
+  (stretch, next) = (board.stretch_of(from), board.stretch_of(to))
+  (start, end) = (from.along.floor_mod(stretch_length), to.along.floor_mod(stretch_length))
+  a_corner_stands_out(start, from.out)
+  a_corner_stands_out(end, to.out)
+  if start <= end {
+    prove next == stretch and end - start <= longest_stride
+  } else {
+    prove start >= stretch_length - longest_stride and end <= longest_stride
+    prove next == if stretch == board.stretches() - 1 { 0 } else { stretch + 1 } by { cases board }
+  }
 }
 
 // Reads a point on the board back to the seabed, if it's beside one of the four straight sides.

@@ -1,6 +1,7 @@
 // Bends one stretch of seabed through a quarter turn.
 import ./board { corner_radius, scale }
 import ./reef { sea_width, stretch_length }
+import ./wading { longest_stride }
 
 const unit = 10_000
 const diagonal = 7071
@@ -53,6 +54,17 @@ fn bend_at(from_end: Int) -> Bend {
     cosine: blend(from.cosine, to.cosine, past),
     swell: blend(from.swell, to.swell, past),
   }
+}
+
+// Until a stride past its middle, a corner is still well beyond the side that it's turning from.
+// From a stride before, it's well beyond the side that it's turning to.
+pub proof fn a_corner_stands_out(along: Int, out: Int) {
+  require 0 <= along <= stretch_length and 0 <= out <= sea_width
+  claim if along <= stretch_length / 2 + longest_stride { round_corner(along, out).1 >= 540 }
+  claim if along >= stretch_length / 2 - longest_stride { round_corner(along, out).0 >= 540 }
+
+  from_end = min(along, stretch_length - along)
+  prove if from_end >= stretch_length / 2 - longest_stride { bend_at(from_end).sine >= 6800 }
 }
 
 // The rest of this file proves that a millimeter along the shore is never far on the board.

@@ -21,6 +21,11 @@ pub fn open_finished(design: Design) -> BrowserTab {
   tab
 }
 
+pub fn saved_file(tab: BrowserTab) -> Text {
+  tab.click("Save as SVG")
+  tab.downloads().last()?.text() else panic("nothing was saved")
+}
+
 pub fn stripe_path(tab: BrowserTab, pig: Pig) -> Text {
   tab.attribute(css("#stripe-{pig.name}"), "d") else panic("there's no stripe")
 }

@@ -1,12 +1,13 @@
 // The sign itself. It's saved just as it's drawn, so nothing in it may rely on a style sheet.
 import ./board { Area, Board, closed_path, frame_width, sea_radius }
 import ./chart { Chart }
+import ./enamel { Coat }
 import ./lettering { Line }
 import ./letters { Letters }
 import ./paints { Paints, trim }
 import ./pigs { Pig }
 import ./portrait { Portrait }
-import ./stripe { Pose, Stripe, brush_width }
+import ./stripe { Pose, Stripe }
 
 pub view Sign(
   board: Board,
@@ -74,26 +75,20 @@ view Panel(area: Area, radius: Int, fill: Literal) {
   />
 }
 
-// A shadow below and a highlight above make the stripe look like a bead of wet paint.
 pub view Enamel(pig: Pig, paints: Paints) {
-  width = brush_width(pig)
+  <StripeCoat pig={pig} coat={enamel.shadow(pig)} color={trim(paints).ink} opacity={0.55}/>
+  <StripeCoat pig={pig} coat={enamel.color(pig)} color={paints.enamel(pig)}/>
+  <StripeCoat pig={pig} coat={enamel.gleam(pig)} color="#fff" opacity={0.6}/>
+}
 
+view StripeCoat(pig: Pig, coat: Coat, color: Literal, opacity: F64? = none) {
   <use
     href="#stripe-{pig.name}"
-    x="8"
-    y="14"
-    stroke={trim(paints).ink}
-    stroke-width={width + 14}
-    stroke-opacity="0.55"
-  />
-  <use href="#stripe-{pig.name}" stroke={paints.enamel(pig)} stroke-width={width}/>
-  <use
-    href="#stripe-{pig.name}"
-    x={-width / 7}
-    y={-width / 5}
-    stroke="#fff"
-    stroke-width={width / 5}
-    stroke-opacity="0.6"
+    x={coat.x}
+    y={coat.y}
+    stroke={color}
+    stroke-width={coat.width}
+    stroke-opacity={opacity}
   />
 }
 

@@ -1,8 +1,9 @@
 import test_tabs
 import ./coasts { Coast }
 import ./design { Design }
-import ./drawn { open_finished, stripe_points }
-import ./reef { Spot }
+import ./drawn { open_finished, saved_file, stripe_points }
+import ./ink
+import ./reef { Reef, Spot }
 import ./rough { molded, rubble }
 
 with test_tabs
@@ -78,5 +79,25 @@ test "each stripe is a closed line that makes one lap, and the same trail in eve
     }
 
     expect walked == 24_000 * (2 * board.across + 2 * board.down + 4)
+  }
+}
+
+test "no enamel, shadow or resting pig is painted in the room for the words" {
+  set_time_limit(120s)
+
+  // With the sea dug out, the pigs all crowd by the shore.
+  (reef, tide) = each((Coast.sandbar.reef(), 19), (Reef.shaped(_ => -5000), 60))
+  tab = open_finished(Design { ..Design.example(), reef, tide })
+  for board in Board.all {
+    tab.click(board.label)
+    strokes = ink.strokes_in(saved_file(tab))
+    for pig in Pig.all {
+      coats = strokes.filter(stroke => stroke.groups.has("enamel-{pig.name}"))
+      portrait = strokes.filter(stroke => stroke.groups.has("pig-{pig.name}"))
+      expect coats.size == 3 and not portrait.is_empty()
+      for stroke in coats + portrait {
+        expect not stroke.pieces.any(piece => piece.overlaps(board.room_for_words()))
+      }
+    }
   }
 }

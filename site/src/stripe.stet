@@ -1,16 +1,9 @@
 // The enamel that one pig leaves all the way round the board, and where the pig is along it.
-import ./board { Board, Point, a_spot_is_drawn_over_its_cell, clearance, goes_round_again }
+import ./board { Board, Point, a_spot_is_drawn_over_its_cell, a_stride_keeps_clear, clearance, goes_round_again, line_clearance }
 import ./pigs { Pig }
 import ./reef { Cell }
 import ./trail { Trail }
 import ./wading { Wader, is_between, is_within_depth }
-
-pub table brush_width(pig: Pig) -> Int {
-  :sow      => 84
-  :yearling => 62
-  :piglet   => 48
-  :runt     => 36
-}
 
 pub type Stripe {
   pub readonly pig: Pig,
@@ -33,7 +26,10 @@ pub fn Stripe.new(trail: Trail, board: Board) -> Stripe {
 
   // Beside a straight side, no point is drawn over water that's above the pig's chin.
   claim every point in result.points { is_over_shallows(trail.wader, board, point) }
+
+  // Neither its points nor the lines between them come near the words.
   claim every point in result.points { board.room_for_words().is_clear_of(point, clearance) }
+  claim every index in 0..result.points.size { clears_the_words(board, result.points, index) }
 
   pig = trail.wader.pig
   points = lap(trail, board)
@@ -43,6 +39,9 @@ pub fn Stripe.new(trail: Trail, board: Board) -> Stripe {
 
   prove every index in 0..points.size { is_over_shallows(trail.wader, board, points[index]) } by {
     stays_over_shallows(trail, board, points, index)
+  }
+  prove every index in 0..points.size { clears_the_words(board, points, index) } by {
+    stays_clear(trail, board, points, index)
   }
 
   distances = distances_around(points)
@@ -153,4 +152,24 @@ proof fn stays_over_shallows(trail: Trail, board: Board, points: [Point], index:
   prove is_within_depth(trail.wader, spot)
   prove drawn.cell().column.floor_mod(48) == spot.cell().column.floor_mod(48)
   a_spot_is_drawn_over_its_cell(board, drawn)
+}
+
+spec fn clears_the_words(board: Board, points: [Point], index: Int) -> Bool {
+  (from, to) = (points[index], points[(index + 1) % points.size])
+  board.room_for_words().is_clear_of_line(from, to, line_clearance)
+}
+
+proof fn stays_clear(trail: Trail, board: Board, points: [Point], index: Int) {
+  require 0 <= index < points.size and draws_stride(trail, board, points, index)
+  claim clears_the_words(board, points, index)
+
+  (stretch, at) = position(trail, board, index)
+  (from, to) = (trail.spots[at], trail.spots[at + 1])
+  prove is_between(from, from, to) and is_between(to, from, to)
+  prove is_within_depth(trail.wader, from) and is_within_depth(trail.wader, to)
+  if from.along <= to.along {
+    a_stride_keeps_clear(board, from.repeat(stretch), to.repeat(stretch))
+  } else {
+    a_stride_keeps_clear(board, to.repeat(stretch), from.repeat(stretch))
+  }
 }

@@ -1,4 +1,5 @@
 import ./coasts { Coast }
+import ./enamel { brush_width }
 import ./rough { molded, rubble }
 import ./wading { Tide, Wader }
 

@@ -4,7 +4,7 @@ import ./footwork
 import ./pigs { Pig }
 import ./reef { Cell, Spot, columns, stretch_length }
 import ./trips
-import ./wading { Wader, is_between, is_within_depth }
+import ./wading { Wader, is_between, is_within_depth, longest_stride }
 
 pub type Trail { pub readonly wader: Wader, pub readonly spots: List<Spot> }
   claim @spots.size >= 2
@@ -13,6 +13,10 @@ pub type Trail { pub readonly wader: Wader, pub readonly spots: List<Spot> }
     every spot: Spot {
       if is_between(spot, @spots[at - 1], @spots[at]) { is_within_depth(@wader, spot) }
     }
+  }
+  claim every at in 1..@spots.size {
+    (@spots[at].along - @spots[at - 1].along).abs() <= longest_stride
+      and (@spots[at].out - @spots[at - 1].out).abs() <= longest_stride
   }
   // It sets out from its home, and ends exactly where the next stretch's trail begins.
   claim @spots[0] == @wader.pig.home(0).center()
