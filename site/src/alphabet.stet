@@ -79,6 +79,6 @@ pub table accent(mark: Char) -> Literal? {
   '\u{308}' => "M-23 -48V-43M23 -48V-43"
   '\u{30a}' => "M0 -58C-22 -58 -22 -27 0 -27C22 -27 22 -58 0 -58"
   '\u{30c}' => "M-25 -57L0 -40L25 -57"
-  '\u{327}' => "M10 173Q27 200 -3 200"
+  '\u{327}' => "M10 173Q27 195 -3 195"
   else      => none
 }

@@ -22,8 +22,9 @@ pub fn open_finished(design: Design) -> BrowserTab {
 }
 
 pub fn saved_file(tab: BrowserTab) -> Text {
+  earlier = tab.downloads().size
   tab.click("Save as SVG")
-  tab.downloads().last()?.text() else panic("nothing was saved")
+  tab.downloads().get(earlier)?.text() else panic("nothing was saved")
 }
 
 pub fn stripe_path(tab: BrowserTab, pig: Pig) -> Text {

@@ -7,7 +7,7 @@ import ./board { Area }
 // These are in the alphabet's units. A line has room for accents, the brush and the shadow.
 pub const line_height = 176
 pub const headroom = 42
-pub const side_margin = 30
+pub const side_margin = 36
 const letter_gap = 38
 
 // More than this would be too small to read. A field counts in units of up to three bytes.
@@ -32,8 +32,13 @@ pub spec fn is_inside(line: Line, room: Area) -> Bool {
     and line.run.width * line.height <= 2 * room.half_width * line_height
 }
 
+pub spec fn are_apart(lines: [Line]) -> Bool {
+  every at in 1..lines.size { lines[at - 1].top + lines[at - 1].height <= lines[at].top }
+}
+
 pub fn Words.set_in(self, room: Area) -> List<Line> {
   claim every line in result { is_inside(line, room) }
+  claim are_apart(result)
 
   (above, below) = (small_lines(@above, room), small_lines(@below, room))
   left_over = 2 * room.half_height - (above + below).sum(line => line.height)
@@ -80,9 +85,12 @@ fn balanced(words: [Text], count: Int) -> List<Run> {
 
 fn stacked(lines: [Line], room: Area) -> List<Line> {
   claim every line in result { is_inside(line, room) }
+  claim are_apart(result)
 
   var placed = List<Line>(), top = max(-lines.sum(line => line.height) / 2, -room.half_height)
   for line in lines {
+    invariant every earlier in placed { earlier.top + earlier.height <= top }
+
     height = min(line.height, min(room.half_height - top, tallest_fit(line.run.width, room)))
     if height <= 0 { continue }
     placed.push(Line { ..line, top, height })

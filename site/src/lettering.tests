@@ -8,16 +8,16 @@ fn texts(words: Words, board: Board) -> List<Text> {
 
 test "letters are spaced by their widths" {
   run = Run("hi")
-  expect (run.marks else []).map(mark => mark.x) == [30, 126] and run.width == 156
+  expect (run.marks else []).map(mark => mark.x) == [36, 132] and run.width == 168
 }
 
 test "Tongan is lettered by hand, with each accent over its letter" {
   expect Run("Nukuʻalofa").marks is not none
-  expect (Run("ā").marks else []).map(mark => (mark.x, mark.is_accent)) == [(30, false), (63, true)]
+  expect (Run("ā").marks else []).map(mark => (mark.x, mark.is_accent)) == [(36, false), (69, true)]
 }
 
 test "another script falls back on a font" {
-  expect Run("豚 Bar") == Run { text: "豚 Bar", marks: none, width: 480 }
+  expect Run("豚 Bar") == Run { text: "豚 Bar", marks: none, width: 492 }
 }
 
 test "a name breaks to suit the board" {

@@ -1,0 +1,64 @@
+import test_tabs { css }
+import unicode
+import ./board { Board }
+import ./design { Design }
+import ./drawn { open_finished, saved_file }
+import ./ink
+import ./lettering { Words }
+import ./paints { trim }
+
+// This measures the paint as if there were no clip, which would hide whatever spilled.
+fn expect_letters_fill_their_boxes(svg: Str, lines: [Line]) {
+  strokes = ink.strokes_in(svg)
+  for line in lines {
+    text = line.run.text
+    painted = strokes.filter(stroke => stroke.groups == ["words", text])
+    coats = if line.is_name { 5 } else { 1 }
+    expect painted.size == coats * unicode.nfd(unicode.upper(text)).char_count()
+
+    pieces = painted.flat_map(stroke => stroke.pieces)
+    half_width = F64(line.run.width * line.height) / F64(2 * line_height)
+    margins = [
+      pieces.map(piece => piece.left + half_width),
+      pieces.map(piece => half_width - piece.right),
+      pieces.map(piece => piece.top - F64(line.top)),
+      pieces.map(piece => F64(line.top + line.height) - piece.bottom),
+    ].map(gaps => gaps.min() else panic("a line has no paint"))
+
+    // A period at the end of a line leaves the widest margin, at over a quarter of its height.
+    for margin in margins { expect 0.0 <= margin < F64(line.height) / 3.0 }
+  }
+}
+
+fn characters_where(is_known: fn(Char) -> Bool) -> List<Char> {
+  List.filled_by(0x3000, code => Char(code + 0x21)).filter(letter => is_known(letter))
+}
+
+test "every letter and accent is painted inside its line's box, at either end of it" {
+  letters = characters_where(letter => alphabet.glyph(letter) is not none)
+  accents = characters_where(mark => alphabet.accent(mark) is not none)
+
+  // I is the narrowest letter, so an accent sticks out farthest from it.
+  ends = letters.map(letter => "{letter}") + accents.map(mark => "I{mark}")
+  room = each(Board.all).room_for_words()
+  middle = "M".repeat(each(1, 37))
+  for end in ends {
+    words = Words { above: "{end}{middle}H{end}", name: "{end}{middle}{end}", below: "" }
+    lines = words.set_in(room)
+    expect lines.size == 2
+    svg = Letters.html(lines, room, trim(:lagoon))
+    expect_letters_fill_their_boxes(svg.text(), lines)
+  }
+}
+
+test "on the sign, the words are painted inside their boxes, and the clip is the whole room"
+    with test_tabs {
+  board = each(Board.all)
+  design = Design { ..Design.example(), board }
+  tab = open_finished(design)
+  expect_letters_fill_their_boxes(saved_file(tab), design.words.set_in(board.room_for_words()))
+  (x, y) = (board.across * 1200 + 450, board.down * 1200 + 450)
+  for (name, value) in [("x", -x), ("y", -y), ("width", 2 * x), ("height", 2 * y)] {
+    expect tab.attribute(css("#room rect"), name) == "{value}"
+  }
+}
