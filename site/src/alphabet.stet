@@ -82,3 +82,5 @@ pub table accent(mark: Char) -> Literal? {
   '\u{327}' => "M10 173Q27 195 -3 195"
   else      => none
 }
+
+pub fn hangs_below(mark: Char) -> Bool { mark == '\u{327}' }

@@ -113,14 +113,22 @@ pub fn words_of(text: Str) -> List<Text> {
 
 pub fn Run.new(text: Str) -> Run {
   var marks = List<Mark>(), x = side_margin, middle = side_margin
+  var accents = List<Char>()
   for letter in unicode.nfd(unicode.upper(text)).chars {
     if alphabet.accent(letter) is some(strokes) {
+      // The brush can't stack two accents on the same side of a letter.
+      if accents.any(other => alphabet.hangs_below(other) == alphabet.hangs_below(letter)) {
+        return Run.in_a_font(text)
+      }
+
+      accents.push(letter)
       marks.push(Mark { x: middle, strokes, is_accent: true })
       continue
     }
 
     glyph = alphabet.glyph(letter) else return Run.in_a_font(text)
     marks.push(Mark { x, strokes: glyph.strokes })
+    accents.clear()
     middle = x + glyph.width / 2
     x += glyph.width + letter_gap
   }

@@ -40,3 +40,39 @@ test "no word is lost" (board: Board, words: Words) {
   written = words_of("{words.above} {words.name} {words.below}")
   expect texts(words, board).join(" ") == written.join(" ")
 }
+
+const readme: [u8] = embed "../../README.md"
+
+fn listed(heading: Str) -> List<Text> {
+  rest = readme.utf8_lossy()
+    .lines()
+    .filter_map(line => line.strip_prefix("    {heading}:").map(list => words_of(list)))
+  rest.first() else panic("README.md has no such list")
+}
+
+test "the brush knows just the characters that README.md lists" {
+  var letters = List<Text>(), accents = List<Text>()
+  for code in 0x21..=0x10ffff {
+    character = Char.of(code) else continue
+    if alphabet.glyph(character) is not none { letters.push("{character}") }
+    if alphabet.accent(character) is not none { accents.push("{character}") }
+  }
+
+  expect letters == (listed("Letters") + listed("Punctuation")).sorted()
+  expect accents == listed("Accents").map(letter => "{unicode.nfd(letter)[1..]}").sorted()
+}
+
+test "what README.md lists is painted by hand, in either case, and the rest is set in a font" {
+  for known in listed("Letters") + listed("Accents") + listed("Punctuation") {
+    expect Run("{known} {unicode.lower(known)}").marks is not none
+  }
+
+  for unknown in listed("In a font") {
+    expect Run("Bar {unknown}").marks is none and Run(unicode.lower(unknown)).marks is none
+  }
+}
+
+test "two accents aren't painted on top of each other" {
+  expect Run(each("Huế", "ǖ", "é\u{327}\u{300}", "ç\u{327}")).marks is none
+  expect Run("ḉéé").marks is not none
+}
