@@ -1,0 +1,116 @@
+#!/usr/bin/env python3
+"""Saves signs from the built site, opens each file alone, and compares its pixels with the screen's.
+
+This is a script because a page test can't read the screen's pixels.
+"""
+import functools
+import http.server
+import os
+import pathlib
+import signal
+import sys
+import tempfile
+import threading
+import time
+
+sys.dont_write_bytecode = True
+from support import chromium
+
+# These take in every board and set of paints, each layout of the page, and a line in a font.
+CASES = [
+    ((1280, 800), "light", "Salty Snout", ["Shopfront", "Lagoon"]),
+    ((1920, 1080), "dark", 'Pā & "Sons"', ["Plank", "Barkcloth", "Spit"]),
+    ((1000, 900), "light", "Øl; 100% fine <fish>", ["Square", "Gold leaf", "Islets"]),
+    ((390, 900), "dark", "(Æ) שלום 12!", ["Tall", "Ice cream", "Slope"]),
+]
+
+MAKE_SIGN = """async (name, labels) => {
+  const nextFrame = () => new Promise(requestAnimationFrame)
+  while (!document.querySelector("#sign")) await nextFrame()
+  const field = document.querySelectorAll(".words input")[1]
+  field.value = name
+  field.dispatchEvent(new Event("input", { bubbles: true }))
+  for (const label of labels) {
+    await nextFrame()
+    const buttons = [...document.querySelectorAll("button")]
+    buttons.find(button => button.textContent.trim() == label).click()
+  }
+}"""
+
+# Chromium stretches an SVG in a page to whole pixels, but not one in a file, so this trims it first.
+FIND_SIGN = """() => {
+  const sign = document.querySelector("#sign")
+  const { width, height } = sign.getBoundingClientRect()
+  sign.style.width = `${Math.floor(width)}px`
+  sign.style.height = `${Math.floor(height)}px`
+  const background = getComputedStyle(document.body).backgroundColor
+  return { ...sign.getBoundingClientRect().toJSON(), background }
+}"""
+
+# The file gets the sign's place and the color behind it, and nothing else from the page.
+PLACE_FILE = """({ x, y, width, height, background }) => {
+  document.documentElement.style = `position: absolute; left: ${x}px; top: ${y}px;
+    width: ${width}px; height: ${height}px; background: ${background}`
+}"""
+
+COMPARE = """async (pictures, { x, y, width, height }) => {
+  const [screen, file] = await Promise.all(pictures.map(async picture => {
+    const image = new Image()
+    image.src = `data:image/png;base64,${picture}`
+    await image.decode()
+    if (y < 0 || y + height > image.height) throw Error("some of the sign is off the screen")
+    const canvas = new OffscreenCanvas(image.width, image.height).getContext("2d")
+    canvas.drawImage(image, 0, 0)
+    return new Uint32Array(canvas.getImageData(x, y, width, height).data.buffer)
+  }))
+  return [screen.filter((pixel, at) => pixel != file[at]).length, new Set(screen).size]
+}"""
+
+
+class QuietHandler(http.server.SimpleHTTPRequestHandler):
+    def log_message(self, *_):
+        pass
+
+
+def serve_site():
+    handler = functools.partial(QuietHandler, directory=os.environ["SITE"])
+    server = http.server.ThreadingHTTPServer(("127.0.0.1", 0), handler)
+    threading.Thread(target=server.serve_forever, daemon=True).start()
+    return f"http://127.0.0.1:{server.server_port}/"
+
+
+def check(tab, url, downloads, window, scheme, name, choices):
+    tab.call("Emulation.setDeviceMetricsOverride", width=window[0], height=window[1],
+             deviceScaleFactor=1, mobile=False)
+    tab.call("Emulation.setEmulatedMedia",
+             features=[{"name": "prefers-color-scheme", "value": scheme}])
+    downloads.mkdir()
+    tab.call("Browser.setDownloadBehavior", behavior="allow", downloadPath=str(downloads))
+
+    tab.visit(url)
+    tab.run(MAKE_SIGN, name, choices + ["Save as SVG"])
+    while not (files := list(downloads.glob("*.svg"))):
+        time.sleep(0.05)
+    place, on_screen = tab.run(FIND_SIGN), tab.screenshot()
+
+    tab.visit(files[0].as_uri())
+    tab.run(PLACE_FILE, place)
+    alone = tab.screenshot()
+
+    tab.visit("about:blank")
+    different, colors = tab.run(COMPARE, [on_screen, alone], place)
+    assert colors > 1000, f"{name}: the sign on the screen is nearly blank"
+    assert different == 0, f"{name}: {different} pixels of the file differ from the screen"
+
+
+def main():
+    signal.signal(signal.SIGALRM, lambda *_: sys.exit("It took over three minutes."))
+    signal.alarm(180)
+    url = serve_site()
+    with tempfile.TemporaryDirectory(ignore_cleanup_errors=True) as folder:
+        with chromium.open_tab(f"{folder}/profile") as tab:
+            for number, case in enumerate(CASES):
+                check(tab, url, pathlib.Path(folder, str(number)), *case)
+
+
+main()
