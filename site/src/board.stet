@@ -112,11 +112,6 @@ pub proof fn the_border_never_tears(board: Board, here: Spot, next: Spot) {
   (stretch, along) = (board.stretch_of(here), here.along.floor_mod(stretch_length))
   a_stretch_never_tears(board, stretch, along, here.out)
   if along + 1 == stretch_length {
-    prove board.stretch_of(next)
-        == if stretch == board.stretches() - 1 { 0 } else { stretch + 1 } by {
-      cases board
-    }
-
     stretches_join(board, stretch, board.stretch_of(next), here.out)
   } else {
     prove board.stretch_of(next) == stretch
@@ -130,7 +125,7 @@ pub proof fn goes_round_again(board: Board, spot: Spot, a_lap_on: Spot) {
   require a_lap_on.out == spot.out and 0 <= spot.out <= sea_width
   claim board.place(a_lap_on) == board.place(spot)
 
-  prove board.stretch_of(a_lap_on) == board.stretch_of(spot) by { cases board }
+  prove board.stretch_of(a_lap_on) == board.stretch_of(spot)
 }
 
 // Both ends are beyond the same side of the area, so all of the line between them is too.
@@ -148,13 +143,15 @@ pub proof fn a_stride_keeps_clear(board: Board, from: Spot, to: Spot) {
 
   (stretch, next) = (board.stretch_of(from), board.stretch_of(to))
   (start, end) = (from.along.floor_mod(stretch_length), to.along.floor_mod(stretch_length))
+
+  // A stride that crosses the middle of a corner has both ends beyond both sides.
   a_corner_stands_out(start, from.out)
   a_corner_stands_out(end, to.out)
   if start <= end {
     prove next == stretch and end - start <= longest_stride
   } else {
     prove start >= stretch_length - longest_stride and end <= longest_stride
-    prove next == if stretch == board.stretches() - 1 { 0 } else { stretch + 1 } by { cases board }
+    prove next == if stretch == board.stretches() - 1 { 0 } else { stretch + 1 }
   }
 }
 
@@ -207,10 +204,6 @@ pub fn Board.ring(self, spots: [Spot], first: Int = 0) -> List<Point> {
     invariant points.size == stretch * spots.size
     invariant every index in 0..points.size {
       points[index] == @place(spots[index % spots.size].repeat(first + index / spots.size))
-    }
-
-    prove every index in points.size..points.size + spots.size {
-      index / spots.size == stretch and index % spots.size == index - points.size
     }
 
     points.append(@place_line(spots, first + stretch))

@@ -77,7 +77,7 @@ spec fn Bend.is_near(self, other: Bend, units: Int) -> Bool {
 
 proof fn knots_are_close(knot: Int) {
   require 0 <= knot < last_knot
-  claim knots[knot].is_near(knots[knot + 1], knot_spacing) by { cases knot }
+  claim knots[knot].is_near(knots[knot + 1], knot_spacing)
 }
 
 proof fn blends_gently(from: Int, to: Int, past: Int) {
@@ -107,13 +107,6 @@ proof fn parts_are_close(radius: Int, next_radius: Int, units: Int, next_units: 
   claim (part(next_radius, next_units) - part(radius, units)).abs() <= 2
 }
 
-proof fn radii_are_close(bend: Bend, next: Bend, out: Int) {
-  require 0 <= bend.swell <= unit and 0 <= next.swell <= unit and bend.is_near(next, 1)
-  require 0 <= out <= sea_width
-  claim (next.radius(out) - bend.radius(out)).abs() <= 1
-  claim 0 <= bend.radius(out) <= unit and 0 <= next.radius(out) <= unit
-}
-
 pub proof fn a_corner_never_tears(along: Int, out: Int) {
   require 0 <= along < stretch_length and 0 <= out <= sea_width
   claim (round_corner(along + 1, out).0 - round_corner(along, out).0).abs() <= 2
@@ -122,8 +115,9 @@ pub proof fn a_corner_never_tears(along: Int, out: Int) {
   from_end = min(along, stretch_length - along - 1)
   (bend, next) = (bend_at(from_end), bend_at(from_end + 1))
   bends_gently(from_end)
-  radii_are_close(bend, next, out)
   parts_are_close(bend.radius(out), next.radius(out), bend.sine, next.sine)
   parts_are_close(bend.radius(out), next.radius(out), bend.cosine, next.cosine)
+
+  // The two halves meet on the diagonal.
   prove bend_at(stretch_length / 2).sine == bend_at(stretch_length / 2).cosine
 }

@@ -148,7 +148,6 @@ proof fn stays_over_shallows(trail: Trail, board: Board, points: [Point], index:
 
   (stretch, at) = position(trail, board, index)
   (spot, drawn) = (trail.spots[at], trail.spots[at].repeat(stretch))
-  prove is_between(spot, trail.spots[at], trail.spots[at + 1])
   prove is_within_depth(trail.wader, spot)
   prove drawn.cell().column.floor_mod(48) == spot.cell().column.floor_mod(48)
   a_spot_is_drawn_over_its_cell(board, drawn)
@@ -165,8 +164,6 @@ proof fn stays_clear(trail: Trail, board: Board, points: [Point], index: Int) {
 
   (stretch, at) = position(trail, board, index)
   (from, to) = (trail.spots[at], trail.spots[at + 1])
-  prove is_between(from, from, to) and is_between(to, from, to)
-  prove is_within_depth(trail.wader, from) and is_within_depth(trail.wader, to)
   if from.along <= to.along {
     a_stride_keeps_clear(board, from.repeat(stretch), to.repeat(stretch))
   } else {
