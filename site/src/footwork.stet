@@ -43,13 +43,7 @@ fn outline(trip: Trip) -> List<Spot> {
   steps = (sweep * F64(trip.curl.radius) / step_length).ceil().to_int_clamped(1)
   around =
     List.filled_by(steps + 1, step => on_curl(trip.curl, start + sweep * F64(step) / F64(steps)))
-  without_overshoot(way_out) + around + without_overshoot(way_back).reversed()
-}
-
-// A way's first leg is a long one, along the beach. If that ends inside the curl, the pig makes
-// straight for the rim, so that it needn't double back to it.
-fn without_overshoot(way: [Spot]) -> List<Spot> {
-  if way.size == 2 { way[..1] } else { way }
+  way_out + around + way_back.reversed()
 }
 
 // The way from the beach, up to its first spot inside the curl.

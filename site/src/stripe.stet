@@ -1,5 +1,8 @@
 // The enamel that one pig leaves all the way round the board, and where the pig is along it.
-import ./board { Board, Point, a_spot_is_drawn_over_its_cell, a_stride_keeps_clear, clearance, goes_round_again, line_clearance }
+import ./board {
+  Board, Point, a_spot_is_drawn_over_its_cell, a_stride_keeps_clear, clearance, goes_round_again,
+  line_clearance,
+}
 import ./pigs { Pig }
 import ./reef { Cell }
 import ./trail { Trail }
@@ -40,6 +43,7 @@ pub fn Stripe.new(trail: Trail, board: Board) -> Stripe {
   prove every index in 0..points.size { is_over_shallows(trail.wader, board, points[index]) } by {
     stays_over_shallows(trail, board, points, index)
   }
+
   prove every index in 0..points.size { clears_the_words(board, points, index) } by {
     stays_clear(trail, board, points, index)
   }

@@ -62,13 +62,7 @@ test "one stretch flows into the next without a kink" {
   }
 }
 
-test "every trip leaves and arrives along the beach, on any reef" (
-  pig: Pig,
-  tide: Tide,
-  seed: u16,
-) {
-  reef = if seed % 2 == 0 { molded(seed) } else { rubble(seed, 1 + seed % 3) }
-  wader = Wader { pig, reef, tide }
+fn expect_trips_begin_and_end_along_the_beach(wader: Wader) {
   for trip in trips.plan(wader) {
     spots = footwork.footprints(wader, trip)
     last = spots.size - 1
@@ -76,4 +70,14 @@ test "every trip leaves and arrives along the beach, on any reef" (
       expect F64(to.out - from.out).atan2(F64(to.along - from.along)).to_degrees().abs() < 20.0
     }
   }
+}
+
+test "every trip leaves and arrives along the beach" (pig: Pig, tide: Tide, seed: u16) {
+  reef = if seed % 2 == 0 { molded(seed) } else { rubble(seed, 1 + seed % 3) }
+  expect_trips_begin_and_end_along_the_beach(Wader { pig, reef, tide })
+}
+
+test "a wide curl by the sow's home doesn't kink her stripe at the corner" {
+  (seed, tide) = each((6, 54), (50, 56), (786, 56), (1828, 49))
+  expect_trips_begin_and_end_along_the_beach(Wader { pig: :sow, reef: molded(seed), tide })
 }

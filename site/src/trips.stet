@@ -44,7 +44,13 @@ fn plan_trip(wader: Wader, room: [Int], number: Int, leeway: Int = 0) -> Trip {
   lane = Lane { first: start.column - leeway, last: end.column + leeway }
   outward = Routes(wader, start, Lane { ..lane, pen: inside_of_turn(wader.pig, from) })
   homeward = Routes(wader, end, Lane { ..lane, pen: inside_of_turn(wader.pig, to) })
-  curl = best_curl(outward, homeward, room, lane)
+  curl = best_curl(outward, homeward, lane, cell => {
+    min(
+      room[cell.index()],
+      min(gap_to_turn(wader.pig, from, cell), gap_to_turn(wader.pig, to, cell)),
+    )
+  })
+
   way_out = outward.way_home(curl.cell).reversed()
   way_home = homeward.way_home(curl.cell)
   Trip { way_out: [from] + way_out, curl, way_home: way_home + [to] }
@@ -57,7 +63,14 @@ fn inside_of_turn(pig: Pig, home: Cell) -> Pen {
   Pen { first: home.column - room + 1, last: home.column + room - 1, last_row: home.row + room }
 }
 
-fn best_curl(outward: Routes, homeward: Routes, room: [Int], lane: Lane) -> Curl {
+// A curl that overlapped a turn would push the pig off its line, and kink the join at that home.
+fn gap_to_turn(pig: Pig, home: Cell, cell: Cell) -> Int {
+  room = pig.turning_room()
+  middle = Cell { ..home, row: home.row + room }
+  middle.center().distance_to(cell.center()).to_int_clamped() - room * cell_size
+}
+
+fn best_curl(outward: Routes, homeward: Routes, lane: Lane, room_at: fn(Cell) -> Int) -> Curl {
   middle = (lane.first + lane.last) / 2
 
   // There's always room for the tightest curl on the beach.
@@ -65,11 +78,9 @@ fn best_curl(outward: Routes, homeward: Routes, room: [Int], lane: Lane) -> Curl
   for row in 0..rows {
     for column in lane.first..=lane.last {
       cell = Cell { column, row }
-      curl = Curl { cell, radius: room[cell.index()] }
-      if curl.radius < tightest_curl or not (outward.reaches(cell) and homeward.reaches(cell)) {
-        continue
-      }
-
+      if not (outward.reaches(cell) and homeward.reaches(cell)) { continue }
+      curl = Curl { cell, radius: room_at(cell) }
+      if curl.radius < tightest_curl { continue }
       if appeal(curl, lane) > appeal(best, lane) { best = curl }
     }
   }
