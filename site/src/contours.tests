@@ -1,4 +1,7 @@
-import ./coasts
+import ./coasts { Coast }
+import ./stripe { Stripe }
+import ./trail { Trail }
+import ./wading { Wader }
 
 test "a straight shore is one line, between the rows that it separates" {
   contours = trace_all(Reef.shaped(cell => if cell.row <= 12 { 100 } else { -300 }), 0)
@@ -41,4 +44,33 @@ test "the outlines fill just the cells that are high enough" {
       expect is_filled(rings, board.place(cell.center())) == (reef.height(cell) > height)
     }
   }
+}
+
+fn distance_to_outline(rings: [List<Point>], point: Point) -> F64 {
+  distances = rings.flat_map(ring => List.filled_by(ring.size, index => {
+    (from, to) = (ring[index], ring[(index + 1) % ring.size])
+    (across, down) = (F64(to.x - from.x), F64(to.y - from.y))
+    (x, y) = (F64(point.x - from.x), F64(point.y - from.y))
+    share = ((x * across + y * down) / max(across * across + down * down, 1.0)).clamp(0.0, 1.0)
+    (x - share * across).hypot(y - share * down)
+  }))
+
+  distances.min() else panic("there's no outline")
+}
+
+// Looks at the ends and the middle of each line in a corner and a side. Both the stripe and the
+// outline are drawn as straight lines between whole units, which can move them a little.
+fn expect_stripe_within_chin_line(wader: Wader) {
+  rings = outlines(wader.reef, wader.tide * 10 - wader.pig.chin, :square)
+  points = Stripe(Trail(wader), :square).points
+  for index in 0..points.size / 4 {
+    (from, to) = (points[index], points[index + 1])
+    for point in [from, Point { x: (from.x + to.x) / 2, y: (from.y + to.y) / 2 }] {
+      expect is_filled(rings, point) or distance_to_outline(rings, point) < 3.0
+    }
+  }
+}
+
+test "the piglet doesn't cross her chin line between two islets" {
+  expect_stripe_within_chin_line(Wader { pig: :piglet, reef: Coast.islets.reef(), tide: 29 })
 }
