@@ -1,7 +1,9 @@
 import ./coasts { Coast }
+import ./pigs { Pig }
+import ./rough
 import ./stripe { Stripe }
 import ./trail { Trail }
-import ./wading { Wader }
+import ./wading { Tide, Wader }
 
 test "a straight shore is one line, between the rows that it separates" {
   contours = trace_all(Reef.shaped(cell => if cell.row <= 12 { 100 } else { -300 }), 0)
@@ -73,4 +75,8 @@ fn expect_stripe_within_chin_line(wader: Wader) {
 
 test "the piglet doesn't cross her chin line between two islets" {
   expect_stripe_within_chin_line(Wader { pig: :piglet, reef: Coast.islets.reef(), tide: 29 })
+}
+
+test "no stripe is drawn past its pig's chin line" (pig: Pig, tide: Tide, seed: u16) {
+  expect_stripe_within_chin_line(Wader { pig, reef: rough.of_any_kind(seed), tide })
 }

@@ -17,12 +17,37 @@ pub fn molded(seed: Int) -> Reef {
   var rng = random.new(seed)
   var reef = Coast.all[rng.below(Coast.all.size)].reef()
   for _ in 0..rng.between(1, 8) {
-    ends =
-      List.filled_by(2, _ => Spot { along: rng.below(stretch_length), out: rng.below(sea_width) })
+    ends = List.filled_by(2, _ => anywhere(edit rng))
     var stroke = Stroke(if rng.below(2) == 0 { Tool.heap } else { Tool.dig }, reef, ends[0])
     stroke.move_to(ends[1])
     reef = stroke.reef
   }
 
   reef
+}
+
+// A surprise after many drags with every tool, each held at its end to leave a pit or a hill.
+pub fn pitted(seed: Int) -> Reef {
+  var rng = random.new(seed), reef = coasts.surprise(seed)
+  for _ in 0..rng.between(1, 14) {
+    var stroke = Stroke(Tool.all[rng.below(Tool.all.size)], reef, anywhere(edit rng))
+    for _ in 0..rng.below(3) { stroke.move_to(anywhere(edit rng)) }
+    for _ in 0..rng.below(20) { stroke.dab_again() }
+    reef = stroke.reef
+  }
+
+  reef
+}
+
+pub fn of_any_kind(seed: Int) -> Reef {
+  match seed % 4 {
+    0 => coasts.surprise(seed)
+    1 => molded(seed)
+    2 => pitted(seed)
+    else => rubble(seed, 1 + seed % 3)
+  }
+}
+
+fn anywhere(edit rng: random.Rng) -> Spot {
+  Spot { along: rng.below(stretch_length), out: rng.below(sea_width) }
 }
