@@ -72,3 +72,61 @@ fn Edge.crossing(self, reef: Reef, height: Int) -> Spot {
   center = @cell.center()
   Spot { along: center.along + @along * distance, out: center.out + @out * distance }
 }
+
+// The same outlines, cut into straight pieces, which are filed under the high cells that they pass.
+pub type Brink { pieces: List<List<Piece>> }
+
+data Piece { from: Spot, to: Spot }
+
+pub fn Brink.new(reef: Reef, height: Int) -> Brink {
+  var pieces = List.filled(columns * rows, List<Piece>())
+  for index in 0..columns * rows {
+    cell = Cell.at_index(index)
+    if reef.height(cell) < height { continue }
+    for (along, out) in [(0, 1), (1, 0), (0, -1), (-1, 0)] {
+      edge = Edge { cell, along, out }
+      if reef.height(edge.low_cell()) >= height { continue }
+      next = edge.next(reef, height)
+      piece = Piece { from: edge.crossing(reef, height), to: next.crossing(reef, height) }
+      pieces[index].push(piece)
+      if next.cell != cell {
+        pieces[next.cell.index()].push(piece.in_first_stretch(next.cell))
+      }
+    }
+  }
+
+  Brink { pieces }
+}
+
+// Whether a stride that keeps to high cells still crosses an outline.
+pub fn Brink.is_crossed(self, from: Spot, to: Spot) -> Bool {
+  (start, end) = (from.cell(), to.cell())
+  for row in min(start.row, end.row)..=max(start.row, end.row) {
+    for column in min(start.column, end.column)..=max(start.column, end.column) {
+      cell = Cell { column, row }
+      for piece in @pieces[cell.index()] {
+        if piece.is_crossed_by(Piece { from, to }.in_first_stretch(cell)) { return true }
+      }
+    }
+  }
+
+  false
+}
+
+// Moves the piece by as much as it takes to bring `cell` into the first stretch.
+fn Piece.in_first_stretch(self, cell: Cell) -> Piece {
+  stretches = -cell.column.floor_div(columns)
+  Piece { from: @from.repeat(stretches), to: @to.repeat(stretches) }
+}
+
+// The low side is on an outline's left, and the line itself counts as high.
+fn Piece.is_crossed_by(self, stride: Piece) -> Bool {
+  (@side_of(stride.from) > 0) != (@side_of(stride.to) > 0)
+    and stride.side_of(@from) * stride.side_of(@to) <= 0
+}
+
+// It's positive to the left, and negative to the right.
+fn Piece.side_of(self, spot: Spot) -> Int {
+  (@to.along - @from.along) * (spot.out - @from.out)
+    - (@to.out - @from.out) * (spot.along - @from.along)
+}

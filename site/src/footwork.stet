@@ -1,11 +1,12 @@
 // Turns a trip, which goes from cell to cell, into the flowing line that a pig really walks.
 //
 // The line is drawn taut like a string that's wound round three pegs: the curl, and a turn at each
-// end. A footprint only moves if the strides on both sides of it stay within the pig's depth.
+// end. A footprint only moves if the strides on both sides of it have good footing.
+import ./contours { Brink }
 import ./pigs { Pig }
 import ./reef { Cell, Spot, cell_size }
 import ./trips { Curl, Trip }
-import ./wading { Wader }
+import ./wading { Wader, water_level }
 
 const step_length = 300.0
 const shuffle_length = 60.0
@@ -15,17 +16,29 @@ const unseen_bend = 12.0
 
 data Peg { center: Spot, radius: F64 }
 
+data Footing { wader: read Wader, chin_line: Brink }
+
+// The chin line that's drawn cuts into some cells that the pig could stand in, so it heeds both.
+fn Footing.allows(self, from: Spot, to: Spot) -> Bool {
+  @wader.can_stride(from, to) and not @chin_line.is_crossed(from, to)
+}
+
 pub fn footprints(wader: Wader, trip: Trip) -> List<Spot> {
+  footing = Footing {
+    wader,
+    chin_line: Brink(wader.reef, water_level(wader.tide) - wader.pig.chin),
+  }
+
   var spots = in_short_steps(outline(trip))
   last = spots.size - 1
   curl = Peg { center: trip.curl.cell.center(), radius: F64(trip.curl.radius) }
   turns = [turn_at(spots[0], wader.pig), turn_at(spots[last], wader.pig)]
   for _ in 0..last / 3 {
-    for at in 1..last { ease(edit spots, at, wader, curl, turns[2 * at / last]) }
-    for at in reverse 1..last { ease(edit spots, at, wader, curl, turns[2 * at / last]) }
+    for at in 1..last { ease(edit spots, at, footing, curl, turns[2 * at / last]) }
+    for at in reverse 1..last { ease(edit spots, at, footing, curl, turns[2 * at / last]) }
   }
 
-  thinned(spots, wader)
+  thinned(spots, footing)
 }
 
 // A pig leaves and arrives along the beach, so that one trip flows into the next without a kink.
@@ -79,17 +92,17 @@ fn in_short_steps(corners: [Spot]) -> List<Spot> {
 }
 
 // Moves one footprint toward the middle of its neighbors, if the water there allows it.
-fn ease(edit spots: [Spot], at: Int, wader: Wader, curl: Peg, turn: Peg) {
+fn ease(edit spots: [Spot], at: Int, footing: Footing, curl: Peg, turn: Peg) {
   (before, after) = (spots[at - 1], spots[at + 1])
   middle = Spot { along: (before.along + after.along) / 2, out: (before.out + after.out) / 2 }
   wanted = curl.pushed_out(turn.pushed_out(middle))
   if wanted == spots[at] { return }
-  if wader.can_stride(before, wanted) and wader.can_stride(wanted, after) {
+  if footing.allows(before, wanted) and footing.allows(wanted, after) {
     spots[at] = wanted
   } else if turn.center.distance_to(middle) < turn.radius - shuffle_length {
     // From well inside a turn it's too far for one stride, so the footprint shuffles out.
     nearer = middle.toward(wanted, shuffle_length / max(middle.distance_to(wanted), shuffle_length))
-    if wader.can_stride(before, nearer) and wader.can_stride(nearer, after) { spots[at] = nearer }
+    if footing.allows(before, nearer) and footing.allows(nearer, after) { spots[at] = nearer }
   }
 }
 
@@ -98,12 +111,12 @@ fn Peg.pushed_out(self, spot: Spot) -> Spot {
   if 0.0 < distance < @radius { @center.toward(spot, @radius / distance) } else { spot }
 }
 
-fn thinned(spots: [Spot], wader: Wader) -> List<Spot> {
+fn thinned(spots: [Spot], footing: Footing) -> List<Spot> {
   var kept: List<Spot> = [spots[0]]
   for at in 1..spots.size - 1 {
     (before, after) = (kept[kept.size - 1], spots[at + 1])
     is_seen = spots[at].distance_to(before.toward(after, 0.5)) > unseen_bend
-    if is_seen or not wader.can_stride(before, after) { kept.push(spots[at]) }
+    if is_seen or not footing.allows(before, after) { kept.push(spots[at]) }
   }
 
   kept.push(spots[spots.size - 1])

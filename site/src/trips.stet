@@ -10,8 +10,8 @@ pub data Curl { cell: Cell, radius: Int }
 // The way out ends at the curl's center, and the way home begins there.
 pub data Trip { way_out: List<Cell>, curl: Curl, way_home: List<Cell> }
 
-// A curl keeps this far from deep water, so that no stride around it clips a deep cell.
-const toe_room = 170
+// A curl keeps this far from a deep cell, which is as far as the drawn chin line can be from one.
+const toe_room = cell_size / 2
 const tightest_curl = 500
 
 // A pig leaves its lane only to get this much farther out.
