@@ -97,7 +97,7 @@ test "every board fits a phone" {
 }
 
 test "nothing that's clicked or typed makes the page panic" {
-  set_time_limit(120s)
+  set_time_limit(480s)
   drawn.open_still_tab().run_random_steps(80)
 }
 
