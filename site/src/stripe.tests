@@ -70,6 +70,10 @@ test "a pig doesn't overshoot a curl that's beside its home" {
   expect sharpest_turn(Wader { pig: :sow, reef: molded(seed), tide }, :square) < 90.0
 }
 
+test "a stripe has no spike where it catches on deep water beside a turn" {
+  expect sharpest_turn(Wader { pig: :yearling, reef: molded(88), tide: 58 }, :square) < 90.0
+}
+
 test "the yearling sets out westward from the beach at the bottom right" {
   pose = yearling_stripe().pose(0.0)
   expect (pose.x, pose.y, pose.painted) == (575.0, 2125.0, some(0.0))
