@@ -1,6 +1,6 @@
 import ./coasts { Coast }
 import ./enamel { brush_width }
-import ./rough { molded, rubble }
+import ./rough { molded, pitted, rubble }
 import ./wading { Tide, Wader }
 
 fn yearling_stripe() -> Stripe {
@@ -43,11 +43,15 @@ test "a stripe never doubles back on a molded reef" (
   tide: Tide,
   seed: u16,
 ) {
-  expect sharpest_turn(Wader { pig, reef: molded(seed), tide }, board) < 120.0
+  expect sharpest_turn(Wader { pig, reef: molded(seed), tide }, board) < 90.0
 }
 
 test "a stripe never doubles back in rubble" (pig: Pig, board: Board, tide: Tide, seed: u16) {
-  expect sharpest_turn(Wader { pig, reef: rubble(seed, 1 + seed % 4), tide }, board) < 135.0
+  expect sharpest_turn(Wader { pig, reef: rubble(seed, 1 + seed % 4), tide }, board) < 90.0
+}
+
+test "a stripe never doubles back among pits" (pig: Pig, board: Board, tide: Tide, seed: u16) {
+  expect sharpest_turn(Wader { pig, reef: pitted(seed), tide }, board) < 90.0
 }
 
 test "a stripe has no sharp corner on a ready-made reef" {
