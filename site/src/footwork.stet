@@ -10,6 +10,7 @@ import ./wading { Wader, water_level }
 
 const step_length = 300.0
 const shuffle_length = 60.0
+const rounding_passes = 30
 
 // A footprint that's this near to the line between its neighbors doesn't show.
 const unseen_bend = 12.0
@@ -36,6 +37,10 @@ pub fn footprints(wader: Wader, trip: Trip) -> List<Spot> {
   for _ in 0..last / 3 {
     for at in 1..last { ease(edit spots, at, footing, curl, turns[2 * at / last]) }
     for at in reverse 1..last { ease(edit spots, at, footing, curl, turns[2 * at / last]) }
+  }
+
+  for _ in 0..rounding_passes {
+    for at in 1..last { round_off(edit spots, at, footing) }
   }
 
   thinned(spots, footing)
@@ -109,6 +114,24 @@ fn ease(edit spots: [Spot], at: Int, footing: Footing, curl: Peg, turn: Peg) {
 fn Peg.pushed_out(self, spot: Spot) -> Spot {
   distance = @center.distance_to(spot)
   if 0.0 < distance < @radius { @center.toward(spot, @radius / distance) } else { spot }
+}
+
+// A taut line has a corner wherever it catches on deep water. The footprints nearby swing wide of
+// it, each toward the curve that runs through its four neighbors.
+fn round_off(edit spots: [Spot], corner: Int, footing: Footing) {
+  if not is_sharp(spots[corner - 1], spots[corner], spots[corner + 1]) { return }
+  for at in max(corner - 3, 2)..min(corner + 4, spots.size - 2) {
+    (before, after) = (spots[at - 1], spots[at + 1])
+    wanted = spots[at - 2].toward(spots[at + 2], 0.5).toward(before.toward(after, 0.5), 4.0 / 3.0)
+    if footing.allows(before, wanted) and footing.allows(wanted, after) { spots[at] = wanted }
+  }
+}
+
+// Whether the line turns by 45 degrees or more.
+fn is_sharp(before: Spot, here: Spot, after: Spot) -> Bool {
+  ahead = (here.along - before.along) * (after.along - here.along)
+    + (here.out - before.out) * (after.out - here.out)
+  F64(ahead) <= 0.707 * before.distance_to(here) * here.distance_to(after)
 }
 
 fn thinned(spots: [Spot], footing: Footing) -> List<Spot> {
