@@ -2,7 +2,7 @@ import test_tabs
 import ./coasts { Coast }
 import ./design { Design }
 import ./drawn { open_finished, saved_file, stripe_points }
-import ./ink
+import ./ink { Ink }
 import ./reef { Reef, Spot }
 import ./rough { molded, rubble }
 
@@ -100,4 +100,21 @@ test "no enamel, shadow or resting pig is painted in the room for the words" {
       }
     }
   }
+}
+
+fn expect_on_the_board(pig: [Ink], board: Board) {
+  (right, bottom) = (F64(board.across * 1200 + 3120), F64(board.down * 1200 + 3120))
+  expect not pig.is_empty()
+  for piece in pig.flat_map(stroke => stroke.pieces) {
+    expect max(-piece.left, piece.right) <= right
+    expect max(-piece.top, piece.bottom) <= bottom
+  }
+}
+
+test "the sow is whole in the saved sign when she rests at the edge of the sea" {
+  tab = open_finished(Design { ..Design.example(), reef: molded(149), tide: 1 })
+  file = saved_file(tab)
+  expect file.contains(`viewBox="-6720 -4320 13440 8640"`)
+  sow = ink.strokes_in(file).filter(stroke => stroke.groups.has("pig-sow"))
+  expect_on_the_board(sow, :shopfront)
 }
