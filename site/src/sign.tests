@@ -3,7 +3,7 @@ import ./coasts { Coast }
 import ./design { Design }
 import ./drawn { open_finished, saved_file, stripe_points }
 import ./ink { Ink }
-import ./reef { Reef, Spot }
+import ./reef { Reef, Spot, sea_width }
 import ./rough { molded, rubble }
 
 with test_tabs
@@ -117,4 +117,17 @@ test "the sow is whole in the saved sign when she rests at the edge of the sea" 
   expect file.contains(`viewBox="-6720 -4320 13440 8640"`)
   sow = ink.strokes_in(file).filter(stroke => stroke.groups.has("pig-sow"))
   expect_on_the_board(sow, :shopfront)
+}
+
+test "a pig is whole wherever it stands, and whichever way it faces" (
+  pig: Pig,
+  board: Board,
+  along: u32,
+  inshore: u16,
+  degrees: u16,
+) {
+  point = board.place(Spot { along, out: sea_width - inshore % sea_width })
+  heading = F64(degrees % 360) - 180.0
+  pose = Pose { x: F64(point.x), y: F64(point.y), heading, to_go: F64(along), painted: none }
+  expect_on_the_board(ink.strokes_in(Painter.html(pig, pose, :lagoon).text()), board)
 }
