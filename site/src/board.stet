@@ -26,7 +26,7 @@ pub const scale = 10
 pub const stretch_width = stretch_length / scale
 pub const corner_radius = 800
 pub const sea_radius = corner_radius + sea_width / scale
-pub const frame_width = 220
+const frame_width = 220
 
 // No part of the seabed comes this near to the room for the words.
 pub const clearance = 100
@@ -43,6 +43,8 @@ pub fn Board.area(self, margin: Int) -> Area {
     half_height: @down * (stretch_width / 2) + margin,
   }
 }
+
+pub fn Board.edge(self) -> Area { @area(sea_radius + frame_width) }
 
 pub fn Board.room_for_words(self) -> Area { @area(450) }
 

@@ -6,6 +6,14 @@ import ./pigs { Pig }
 pub const chin_level = 10
 pub const hoof_level = 40
 
+// How far it can reach across and down from the origin, once it's turned by `heading` degrees.
+// These are the sides of an oval that holds it.
+pub fn reach(heading: F64) -> (F64, F64) {
+  (long, high) = (80.0, 49.0)
+  (sine, cosine) = (heading.to_radians().sin(), heading.to_radians().cos())
+  ((long * cosine).hypot(high * sine), (long * sine).hypot(high * cosine))
+}
+
 const outline = "#43202a"
 
 table skin(pig: Pig) -> Literal {

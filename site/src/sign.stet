@@ -1,5 +1,5 @@
 // The sign itself. It's saved just as it's drawn, so nothing in it may rely on a style sheet.
-import ./board { Area, Board, closed_path, frame_width, sea_radius }
+import ./board { Area, Board, closed_path, sea_radius }
 import ./chart { Chart }
 import ./enamel { Coat }
 import ./lettering { Line }
@@ -17,7 +17,7 @@ pub view Sign(
   lines: [Line],
   progress: F64,
 ) {
-  edge = board.area(sea_radius + frame_width)
+  edge = board.edge()
 
   wording = lines.map(line => line.run.text).join(" ")
 
@@ -58,7 +58,7 @@ pub view Sign(
       </g>
     }
     for stripe in stripes key stripe.pig {
-      <Painter pig={stripe.pig} pose={stripe.pose(progress)} paints={paints}/>
+      <Painter pig={stripe.pig} pose={stripe.pose(progress)} board={board} paints={paints}/>
     }
     <Letters lines={lines} room={board.room_for_words()} trim={trim(paints)}/>
   </svg>
@@ -99,14 +99,20 @@ table portrait_size(pig: Pig) -> F64 {
   :runt     => 4.4
 }
 
-view Painter(pig: Pig, pose: Pose, paints: Paints) {
+view Painter(pig: Pig, pose: Pose, board: Board, paints: Paints) {
   size = portrait_size(pig)
 
   // A pig that's heading left is flipped, so that its feet stay below it.
   upright = if pose.heading.abs() > 90.0 { -size } else { size }
   swing = (24.0 * (pose.to_go / 130.0).sin()).to_int_clamped()
 
-  <g id="pig-{pig.name}" transform="translate({pose.x.to_fixed(0)} {pose.y.to_fixed(0)})">
+  // The picture ends at the frame, so a pig that would overhang it is drawn a little farther in.
+  (across, down) = portrait.reach(pose.heading)
+  right = F64(board.edge().half_width) - size * across
+  bottom = F64(board.edge().half_height) - size * down
+  (x, y) = (pose.x.clamp(-right, right), pose.y.clamp(-bottom, bottom))
+
+  <g id="pig-{pig.name}" transform="translate({x.to_fixed(0)} {y.to_fixed(0)})">
     <g transform="rotate({pose.heading.to_fixed(0)}) scale({size} {upright})">
       <Portrait pig={pig} enamel={paints.enamel(pig)} swing={swing}/>
     </g>

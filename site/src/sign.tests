@@ -129,5 +129,5 @@ test "a pig is whole wherever it stands, and whichever way it faces" (
   point = board.place(Spot { along, out: sea_width - inshore % sea_width })
   heading = F64(degrees % 360) - 180.0
   pose = Pose { x: F64(point.x), y: F64(point.y), heading, to_go: F64(along), painted: none }
-  expect_on_the_board(ink.strokes_in(Painter.html(pig, pose, :lagoon).text()), board)
+  expect_on_the_board(ink.strokes_in(Painter.html(pig, pose, board, :lagoon).text()), board)
 }
