@@ -119,6 +119,15 @@ test "Undo can't erase another tab's reef" {
   expect first.is_disabled("Undo") and stripe_path(first, :sow) == stripe_path(second, :sow)
 }
 
+test "a molded reef can be brought back after another tab has moved the tide" {
+  (first, second) = (open_still_tab(), open_still_tab())
+  first.press_in(css("#sandbox"), "space")
+  first.click("Spit")
+  second.type("Tide", "7")
+  first.press("ctrl+z")
+  expect rise(first, 24, 21) == 59
+}
+
 test "the view lines up with a straight stretch on every board" {
   tab = open_still_tab()
   for (board, top) in [("Plank", 2000), ("Square", 2000), ("Tall", 3200), ("Shopfront", 2000)] {
