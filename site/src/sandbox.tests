@@ -128,6 +128,15 @@ test "a molded reef can be brought back after another tab has moved the tide" {
   expect rise(first, 24, 21) == 59
 }
 
+test "Undo and Redo last until another tab changes the reef itself" {
+  (first, second) = (open_still_tab(), open_still_tab())
+  for choice in ["Spit", "Islets", "Undo"] { first.click(choice) }
+  control = each("Name", "Tide", "Plank", "Barkcloth", "Slope")
+  if control is "Name" | "Tide" { second.type(control, "7") } else { second.click(control) }
+  expect stripe_path(first, :sow) == stripe_path(second, :sow)
+  for button in ["Undo", "Redo"] { expect first.is_enabled(button) == (control != "Slope") }
+}
+
 test "the view lines up with a straight stretch on every board" {
   tab = open_still_tab()
   for (board, top) in [("Plank", 2000), ("Square", 2000), ("Tall", 3200), ("Shopfront", 2000)] {
