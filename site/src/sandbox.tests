@@ -1,5 +1,5 @@
 import json
-import test_tabs { BrowserTab, css, open_blank_tab, wait }
+import test_tabs { BrowserTab, css, open_blank_tab, open_tab, wait }
 import ./coasts { Coast }
 import ./design { Design }
 import ./drawn { drawn_reach, open_still_tab, stripe_path }
@@ -120,7 +120,7 @@ test "Undo can't erase another tab's reef" {
 }
 
 test "a molded reef can be brought back after another tab has moved the tide" {
-  (first, second) = (open_still_tab(), open_still_tab())
+  (first, second) = (open_tab("/"), open_tab("/"))
   first.press_in(css("#sandbox"), "space")
   first.click("Spit")
   second.type("Tide", "7")
@@ -129,7 +129,7 @@ test "a molded reef can be brought back after another tab has moved the tide" {
 }
 
 test "Undo and Redo last until another tab changes the reef itself" {
-  (first, second) = (open_still_tab(), open_still_tab())
+  (first, second) = (open_tab("/"), open_tab("/"))
   for choice in ["Spit", "Islets", "Undo"] { first.click(choice) }
   control = each("Name", "Tide", "Plank", "Barkcloth", "Slope")
   if control is "Name" | "Tide" { second.type(control, "7") } else { second.click(control) }

@@ -13,9 +13,12 @@ import ./stripe { Stripe }
 import ./trail { Trail }
 import ./wading { Tide, Wader }
 
-live saved = storage.slot("design", Design.example(), on.outside_change: forget_edits())
+live saved = storage.slot("design", Design.example(), on.outside_change: follow_other_tab())
 var history = undo.History<Reef>.new(max_steps: 200)
 var stroke: Stroke? = none
+
+// The saved reef that the history and the stroke lead from.
+var known_reef = @saved.value.reef
 
 // Each part is a value of its own, so that typing a word doesn't send the pigs out again.
 pub live words = @saved.value.words
@@ -48,7 +51,10 @@ pub fn set_reef(reef: Reef) {
   store_reef(reef)
 }
 
-fn store_reef(reef: Reef) { @saved.change(it => it.reef = copy reef) }
+fn store_reef(reef: Reef) {
+  @known_reef = reef
+  @saved.change(it => it.reef = copy reef)
+}
 
 pub fn undo_reef() {
   if @is_molding { return cancel_stroke() }
@@ -62,8 +68,10 @@ pub fn redo_reef() {
   if @history.redo(edit restored) { store_reef(restored) }
 }
 
-// These were made from a design that another tab has since changed.
-fn forget_edits() {
+// Edits that were made from an older reef would erase the other tab's.
+fn follow_other_tab() {
+  if @saved.value.reef == @known_reef { return }
+  @known_reef = @saved.value.reef
   cancel_stroke()
   @history.clear()
 }
