@@ -100,6 +100,17 @@ test "the keyboard molds too" {
   expect rise(tab, 16, 23) == 59
 }
 
+test "one Undo takes back a held Space" {
+  tab = open_tab("/")
+  tab.focus(css("#sandbox"))
+  tab.key_down("space")
+  tab.key_repeat("space")
+  tab.key_up("space")
+  expect rise(tab, 24, 21) == 118
+  tab.click("Undo")
+  expect rise(tab, 24, 21) == 0
+}
+
 test "choosing a reef twice is one step to undo, and leaves later words alone" {
   tab = open_still_tab()
   before = stripe_path(tab, :sow)
