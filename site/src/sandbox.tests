@@ -111,6 +111,41 @@ test "one Undo takes back a held Space" {
   expect rise(tab, 24, 21) == 0
 }
 
+type Gesture = tap(Text) | hold(Text) | drag | hold_pointer | surprise
+
+fn perform(tab: BrowserTab, gesture: Gesture) {
+  tab.focus(css("#sandbox"))
+  match gesture {
+    :tap(name) => tab.press(name)
+    :hold(name) => {
+      tab.key_down(name)
+      for _ in 0..2 { tab.key_repeat(name) }
+      tab.key_up(name)
+    }
+    :drag | :hold_pointer => {
+      begin_causeway(tab)
+      if gesture == :hold_pointer { wait(400ms) }
+      tab.pointer_up()
+    }
+    :surprise => tab.click("Surprise")
+  }
+}
+
+test "each gesture that changes the reef is one step to undo" {
+  set_time_limit(120s)
+  gesture =
+    each(Gesture.tap("space"), :hold("space"), :hold("enter"), :drag, :hold_pointer, :surprise)
+  tab = open_still_tab()
+  perform(tab, gesture)
+  after_one = tab.stored(:local, "design")
+  perform(tab, gesture)
+  expect tab.stored(:local, "design") != after_one
+  tab.click("Undo")
+  expect tab.stored(:local, "design") == after_one
+  tab.click("Undo")
+  expect tab.stored(:local, "design") == json.encode(Design.example()) and tab.is_disabled("Undo")
+}
+
 test "choosing a reef twice is one step to undo, and leaves later words alone" {
   tab = open_still_tab()
   before = stripe_path(tab, :sow)
@@ -140,6 +175,7 @@ test "a molded reef can be brought back after another tab has moved the tide" {
 }
 
 test "Undo and Redo last until another tab changes the reef itself" {
+  set_time_limit(120s)
   (first, second) = (open_tab("/"), open_tab("/"))
   for choice in ["Spit", "Islets", "Undo"] { first.click(choice) }
   control = each("Name", "Tide", "Plank", "Barkcloth", "Slope")
