@@ -3,7 +3,7 @@
 import ./board { scale, stretch_width }
 import ./molding { Tool, tool_radius }
 import ./pigs { Pig }
-import ./reef { Spot, sea_width, stretch_length }
+import ./reef { Reef, Spot, sea_width, stretch_length }
 import ./sign { Enamel }
 import ./studio
 
@@ -19,6 +19,9 @@ const key_step = 1000
 pub view Sandbox(tool: Tool, picked: Pig?) {
   var cursor = Spot { along: stretch_length / 2, out: sea_width / 2 }
   var pointer: Int? = none
+
+  // The reef as the key that's down last changed it.
+  var dabbed: Reef? = none
 
   fn press(event: PointerEvent) {
     if event.button != 0 or studio.is_molding { return }
@@ -40,11 +43,19 @@ pub view Sandbox(tool: Tool, picked: Pig?) {
       "ArrowRight" => @cursor = nudged(@cursor, key_step, 0)
       "ArrowUp" => @cursor = nudged(@cursor, 0, key_step)
       "ArrowDown" => @cursor = nudged(@cursor, 0, -key_step)
-      " " | "Enter" => studio.set_reef(tool.dab(studio.reef, @cursor))
+      " " | "Enter" => dab_by_key(event)
       else => return
     }
 
     event.prevent_default()
+  }
+
+  fn dab_by_key(event: KeyEvent) {
+    if not event.repeat { @dabbed = none }
+    changed = tool.dab(studio.reef, @cursor)
+    if changed == studio.reef { return }
+    if @dabbed == studio.reef { studio.amend_reef(changed) } else { studio.set_reef(changed) }
+    @dabbed = changed
   }
 
   origin = studio.board.place(Spot { along: studio.board.across / 2 * stretch_length, out: 0 })

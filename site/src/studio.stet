@@ -51,6 +51,9 @@ pub fn set_reef(reef: Reef) {
   store_reef(reef)
 }
 
+// Makes a change a part of the one before it, so that one Undo takes back both.
+pub fn amend_reef(reef: Reef) { store_reef(reef) }
+
 fn store_reef(reef: Reef) {
   @known_reef = reef
   @saved.change(it => it.reef = copy reef)
