@@ -73,7 +73,7 @@ fn Edge.crossing(self, reef: Reef, height: Int) -> Spot {
   Spot { along: center.along + @along * distance, out: center.out + @out * distance }
 }
 
-// The same outlines, cut into straight pieces, which are filed under the high cells that they pass.
+// The same outlines, cut into straight pieces. Each cell lists those within a stride of it.
 pub type Brink { pieces: List<List<Piece>> }
 
 data Piece { from: Spot, to: Spot }
@@ -88,9 +88,8 @@ pub fn Brink.new(reef: Reef, height: Int) -> Brink {
       if reef.height(edge.low_cell()) >= height { continue }
       next = edge.next(reef, height)
       piece = Piece { from: edge.crossing(reef, height), to: next.crossing(reef, height) }
-      pieces[index].push(piece)
-      if next.cell != cell {
-        pieces[next.cell.index()].push(piece.in_first_stretch(next.cell))
+      for near in cells_around(cell, next.cell) {
+        pieces[near.index()].push(piece.in_first_stretch(near))
       }
     }
   }
@@ -98,19 +97,23 @@ pub fn Brink.new(reef: Reef, height: Int) -> Brink {
   Brink { pieces }
 }
 
-// Whether a stride that keeps to high cells still crosses an outline.
-pub fn Brink.is_crossed(self, from: Spot, to: Spot) -> Bool {
-  (start, end) = (from.cell(), to.cell())
-  for row in min(start.row, end.row)..=max(start.row, end.row) {
-    for column in min(start.column, end.column)..=max(start.column, end.column) {
-      cell = Cell { column, row }
-      for piece in @pieces[cell.index()] {
-        if piece.is_crossed_by(Piece { from, to }.in_first_stretch(cell)) { return true }
-      }
+fn cells_around(a: Cell, b: Cell) -> List<Cell> {
+  var cells = List<Cell>()
+  for row in min(a.row, b.row) - 1..=max(a.row, b.row) + 1 {
+    for column in min(a.column, b.column) - 1..=max(a.column, b.column) + 1 {
+      cells.push(Cell { column, row })
     }
   }
 
-  false
+  cells
+}
+
+pub fn Brink.is_near(self, spot: Spot) -> Bool { not @pieces[spot.cell().index()].is_empty() }
+
+// `from` and `to` are at most a stride apart.
+pub fn Brink.is_crossed(self, from: Spot, to: Spot) -> Bool {
+  cell = from.cell()
+  @pieces[cell.index()].any(piece => piece.is_crossed_by(Piece { from, to }.in_first_stretch(cell)))
 }
 
 // Moves the piece by as much as it takes to bring `cell` into the first stretch.

@@ -6,7 +6,7 @@ import ./contours { Brink }
 import ./pigs { Pig }
 import ./reef { Cell, Spot, cell_size }
 import ./trips { Curl, Trip }
-import ./wading { Wader, water_level }
+import ./wading { Wader, is_one_stride, water_level }
 
 const step_length = 300.0
 const shuffle_length = 60.0
@@ -19,8 +19,11 @@ data Peg { center: Spot, radius: F64 }
 
 data Footing { wader: read Wader, chin_line: Brink }
 
-// The chin line that's drawn cuts into some cells that the pig could stand in, so it heeds both.
+// Whether a pig that's safely at `from` may stride to `to`. The chin line that's drawn cuts into
+// some cells that it could stand in, so it heeds both.
 fn Footing.allows(self, from: Spot, to: Spot) -> Bool {
+  // Most strides start too far from deep water to reach it.
+  if not @chin_line.is_near(from) { return is_one_stride(from, to) }
   @wader.can_stride(from, to) and not @chin_line.is_crossed(from, to)
 }
 

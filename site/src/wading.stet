@@ -32,6 +32,10 @@ pub spec fn is_within_depth(wader: Wader, spot: Spot) -> Bool {
   0 <= spot.out < sea_width and wader.reef.height(spot.cell()) + wader.pig.chin >= wader.tide * 10
 }
 
+pub fn is_one_stride(from: Spot, to: Spot) -> Bool {
+  (to.along - from.along).abs() <= longest_stride and (to.out - from.out).abs() <= longest_stride
+}
+
 // A stride is too short to skip a cell, so the box around it touches at most four.
 pub fn Wader.can_stride(self, from: Spot, to: Spot) -> Bool {
   claim if result {
@@ -40,8 +44,7 @@ pub fn Wader.can_stride(self, from: Spot, to: Spot) -> Bool {
     }
   }
 
-  if (to.along - from.along).abs() > longest_stride { return false }
-  if (to.out - from.out).abs() > longest_stride { return false }
+  if not is_one_stride(from, to) { return false }
   (start, end) = (from.cell(), to.cell())
   if not (@can_stand(start) and @can_stand(end)) { return false }
   if start.column == end.column or start.row == end.row { return true }
