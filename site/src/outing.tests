@@ -13,3 +13,7 @@ test "a plain slope has no sandbar" {
   wader = Wader { pig: each(Pig.all), reef: Coast.slope.reef(), tide: each(0, 20, 40, 50, 60) }
   expect not Outing(Trail(wader)).has_sandbar
 }
+
+test "the sow finds no sandbar on the spit, which slopes down all the way" {
+  expect not Outing(Trail(Wader { pig: :sow, reef: Coast.spit.reef(), tide: 45 })).has_sandbar
+}
