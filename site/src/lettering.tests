@@ -76,3 +76,8 @@ test "two accents aren't painted on top of each other" {
   expect Run(each("Huế", "ǖ", "é\u{327}\u{300}", "ç\u{327}")).marks is none
   expect Run("ḉéé").marks is not none
 }
+
+test "a pasted name with a no-break space is painted by hand" {
+  lines = named("Salty\u{a0}Snout").set_in(Board.plank.room_for_words())
+  expect lines.size == 1 and lines[0].run.marks is not none
+}
