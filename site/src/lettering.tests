@@ -81,3 +81,23 @@ test "a pasted name with a no-break space is painted by hand" {
   lines = named("Salty\u{a0}Snout").set_in(Board.plank.room_for_words())
   expect lines.size == 1 and lines[0].run.marks is not none
 }
+
+fn painted(name: Str) -> List<(List<Mark>?, Int, Int)> {
+  lines = Words { above: "", name, below: "x" }.set_in(Board.square.room_for_words())
+  lines.map(line => (line.run.marks, line.top, line.height))
+}
+
+test "every kind of space is painted as a space, and whatever else is unseen as nothing" {
+  for code in 0..=0xe0fff {
+    odd = Char.of(code) else continue
+    is_space = unicode.trim("{odd}").is_empty() or code < 0x20 or 0x7f <= code <= 0x9f
+    if not (is_space or unicode.is_default_ignorable(odd)) { continue }
+    plain = if is_space { " " } else { "" }
+    expect painted("A{odd}B {odd}") == painted("A{plain}B") and painted("{odd}") == painted("")
+  }
+}
+
+test "a line in a font keeps the unseen characters that shape its letters" {
+  name = each("🧑\u{200d}🍳", "❤\u{fe0f}", "\u{6cc}\u{200c}\u{647}")
+  expect texts(named(name), :plank) == [name]
+}
