@@ -100,21 +100,26 @@ fn stacked(lines: [Line], room: Area) -> List<Line> {
   placed
 }
 
-// A character that an SVG file can't hold counts as a space.
+// A control character, or one that an SVG file can't hold, counts as a space.
 pub fn words_of(text: Str) -> List<Text> {
   var clean = ""
   for letter in text.chars {
-    is_forbidden = letter < ' ' or letter is '\u{fffe}' | '\u{ffff}'
+    is_forbidden = letter < ' ' or letter is '\u{7f}'..='\u{9f}' | '\u{fffe}' | '\u{ffff}'
     clean.push_char(if is_forbidden { ' ' } else { letter })
   }
 
-  clean.words().list().map(word => "{word}")
+  unicode.words(clean).filter(word => not visible_part(word).is_empty()).map(word => "{word}")
+}
+
+// Leaves out joiners, soft hyphens and the like, which only a font has a use for.
+fn visible_part(text: Str) -> Text {
+  unicode.split_where(text, letter => unicode.is_default_ignorable(letter)).join("")
 }
 
 pub fn Run.new(text: Str) -> Run {
   var marks = List<Mark>(), x = side_margin, middle = side_margin
   var accents = List<Char>()
-  for letter in unicode.nfd(unicode.upper(text)).chars {
+  for letter in unicode.nfd(unicode.upper(visible_part(text))).chars {
     if alphabet.accent(letter) is some(strokes) {
       // The brush can't stack two accents on the same side of a letter.
       if accents.any(other => alphabet.hangs_below(other) == alphabet.hangs_below(letter)) {
