@@ -3,9 +3,6 @@
 
 This is a script because a page test can't read the screen's pixels.
 """
-import functools
-import http.server
-import os
 import pathlib
 import signal
 import sys
@@ -15,6 +12,7 @@ import time
 
 sys.dont_write_bytecode = True
 from support import chromium
+from support.server import serve_site
 
 # These take in every board and set of paints, each layout of the page, and a line in a font.
 CASES = [
@@ -65,18 +63,6 @@ COMPARE = """async (pictures, { x, y, width, height }) => {
   }))
   return [screen.filter((pixel, at) => pixel != file[at]).length, new Set(screen).size]
 }"""
-
-
-class QuietHandler(http.server.SimpleHTTPRequestHandler):
-    def log_message(self, *_):
-        pass
-
-
-def serve_site():
-    handler = functools.partial(QuietHandler, directory=os.environ["SITE"])
-    server = http.server.ThreadingHTTPServer(("127.0.0.1", 0), handler)
-    threading.Thread(target=server.serve_forever, daemon=True).start()
-    return f"http://127.0.0.1:{server.server_port}/"
 
 
 def check(tab, url, downloads, window, scheme, name, choices):
