@@ -6,6 +6,7 @@ This is a script because a page test can't measure letters.
 import signal
 import sys
 import tempfile
+import unicodedata
 
 sys.dont_write_bytecode = True
 from support import chromium
@@ -26,11 +27,36 @@ FROM_THE_LEFT = """() => {
     .sort((a, b) => a[0] - b[0]).map(pair => pair[1])
 }"""
 
+# Chromium's own answer for the name, and then the direction of its field and of each of its lines.
+DIRECTIONS = """name => {
+  const model = Object.assign(document.createElement("p"), { dir: "auto", textContent: name })
+  const field = document.querySelectorAll(".words input")[1]
+  const drawn = [field, ...document.querySelectorAll("#words text")]
+  return [model.matches(":dir(rtl)") ? "rtl" : "ltr", drawn.map(it => getComputedStyle(it).direction)]
+}"""
+
+
+def letters_by_script():
+    scripts = {}
+    for letter in map(chr, range(0x20000)):
+        if unicodedata.category(letter) in ("Lu", "Ll", "Lo"):
+            scripts.setdefault(unicodedata.name(letter, "?").split()[0], []).append(letter)
+    return scripts
+
 
 def check_a_hebrew_name(tab):
     tab.run(TYPE_NAME, "\u05d0 J \u05d1!")
     letters = tab.run(FROM_THE_LEFT)
     assert letters == list("!\u05d1 J \u05d0"), f"from the left, the sign has {ascii(letters)}"
+
+
+def check_every_line_runs_as_its_name_does(tab):
+    for script, letters in letters_by_script().items():
+        # This takes two lines, and the second has only Latin letters.
+        name = f"24 {letters[0]} Øresund Søndergaard Smørrebrød!"
+        tab.run(TYPE_NAME, name)
+        expected, drawn = tab.run(DIRECTIONS, name)
+        assert len(drawn) > 5 and set(drawn) == {expected}, f"{script} should run {expected}"
 
 
 def main():
@@ -42,6 +68,7 @@ def main():
                      features=[{"name": "prefers-reduced-motion", "value": "reduce"}])
             tab.visit(serve_site())
             check_a_hebrew_name(tab)
+            check_every_line_runs_as_its_name_does(tab)
 
 
 main()
