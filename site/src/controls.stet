@@ -57,6 +57,7 @@ view WordField(label: Str, text: Str, on.write: Wording) {
     <input
       maxlength={most_letters}
       autocomplete="off"
+      dir="auto"
       value={text}
       on.input={if Wording.of(value) is some(wording) { on.write(wording) }}
     />

@@ -23,7 +23,13 @@ pub data Mark { x: Int, strokes: Literal, is_accent: Bool = false }
 pub data Run { text: Text, marks: List<Mark>?, width: Int } where width > 0
 
 // A run that's centered on the board, and scaled so that its line is `height` high.
-pub data Line { run: Run, top: Int, height: Int, is_name: Bool = false }
+pub data Line {
+  run: Run,
+  top: Int,
+  height: Int,
+  is_name: Bool = false,
+  runs_leftward: Bool = false,
+}
 
 pub spec fn is_inside(line: Line, room: Area) -> Bool {
   -room.half_height <= line.top
@@ -59,12 +65,23 @@ fn largest_lines(text: Str, room: Area, total_height: Int, most_lines: Int = 1) 
     runs = balanced(words, count)
     height = min(total_height / count, tallest_fit(widest(runs), room))
     if height > best_height * 6 / 5 {
-      best = runs.map(run => Line { run, top: 0, height })
+      best = runs.map(run => Line { run, top: 0, height, runs_leftward: runs_leftward(text) })
       best_height = height
     }
   }
 
   best
+}
+
+// The first letter decides. Unicode keeps these ranges for scripts such as Hebrew and Arabic.
+fn runs_leftward(text: Str) -> Bool {
+  for letter in text.chars {
+    if not unicode.is_letter(letter) { continue }
+    return letter is '\u{590}'..='\u{8ff}' | '\u{fb1d}'..='\u{fdff}' | '\u{fe70}'..='\u{fefe}'
+      or letter is '\u{10800}'..='\u{10fff}' | '\u{1e800}'..='\u{1efff}'
+  }
+
+  false
 }
 
 fn tallest_fit(width: Int, room: Area) -> Int { 2 * room.half_width * line_height / width }

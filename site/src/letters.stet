@@ -41,6 +41,7 @@ view PaintedLine(line: Line, trim: Trim) {
   <g
     transform="translate(0 {line.top}) scale({size}) translate({-line.run.width / 2} {headroom})"
     aria-label={line.run.text}
+    direction={if line.runs_leftward { "rtl" } else { "ltr" }}
   >
     if line.is_name {
       for depth in [9, 6, 3] {
@@ -76,8 +77,9 @@ view Strokes(run: Run) {
     }
   } else {
     <text
-      x={side_margin}
+      x={run.width / 2}
       y="96"
+      text-anchor="middle"
       textLength={run.width - 2 * side_margin}
       lengthAdjust="spacingAndGlyphs"
       font-family="sans-serif"
