@@ -14,10 +14,11 @@ from support.server import serve_site
 
 TYPE_NAME = """async name => {
   while (!document.querySelector("#sign")) await new Promise(requestAnimationFrame)
-  const field = document.querySelectorAll(".words input")[1]
-  field.value = name
-  field.dispatchEvent(new Event("input", { bubbles: true }))
-  await new Promise(requestAnimationFrame)
+  for (const [at, field] of document.querySelectorAll(".words input").entries()) {
+    field.value = ["", name, ""][at]
+    field.dispatchEvent(new Event("input", { bubbles: true }))
+    await new Promise(requestAnimationFrame)
+  }
 }"""
 
 FROM_THE_LEFT = """() => {
@@ -33,6 +34,22 @@ DIRECTIONS = """name => {
   const field = document.querySelectorAll(".words input")[1]
   const drawn = [field, ...document.querySelectorAll("#words text")]
   return [model.matches(":dir(rtl)") ? "rtl" : "ltr", drawn.map(it => getComputedStyle(it).direction)]
+}"""
+
+# The letters whose top or bottom would be clipped, in any coat of the line that's on the sign.
+CUT_OFF = """letters => {
+  const room = document.querySelector("#room rect")
+  const [top, height] = [room.y.baseVal.value, room.height.baseVal.value]
+  const toBoard = document.querySelector("#words").getCTM().inverse()
+  const ruler = new OffscreenCanvas(1, 1).getContext("2d")
+  return letters.filter(letter => [...document.querySelectorAll("#words text")].some(coat => {
+    ruler.font = ["font-weight", "font-size", "font-family"]
+      .map(name => getComputedStyle(coat).getPropertyValue(name)).join(" ")
+    const ink = ruler.measureText(letter), { d, f } = toBoard.multiply(coat.getCTM())
+    const baseline = Number(coat.getAttribute("y"))
+    return f + d * (baseline - ink.actualBoundingBoxAscent) < top
+      || f + d * (baseline + ink.actualBoundingBoxDescent) > top + height
+  }))
 }"""
 
 
@@ -59,6 +76,11 @@ def check_every_line_runs_as_its_name_does(tab):
         assert len(drawn) > 5 and set(drawn) == {expected}, f"{script} should run {expected}"
 
 
+def check_a_low_letter(tab):
+    tab.run(TYPE_NAME, "\u06d0")
+    assert not tab.run(CUT_OFF, ["\u06d0"]), "its dots are cut off"
+
+
 def main():
     signal.signal(signal.SIGALRM, lambda *_: sys.exit("It took over three minutes."))
     signal.alarm(180)
@@ -69,6 +91,7 @@ def main():
             tab.visit(serve_site())
             check_a_hebrew_name(tab)
             check_every_line_runs_as_its_name_does(tab)
+            check_a_low_letter(tab)
 
 
 main()
