@@ -81,6 +81,15 @@ def check_a_low_letter(tab):
     assert not tab.run(CUT_OFF, ["\u06d0"]), "its dots are cut off"
 
 
+def check_every_letter_is_whole(tab):
+    tab.run(TYPE_NAME, "Ø")  # A line this short is as high as the room.
+    scripts = letters_by_script()
+    for script in ["LATIN", "GREEK", "CYRILLIC", "HEBREW", "ARABIC"]:
+        # Later code points are ligatures and other forms that nobody types.
+        cut = tab.run(CUT_OFF, [letter for letter in scripts[script] if letter < "\u2000"])
+        assert not cut, f"{len(cut)} {script} letters are cut off, such as {ascii(cut[0])}"
+
+
 def main():
     signal.signal(signal.SIGALRM, lambda *_: sys.exit("It took over three minutes."))
     signal.alarm(180)
@@ -92,6 +101,7 @@ def main():
             check_a_hebrew_name(tab)
             check_every_line_runs_as_its_name_does(tab)
             check_a_low_letter(tab)
+            check_every_letter_is_whole(tab)
 
 
 main()
