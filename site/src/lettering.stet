@@ -160,5 +160,5 @@ pub fn Run.new(text: Str) -> Run {
 
 // The width is a guess, and the font is squeezed or stretched to match it.
 fn Run.in_a_font(text: Str) -> Run {
-  Run { text, marks: none, width: 70 * unicode.display_width(text) + 2 * side_margin }
+  Run { text, marks: none, width: 63 * unicode.display_width(text) + 2 * side_margin }
 }

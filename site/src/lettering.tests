@@ -17,7 +17,7 @@ test "Tongan is lettered by hand, with each accent over its letter" {
 }
 
 test "another script falls back on a font" {
-  expect Run("豚 Bar") == Run { text: "豚 Bar", marks: none, width: 492 }
+  expect Run("豚 Bar") == Run { text: "豚 Bar", marks: none, width: 450 }
 }
 
 test "a name breaks to suit the board" {

@@ -78,12 +78,12 @@ view Strokes(run: Run) {
   } else {
     <text
       x={run.width / 2}
-      y="96"
+      y="80"
       text-anchor="middle"
       textLength={run.width - 2 * side_margin}
       lengthAdjust="spacingAndGlyphs"
       font-family="sans-serif"
-      font-size="120"
+      font-size="108"
       font-weight="bold"
       fill="currentColor"
       stroke="none"
