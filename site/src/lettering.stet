@@ -31,11 +31,14 @@ pub data Line {
   runs_leftward: Bool = false,
 }
 
+spec fn fits_across(line: Line, room: Area) -> Bool {
+  line.height > 0 and line.run.width * line.height <= 2 * room.half_width * line_height
+}
+
 pub spec fn is_inside(line: Line, room: Area) -> Bool {
   -room.half_height <= line.top
-    and line.height > 0
     and line.top + line.height <= room.half_height
-    and line.run.width * line.height <= 2 * room.half_width * line_height
+    and fits_across(line, room)
 }
 
 pub spec fn are_apart(lines: [Line]) -> Bool {
@@ -43,6 +46,7 @@ pub spec fn are_apart(lines: [Line]) -> Bool {
 }
 
 pub fn Words.set_in(self, room: Area) -> List<Line> {
+  require room.half_height >= 0
   claim every line in result { is_inside(line, room) }
   claim are_apart(result)
 
@@ -54,19 +58,31 @@ pub fn Words.set_in(self, room: Area) -> List<Line> {
 
 // Small words take a second line only if they'd shrink a lot on one.
 fn small_lines(text: Str, room: Area) -> List<Line> {
+  proved require room.half_height >= 0
+
   largest_lines(text, room, min(room.half_height * 9 / 20, 520), most_lines: 2)
 }
 
 // Takes another line only if that makes the letters a fifth larger.
 fn largest_lines(text: Str, room: Area, total_height: Int, most_lines: Int = 1) -> List<Line> {
+  proved require total_height >= 0
+  claim every line in result { fits_across(line, room) }
+  claim result.sum(line => line.height) <= total_height
+
   words = words_of(text)
   var best = List<Line>(), best_height = 0
   for count in 1..=min(most_lines, words.size) {
+    invariant best_height >= 0 and best.sum(line => line.height) <= total_height
+    invariant every line in best { fits_across(line, room) }
+
     runs = balanced(words, count)
     height = min(total_height / count, tallest_fit(widest(runs), room))
     if height > best_height * 6 / 5 {
       best = runs.map(run => Line { run, top: 0, height, runs_leftward: runs_leftward(text) })
       best_height = height
+      prove best.sum(line => line.height) == count * height
+      prove count * height <= total_height
+      prove widest(runs) * height <= 2 * room.half_width * line_height
     }
   }
 
@@ -87,11 +103,15 @@ fn runs_leftward(text: Str) -> Bool {
 fn tallest_fit(width: Int, room: Area) -> Int { 2 * room.half_width * line_height / width }
 
 fn widest(runs: [Run]) -> Int {
+  claim result > 0 and every run in runs { run.width <= result }
+
   runs.map(run => run.width).max() else panic("there's no run")
 }
 
 // Shares the words among `count` lines, so that the widest is as narrow as it can be.
 fn balanced(words: [Text], count: Int) -> List<Run> {
+  claim result.size == count
+
   if count == 1 { return [Run(words.join(" "))] }
   choices = List.filled_by(words.size - count + 1, last => {
     [Run(words[..last + 1].join(" "))] + balanced(words[last + 1..], count - 1)
@@ -101,17 +121,20 @@ fn balanced(words: [Text], count: Int) -> List<Run> {
 }
 
 fn stacked(lines: [Line], room: Area) -> List<Line> {
+  proved require every line in lines { fits_across(line, room) }
+  proved require lines.sum(line => line.height) <= 2 * room.half_height
+  claim result.size == lines.size
   claim every line in result { is_inside(line, room) }
   claim are_apart(result)
 
-  var placed = List<Line>(), top = max(-lines.sum(line => line.height) / 2, -room.half_height)
-  for line in lines {
+  first_top = -lines.sum(line => line.height) / 2
+  var placed = List<Line>(), top = first_top
+  for at, line in lines {
+    invariant top == first_top + lines[..at].sum(earlier => earlier.height)
     invariant every earlier in placed { earlier.top + earlier.height <= top }
 
-    height = min(line.height, min(room.half_height - top, tallest_fit(line.run.width, room)))
-    if height <= 0 { continue }
-    placed.push(Line { ..line, top, height })
-    top += height
+    placed.push(Line { ..line, top })
+    top += line.height
   }
 
   placed
