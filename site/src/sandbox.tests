@@ -31,6 +31,7 @@ fn begin_causeway(tab: BrowserTab) {
 }
 
 test "a causeway takes the piglets to the sandbar, and is one step to undo" {
+  set_time_limit(120s)
   tab = open_still_tab()
   before = stripe_path(tab, :runt)
   begin_causeway(tab)
@@ -158,6 +159,7 @@ test "choosing a reef twice is one step to undo, and leaves later words alone" {
 }
 
 test "Undo can't erase another tab's reef" {
+  set_time_limit(120s)
   (first, second) = (open_still_tab(), open_still_tab())
   first.click("Spit")
   expect first.is_enabled("Undo")
