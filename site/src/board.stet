@@ -148,7 +148,7 @@ pub proof fn a_stride_keeps_clear(board: Board, from: Spot, to: Spot) {
 
   // A stride that crosses the middle of a corner has both ends beyond both sides.
   a_corner_stands_out(start, from.out)
-  a_corner_stands_out(end, to.out)
+  a_corner_stands_out(end, to.out)  // The same goes for its other end.
   if start <= end {
     prove next == stretch and end - start <= longest_stride
   } else {

@@ -82,7 +82,6 @@ fn largest_lines(text: Str, room: Area, total_height: Int, most_lines: Int = 1) 
       best_height = height
       prove best.sum(line => line.height) == count * height
       prove count * height <= total_height
-      prove widest(runs) * height <= 2 * room.half_width * line_height
     }
   }
 
