@@ -167,6 +167,15 @@ test "Undo can't erase another tab's reef" {
   expect first.is_disabled("Undo") and stripe_path(first, :sow) == stripe_path(second, :sow)
 }
 
+test "a first stroke that's under way can't erase another tab's reef" {
+  set_time_limit(120s)
+  (first, second) = (open_still_tab(), open_still_tab())
+  begin_causeway(first)
+  second.click("Spit")
+  first.pointer_up()
+  expect json.decode<Design>(first.stored(:local, "design") else "").reef == Coast.spit.reef()
+}
+
 test "a molded reef can be brought back after another tab has moved the tide" {
   (first, second) = (open_tab("/"), open_tab("/"))
   first.press_in(css("#sandbox"), "space")
