@@ -81,3 +81,27 @@ test "a wide curl by the sow's home doesn't kink her stripe at the corner" {
   (seed, tide) = each((6, 54), (50, 56), (786, 56), (1828, 49))
   expect_trips_begin_and_end_along_the_beach(Wader { pig: :sow, reef: molded(seed), tide })
 }
+
+fn wades(pig: Pig, reef: Reef, tide: Tide) -> Int {
+  trail = Trail(Wader { pig, reef, tide })
+  trail.spots[trail.tip_index()].out
+}
+
+test "the sow doesn't give up a spit when the tide falls" {
+  expect wades(:sow, coasts.surprise(10), each(49, 48)) >= 16_000
+}
+
+test "the piglet doesn't give up ground that's beyond her boldest trip's reach" {
+  expect wades(:piglet, coasts.surprise(5), each(48, 47)) >= 6500
+}
+
+test "the sow goes on along the ready-made spit, and still makes a roomy curl" {
+  expect wades(:sow, Coast.spit.reef(), 55) >= 14_500
+  expect 2 * trips.plan(Wader { pig: :sow, reef: Coast.spit.reef(), tide: 55 })[0].curl.radius
+    >= 3500
+}
+
+test "the piglet wins the ready-made sandbar at a tide of 24" {
+  tenths = [26, 25, 24].map(tide => (reach(:piglet, :sandbar, tide) + 50) / 100)
+  expect tenths == [77, 77, 157]
+}
