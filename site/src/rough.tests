@@ -2,7 +2,7 @@
 import random
 import ./coasts { Coast }
 import ./molding { Stroke, Tool }
-import ./reef { Reef, Spot, columns, sea_width, stretch_length }
+import ./reef { Cell, Reef, Spot, columns, sea_width, stretch_length }
 
 // Square blocks of any height, which is far rougher than anyone could mold.
 pub fn rubble(seed: Int, block_size: Int) -> Reef {
@@ -37,6 +37,32 @@ pub fn pitted(seed: Int) -> Reef {
   }
 
   reef
+}
+
+// Deep sea, but for a causeway that wanders from any part of the beach to a patch of three by three
+// cells. It can be one cell wide, turn back toward the shore, or run on for more than a stretch.
+pub fn causeway(seed: Int) -> Reef {
+  var rng = random.new(seed), ground = Set<Int>()
+  var at = Cell { column: rng.below(columns), row: 4 }
+  width = rng.between(1, 2)
+  for _ in 0..rng.between(1, 7) {
+    corner = Cell { ..at, row: (at.row + rng.between(-4, 12)).clamp(4, 34) }
+    end = Cell { ..corner, column: at.column + rng.between(-30, 30) }
+    fill(edit ground, at, corner, width)
+    fill(edit ground, corner, end, width)
+    at = end
+  }
+
+  fill(edit ground, at, at, 3)
+  Reef.shaped(cell => if ground.has(cell.index()) { 600 } else { -900 })
+}
+
+fn fill(edit ground: Set<Int>, from: Cell, to: Cell, width: Int) {
+  for row in min(from.row, to.row)..max(from.row, to.row) + width {
+    for column in min(from.column, to.column)..max(from.column, to.column) + width {
+      ground.add(Cell { column, row }.index())
+    }
+  }
 }
 
 pub fn of_any_kind(seed: Int) -> Reef {

@@ -105,3 +105,49 @@ test "the piglet wins the ready-made sandbar at a tide of 24" {
   tenths = [26, 25, 24].map(tide => (reach(:piglet, :sandbar, tide) + 50) / 100)
   expect tenths == [77, 77, 157]
 }
+
+// How far out the farthest patch of three by three cells ends, of those that the pig can wade to.
+fn model_farthest_patch(wader: Wader) -> Int {
+  var wadable = Set<Cell>(), waiting: List<Cell> = [Cell { column: 0, row: 0 }]
+  while waiting.pop() is some(cell) {
+    is_too_deep = wader.tide * 10 - wader.reef.height(cell) > wader.pig.chin
+    if cell.row < 0 or is_too_deep or wadable.has(cell) { continue }
+    wadable.add(cell)
+    for (along, out) in [(0, 1), (1, 0), (47, 0), (0, -1)] {
+      waiting.push(Cell { column: (cell.column + along) % 48, row: cell.row + out })
+    }
+  }
+
+  var edge = 0
+  for corner in wadable {
+    is_patch = every at in 0..9 {
+      wadable.has(Cell { column: (corner.column + at % 3) % 48, row: corner.row + at / 3 })
+    }
+
+    if is_patch { edge = max(edge, (corner.row + 3) * 500) }
+  }
+
+  edge
+}
+
+expect model_farthest_patch(Wader { pig: :sow, reef: coasts.surprise(10), tide: 48 }) == 18_000
+expect model_farthest_patch(Wader { pig: :piglet, reef: coasts.surprise(5), tide: 47 }) == 8500
+expect model_farthest_patch(Wader { pig: :sow, reef: Coast.spit.reef(), tide: 55 }) == 16_500
+
+fn expect_near_the_farthest_patch(wader: Wader) {
+  expect wades(wader.pig, wader.reef, wader.tide) >= model_farthest_patch(wader) - 2000
+}
+
+test "every pig gets within 2 m of its farthest patch" (tide: Tide, seed: u16) {
+  reef = rough.of_any_kind(seed)
+  for pig in Pig.all { expect_near_the_farthest_patch(Wader { pig, reef, tide }) }
+}
+
+test "a pig follows a causeway to its farthest patch" (pig: Pig, tide: Tide, seed: u16) {
+  expect_near_the_farthest_patch(Wader { pig, reef: rough.causeway(seed), tide })
+}
+
+test "on a ready-made reef, every pig gets within 2 m of its farthest patch at every tide" {
+  (pig, reef) = (each(Pig.all), each(Coast.all).reef())
+  for tide in 0..=60 { expect_near_the_farthest_patch(Wader { pig, reef, tide }) }
+}
