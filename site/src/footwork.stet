@@ -3,7 +3,6 @@
 // The line is drawn taut like a string that's wound round three pegs: the curl, and a turn at each
 // end. A footprint only moves if the strides on both sides of it have good footing.
 import ./contours { Brink }
-import ./pigs { Pig }
 import ./reef { Cell, Spot, cell_size }
 import ./trips { Curl, Trip }
 import ./wading { Wader, is_one_stride, water_level }
@@ -36,7 +35,7 @@ pub fn footprints(wader: Wader, trip: Trip) -> List<Spot> {
   var spots = in_short_steps(outline(trip))
   last = spots.size - 1
   curl = Peg { center: trip.curl.cell.center(), radius: F64(trip.curl.radius) }
-  turns = [turn_at(spots[0], wader.pig), turn_at(spots[last], wader.pig)]
+  turns = [turn_at(spots[0], trip), turn_at(spots[last], trip)]
   for _ in 0..last / 3 {
     for at in 1..last { ease(edit spots, at, footing, curl, turns[2 * at / last]) }
     for at in reverse 1..last { ease(edit spots, at, footing, curl, turns[2 * at / last]) }
@@ -50,8 +49,8 @@ pub fn footprints(wader: Wader, trip: Trip) -> List<Spot> {
 }
 
 // A pig leaves and arrives along the beach, so that one trip flows into the next without a kink.
-fn turn_at(home: Spot, pig: Pig) -> Peg {
-  radius = pig.turning_room() * cell_size
+fn turn_at(home: Spot, trip: Trip) -> Peg {
+  radius = trip.turning_room * cell_size
   Peg { center: Spot { ..home, out: home.out + radius }, radius: F64(radius) }
 }
 

@@ -151,3 +151,15 @@ test "on a ready-made reef, every pig gets within 2 m of its farthest patch at e
   (pig, reef) = (each(Pig.all), each(Coast.all).reef())
   for tide in 0..=60 { expect_near_the_farthest_patch(Wader { pig, reef, tide }) }
 }
+
+test "a pig follows a causeway that winds past several stretches" {
+  // Each lap of the spiral is five rows farther out, and it ends in the only patch.
+  reef = Reef.shaped(cell => {
+    along = List.filled_by(4, lap => cell.column + lap * columns)
+    is_way = along.any(column => column <= 150 and 0 <= cell.row - (8 + column * 5 / columns) <= 1)
+    is_patch = 6 <= cell.column <= 8 and 23 <= cell.row <= 25
+    if is_way or is_patch { 600 } else { -900 }
+  })
+
+  expect 12_500 < wades(:sow, reef, 60) < 13_000
+}

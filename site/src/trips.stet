@@ -1,4 +1,5 @@
 // Decides where each of a pig's trips goes: how far out it gets, and where it roots around.
+import ./patches { farthest_patch }
 import ./pigs { Pig }
 import ./reef { Cell, cell_size, columns, rows }
 import ./routes { Lane, Pen, Routes }
@@ -7,70 +8,108 @@ import ./wading { Wader }
 // The circle that a pig roots around.
 pub data Curl { cell: Cell, radius: Int }
 
-// The way out ends at the curl's center, and the way home begins there.
-pub data Trip { way_out: List<Cell>, curl: Curl, way_home: List<Cell> }
+// The way out ends at the curl's center, and the way home begins there. The turn at each end has a
+// radius of `turning_room` cells.
+pub data Trip { way_out: List<Cell>, curl: Curl, way_home: List<Cell>, turning_room: Int }
+
+// A trip may go `leeway` columns outside its lane, and its curl has to reach `goal`.
+data Terms { turning_room: Int, leeway: Int = 0, goal: Int = 0 }
 
 // A curl keeps this far from a deep cell, which is as far as the drawn chin line can be from one.
 const toe_room = cell_size / 2
 const tightest_curl = 500
+const tightest_turn = 2
 
-// A pig leaves its lane only to get this much farther out.
+// The trip that gets farthest in its lane is the first choice to roam, if it gains this much.
 const worth_roaming = 2500
+const roaming_leeway = columns / 2
+
+// A trail comes within 2 m of the farthest patch, and its strides cut a little off its curl.
+const most_given_up = 2000 - 50
 
 fn Curl.reach(self) -> Int { @cell.center().out + @radius }
 
-// Each trip keeps to its own lane, which spaces the curls out. Only the one that gets farthest may
-// roam, so that it can follow a spit that bends.
+// Each trip keeps to its own lane, which spaces the curls out. If none of them gets near the
+// farthest patch, one may roam, so that it can follow a spit that bends.
 pub fn plan(wader: Wader) -> List<Trip> {
   room = room_for_curls(wader)
-  var trips = List.filled_by(wader.pig.trips, number => plan_trip(wader, room, number, leeway: 0))
-  var boldest = 0
-  for number, trip in trips {
-    if trip.curl.reach() > trips[boldest].curl.reach() { boldest = number }
-  }
+  usual = Terms { turning_room: wader.pig.turning_room() }
+  var trips = List.filled_by(wader.pig.trips, number => plan_trip(wader, room, number, usual))
+  boldest = trips.find_max_by(trip => trip.curl.reach()) else panic("every pig makes a trip")
+  patch = farthest_patch(wader)
+  goal = patch.edge - most_given_up
+  if trips[boldest].curl.reach() >= goal { return trips }
 
-  roaming = plan_trip(wader, room, boldest, leeway: columns / 2)
-  if roaming.curl.reach() >= trips[boldest].curl.reach() + worth_roaming {
+  roaming = plan_trip(wader, room, boldest, Terms { ..usual, leeway: roaming_leeway })
+  if roaming.curl.reach() >= max(goal, trips[boldest].curl.reach() + worth_roaming) {
     trips[boldest] = roaming
+  } else if venture(wader, room, goal, roaming_leeway + patch.drift) is some((number, trip)) {
+    trips[number] = trip
   }
 
   trips
 }
 
-fn plan_trip(wader: Wader, room: [Int], number: Int, leeway: Int = 0) -> Trip {
+// Tries each of the pig's trips, and returns the one with the best curl that reaches the goal, and
+// its number. The turns at the beach are tightened only if they're in the way.
+fn venture(wader: Wader, room: [Int], goal: Int, leeway: Int) -> (Int, Trip)? {
+  for turning_room in reverse tightest_turn..=wader.pig.turning_room() {
+    terms = Terms { turning_room, leeway, goal }
+    var choices = List<(Int, Trip)>()
+    for number in 0..wader.pig.trips {
+      trip = plan_trip(wader, room, number, terms)
+      if trip.curl.reach() >= goal { choices.push((number, trip)) }
+    }
+
+    best = choices.max_by(((_, trip)) => (trip.curl.appeal(), -trip.steps())) else continue
+    return best
+  }
+
+  none
+}
+
+fn Trip.steps(self) -> Int { @way_out.size + @way_home.size }
+
+fn plan_trip(wader: Wader, room: [Int], number: Int, terms: Terms) -> Trip {
   (from, to) = (wader.pig.home(number), wader.pig.home(number + 1))
-  start = Cell { ..from, column: from.column + wader.pig.turning_room() }
-  end = Cell { ..to, column: to.column - wader.pig.turning_room() }
-  lane = Lane { first: start.column - leeway, last: end.column + leeway }
-  outward = Routes(wader, start, Lane { ..lane, pen: inside_of_turn(wader.pig, from) })
-  homeward = Routes(wader, end, Lane { ..lane, pen: inside_of_turn(wader.pig, to) })
-  curl = best_curl(outward, homeward, lane, cell => {
+  turning_room = terms.turning_room
+  start = Cell { ..from, column: from.column + turning_room }
+  end = Cell { ..to, column: to.column - turning_room }
+  lane = Lane { first: start.column - terms.leeway, last: end.column + terms.leeway }
+  outward = Routes(wader, start, Lane { ..lane, pen: inside_of_turn(from, turning_room) })
+  homeward = Routes(wader, end, Lane { ..lane, pen: inside_of_turn(to, turning_room) })
+  curl = best_curl(outward, homeward, lane, terms.goal, cell => {
     min(
       room[cell.index()],
-      min(gap_to_turn(wader.pig, from, cell), gap_to_turn(wader.pig, to, cell)),
+      min(gap_to_turn(from, turning_room, cell), gap_to_turn(to, turning_room, cell)),
     )
   })
 
   way_out = outward.way_home(curl.cell).reversed()
   way_home = homeward.way_home(curl.cell)
-  Trip { way_out: [from] + way_out, curl, way_home: way_home + [to] }
+  Trip { way_out: [from] + way_out, curl, way_home: way_home + [to], turning_room }
 }
 
 // A pig that roams past its home has to swing round its turn there. If it cut along the beach
 // instead, its stripe would double back in a spike.
-fn inside_of_turn(pig: Pig, home: Cell) -> Pen {
-  room = pig.turning_room()
+fn inside_of_turn(home: Cell, room: Int) -> Pen {
   Pen { first: home.column - room + 1, last: home.column + room - 1, last_row: home.row + room }
 }
 
 // A curl that overlapped a turn would push the pig off its line, and kink the join at that home.
-fn gap_to_turn(pig: Pig, home: Cell, cell: Cell) -> Int {
-  room = pig.turning_room()
+fn gap_to_turn(home: Cell, room: Int, cell: Cell) -> Int {
   middle = Cell { ..home, row: home.row + room }
   middle.center().distance_to(cell.center()).to_int_clamped() - room * cell_size
 }
 
-fn best_curl(outward: Routes, homeward: Routes, lane: Lane, room_at: fn(Cell) -> Int) -> Curl {
+// It returns a curl on the beach if none reaches the goal.
+fn best_curl(
+  outward: Routes,
+  homeward: Routes,
+  lane: Lane,
+  goal: Int,
+  room_at: fn(Cell) -> Int,
+) -> Curl {
   middle = (lane.first + lane.last) / 2
 
   // There's always room for the tightest curl on the beach.
@@ -80,18 +119,21 @@ fn best_curl(outward: Routes, homeward: Routes, lane: Lane, room_at: fn(Cell) ->
       cell = Cell { column, row }
       if not (outward.reaches(cell) and homeward.reaches(cell)) { continue }
       curl = Curl { cell, radius: room_at(cell) }
-      if curl.radius < tightest_curl { continue }
-      if appeal(curl, lane) > appeal(best, lane) { best = curl }
+      if curl.radius < tightest_curl or curl.reach() < goal { continue }
+      if best.reach() < goal or appeal_in(lane, curl) > appeal_in(lane, best) { best = curl }
     }
   }
 
   best
 }
 
-// A pig mostly wants to be far out. It also likes a roomy curl, and the middle of its lane.
-fn appeal(curl: Curl, lane: Lane) -> Int {
+// A pig mostly wants to be far out, but it also likes a roomy curl.
+fn Curl.appeal(self) -> Int { @reach() + @radius * 2 }
+
+// It likes the middle of its lane too.
+fn appeal_in(lane: Lane, curl: Curl) -> Int {
   off_center = (2 * curl.cell.column - lane.first - lane.last) * 100 / lane.width()
-  curl.reach() + curl.radius * 2 - off_center * off_center / 5
+  curl.appeal() - off_center * off_center / 5
 }
 
 // For each cell of a stretch, the radius of the widest curl that the pig can make around it.

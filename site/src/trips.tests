@@ -1,5 +1,7 @@
 import ./pigs { Pig }
 import ./reef { Reef }
+import ./rough
+import ./wading { Tide }
 
 test "on an even slope, each pig roots where the water reaches its chin" {
   // At this tide the water deepens by 25 mm a row, from nothing at row 7.
@@ -28,4 +30,34 @@ test "a curl tightens to fit a narrow spit" {
   reef = Reef.shaped(cell => if 22 <= cell.column <= 26 { 300 } else { -900 })
   curl = plan(Wader { pig: :sow, reef, tide: 30 })[0].curl
   expect curl.cell.column == 24 and curl.radius == 1250 - toe_room
+}
+
+test "at most one trip leaves its lane" (pig: Pig, tide: Tide, seed: u16) {
+  reef = if seed % 5 == 0 { rough.causeway(seed) } else { rough.of_any_kind(seed) }
+  var strays = 0
+  for number, trip in plan(Wader { pig, reef, tide }) {
+    (first, last) = (pig.home(number).column, pig.home(number + 1).column)
+    if (trip.way_out + trip.way_home).any(cell => not (first <= cell.column <= last)) {
+      strays += 1
+    }
+  }
+
+  expect strays <= 1
+}
+
+test "of the curls that are far enough out, a pig takes a roomy one over the farthest" {
+  // A wide bank is too near to shore. Beyond it are a smaller one, and a pinched tip at 17.5 m.
+  reef = Reef.shaped(cell => {
+    half_width = if cell.row <= 24 { 10 } else if cell.row <= 31 { 3 } else { 1 }
+    if cell.row <= 34 and (cell.column - 24).abs() <= half_width { 300 } else { -900 }
+  })
+
+  curl = plan(Wader { pig: :sow, reef, tide: 30 })[0].curl
+  expect curl.reach() > 15_500 and curl.radius == 1500
+}
+
+test "the sow tightens her turn for a causeway that begins right in front of her home" {
+  reef = Reef.shaped(cell => if cell.column <= 2 and cell.row <= 30 { 300 } else { -900 })
+  trip = plan(Wader { pig: :sow, reef, tide: 60 })[0]
+  expect trip.curl.reach() == 15_250 and trip.turning_room < 5
 }
