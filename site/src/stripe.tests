@@ -91,3 +91,8 @@ test "he rests at the tip of his loop, with the whole stripe painted" {
   expect pose.y.round().to_int()
     == stripe.points.filter(point => point.x.abs() < 1200).map(point => point.y).max()
 }
+
+test "the sow leaves no spike where a causeway begins beside her turn" {
+  (seed, tide) = each((955, 36), (1379, 15), (1533, 56), (1781, 23))
+  expect sharpest_turn(Wader { pig: :sow, reef: rough.causeway(seed), tide }, :square) < 90.0
+}
