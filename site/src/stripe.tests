@@ -1,5 +1,6 @@
 import ./coasts { Coast }
 import ./enamel { brush_width }
+import ./reef { Reef }
 import ./rough { molded, pitted, rubble }
 import ./wading { Tide, Wader }
 
@@ -95,4 +96,22 @@ test "he rests at the tip of his loop, with the whole stripe painted" {
 test "the sow leaves no spike where a causeway begins beside her turn" {
   (seed, tide) = each((955, 36), (1379, 15), (1533, 56), (1781, 23))
   expect sharpest_turn(Wader { pig: :sow, reef: rough.causeway(seed), tide }, :square) < 90.0
+}
+
+test "a stripe never doubles back on a causeway" (pig: Pig, board: Board, tide: Tide, seed: u16) {
+  expect sharpest_turn(Wader { pig, reef: rough.causeway(seed), tide }, board) < 90.0
+}
+
+test "a stripe never doubles back, wherever a narrow way leaves the shore near a home" {
+  (pig, tide) = (each(Pig.all), each(23, 36, 56))
+  for offset in -6..=6 {
+    column = pig.home(0).column + offset
+    reef = Reef.shaped(cell => {
+      away = (cell.column - column + 24).floor_mod(48) - 24
+      is_ground = (away == 0 and cell.row <= 24) or (away.abs() <= 1 and 22 <= cell.row <= 24)
+      if is_ground { 600 } else { -900 }
+    })
+
+    expect sharpest_turn(Wader { pig, reef, tide }, :square) < 90.0
+  }
 }
