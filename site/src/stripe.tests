@@ -76,7 +76,8 @@ test "a pig doesn't overshoot a curl that's beside its home" {
 }
 
 test "a stripe has no spike where it catches on deep water beside a turn" {
-  expect sharpest_turn(Wader { pig: :yearling, reef: molded(88), tide: 58 }, :square) < 90.0
+  (pig, seed, tide) = each((Pig.yearling, 88, 58), (Pig.sow, 250, 55))
+  expect sharpest_turn(Wader { pig, reef: molded(seed), tide }, :square) < 90.0
 }
 
 test "the yearling sets out westward from the beach at the bottom right" {

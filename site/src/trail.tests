@@ -1,3 +1,4 @@
+import json
 import ./coasts { Coast }
 import ./reef { Reef }
 import ./rough { molded, rubble }
@@ -162,4 +163,24 @@ test "a pig follows a causeway that winds past several stretches" {
   })
 
   expect 12_500 < wades(:sow, reef, 60) < 13_000
+}
+
+test "on a causeway too, every trip leaves and arrives along the beach" (
+  pig: Pig,
+  tide: Tide,
+  seed: u16,
+) {
+  expect_trips_begin_and_end_along_the_beach(Wader { pig, reef: rough.causeway(seed), tide })
+}
+
+test "the sow misses a patch that a hand-made cliff leaves her no room to turn toward" {
+  heights = List.filled_by(columns * reef.rows, index => {
+    cell = Cell.at_index(index)
+    if cell.column == 0 or (cell.column <= 2 and 20 <= cell.row <= 22) { 600 } else { -900 }
+  })
+
+  cliff = json.decode<Reef>("\{\"heights\":{json.encode(heights)}}")
+  wader = Wader { pig: :sow, reef: cliff, tide: 30 }
+  expect model_farthest_patch(wader) == 11_500 and wades(:sow, cliff, 30) < 2000
+  expect can_walk(wader, propose(wader))
 }

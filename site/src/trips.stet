@@ -41,7 +41,8 @@ pub fn plan(wader: Wader) -> List<Trip> {
   if trips[boldest].curl.reach() >= goal { return trips }
 
   roaming = plan_trip(wader, room, boldest, Terms { ..usual, leeway: roaming_leeway })
-  if roaming.curl.reach() >= max(goal, trips[boldest].curl.reach() + worth_roaming) {
+  far_enough = max(goal, trips[boldest].curl.reach() + worth_roaming)
+  if roaming.curl.reach() >= far_enough and not roaming.is_squeezed(wader.pig, room) {
     trips[boldest] = roaming
   } else if venture(wader, room, goal, roaming_leeway + patch.drift) is some((number, trip)) {
     trips[number] = trip
@@ -58,7 +59,8 @@ fn venture(wader: Wader, room: [Int], goal: Int, leeway: Int) -> (Int, Trip)? {
     var choices = List<(Int, Trip)>()
     for number in 0..wader.pig.trips {
       trip = plan_trip(wader, room, number, terms)
-      if trip.curl.reach() >= goal { choices.push((number, trip)) }
+      if trip.curl.reach() < goal or trip.is_squeezed(wader.pig, room) { continue }
+      choices.push((number, trip))
     }
 
     best = choices.max_by(((_, trip)) => (trip.curl.appeal(), -trip.steps())) else continue
@@ -69,6 +71,16 @@ fn venture(wader: Wader, room: [Int], goal: Int, leeway: Int) -> (Int, Trip)? {
 }
 
 fn Trip.steps(self) -> Int { @way_out.size + @way_home.size }
+
+// Whether either way cuts through a turn that deep water reaches into. The pig would have no room
+// to swing round there, and its stripe could double back.
+fn Trip.is_squeezed(self, pig: Pig, room: [Int]) -> Bool {
+  [@way_out, @way_home.reversed()].any(way => {
+    home = way[0]
+    room[middle_of_turn(home, @turning_room).index()] < min(@turning_room * cell_size, pig.curl)
+      and way.any(cell => gap_to_turn(home, @turning_room, cell) < 0)
+  })
+}
 
 fn plan_trip(wader: Wader, room: [Int], number: Int, terms: Terms) -> Trip {
   (from, to) = (wader.pig.home(number), wader.pig.home(number + 1))
@@ -98,9 +110,10 @@ fn inside_of_turn(home: Cell, room: Int) -> Pen {
 
 // A curl that overlapped a turn would push the pig off its line, and kink the join at that home.
 fn gap_to_turn(home: Cell, room: Int, cell: Cell) -> Int {
-  middle = Cell { ..home, row: home.row + room }
-  middle.center().distance_to(cell.center()).to_int_clamped() - room * cell_size
+  middle_of_turn(home, room).center().distance_to(cell.center()).to_int_clamped() - room * cell_size
 }
+
+fn middle_of_turn(home: Cell, room: Int) -> Cell { Cell { ..home, row: home.row + room } }
 
 // It returns a curl on the beach if none reaches the goal.
 fn best_curl(
