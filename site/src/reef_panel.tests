@@ -1,5 +1,5 @@
 import json
-import test_tabs { BrowserTab, css }
+import test_tabs { BrowserTab, css, open_tab }
 import ./design { Design }
 import ./drawn { open_still_tab }
 import ./reef { Reef }
@@ -37,4 +37,71 @@ test "a molded reef outlasts a look at other reefs, and a reload" {
   expect stored_reef(tab) == heaped and tab.value("Tide") == "40" and tab.is_disabled("Mine")
   tab.click("Undo")
   expect stored_reef(tab) == surprise and tab.is_disabled("Undo") and tab.is_enabled("Mine")
+}
+
+type Step = heap | dig | hold_key | spit | sandbar | surprise | undo | redo | mine | reload
+
+fn perform(tab: BrowserTab, step: Step) {
+  match step {
+    :heap | :dig | :hold_key => {
+      tab.click(if step == :dig { "Dig" } else { "Heap sand" })
+      tab.focus(css("#sandbox"))
+      tab.key_down("space")
+      if step == :hold_key { tab.key_repeat("space") }
+      tab.key_up("space")
+    }
+    :spit => tab.click("Spit")
+    :sandbar => tab.click("Sandbar")
+    :surprise => tab.click("Surprise")
+    :undo => tab.press("ctrl+z")
+    :redo => tab.press("ctrl+shift+z")
+    :mine => if tab.is_enabled("Mine") { tab.click("Mine") }
+    :reload => tab.reload()
+  }
+}
+
+// The model lists the reefs that Undo and Redo can get to, and whether each was molded.
+fn expect_mine_to_follow(steps: [Step]) {
+  tab = open_tab("/")
+  var timeline: List<(Reef, Bool)> = [(stored_reef(tab), false)]
+  var now = 0, mine: Reef? = none
+  for step in steps + [Step.spit, :reload, :mine] {
+    perform(tab, step)
+    reef = stored_reef(tab)
+    match step {
+      :undo => now = max(now - 1, 0)
+      :redo => now = min(now + 1, timeline.size - 1)
+      :reload => (timeline, now) = ([timeline[now]], 0)
+      else => if reef != timeline[now].0 {
+        now += 1
+        timeline.truncate(now)
+        timeline.push((reef, step is :heap | :dig | :hold_key | :mine))
+      }
+    }
+
+    if step == :mine and mine is not none { expect reef == mine }
+    if timeline[now].1 { mine = reef }
+    expect reef == timeline[now].0
+    expect tab.is_disabled("Mine") == (mine is none or mine == reef)
+  }
+}
+
+type Steps = List<Step> where it.size <= 10
+
+test "after any steps, Mine has the molded reef that was last on the sign" (steps: Steps) {
+  set_time_limit(240s)
+  expect_mine_to_follow(steps)
+}
+
+test "Undo and Redo bring back whether a reef was molded" {
+  set_time_limit(240s)
+  steps: List<Step> = each(
+    [:surprise, :heap, :undo],
+    [:heap, :surprise, :hold_key, :undo, :undo, :redo],
+    [:heap, :heap, :undo, :undo, :redo, :redo],
+    [:heap, :surprise, :reload, :spit, :undo],
+    [:heap, :dig, :spit, :sandbar],
+  )
+
+  expect_mine_to_follow(steps)
 }
