@@ -7,8 +7,22 @@ import ./paints { Paints }
 import ./reef { Reef }
 import ./wading { Tide }
 
-pub data Design { words: Words, board: Board, paints: Paints, reef: Reef, tide: Tide }
+pub data Design {
+  words: Words,
+  board: Board,
+  paints: Paints,
+  reef: Reef,
+  tide: Tide,
+  // Whether a stroke made the reef. Older designs don't say.
+  is_molded: Bool? = none,
+  // The last molded reef, while one that isn't molded is on the sign.
+  set_aside: Reef? = none,
+}
+
 pub Design is Json
+
+// A reef, and whether a stroke made it. The heights can't tell that, since a surprise is random.
+pub data Seabed { reef: Reef, is_molded: Bool }
 
 // The tide is just too high for the piglet, so a small slide down wins her the sandbar.
 pub fn Design.example() -> Design {
@@ -23,4 +37,28 @@ pub fn Design.example() -> Design {
     reef: Coast.sandbar.reef(),
     tide: 26,
   }
+}
+
+pub fn Design.seabed(self) -> Seabed {
+  Seabed { reef: @reef, is_molded: @is_molded else (not is_ready_made(@reef)) }
+}
+
+fn is_ready_made(reef: Reef) -> Bool { Coast.all.any(coast => coast.reef() == reef) }
+
+// The molded reef that was most recently on the sign, which may be there now.
+pub fn Design.mine(self) -> Reef? {
+  if @seabed().is_molded { @reef } else { @set_aside }
+}
+
+pub fn Design.show(edit self, seabed: Seabed) {
+  claim @seabed() == seabed
+  claim if seabed.is_molded { @mine() == seabed.reef }
+
+  // Trying another reef never loses the molded one, or changes anything else on the sign.
+  claim if not seabed.is_molded { @mine() == old @mine() }
+  claim (@words, @board, @paints, @tide) == old (@words, @board, @paints, @tide)
+
+  @set_aside = if seabed.is_molded { none } else { @mine() }
+  @reef = seabed.reef
+  @is_molded = seabed.is_molded
 }

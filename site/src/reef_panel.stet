@@ -41,10 +41,13 @@ pub view ReefPanel(picked: Pig?) {
     </p>
     <div class="coasts" role="group" aria-label="Start from">
       for coast in Coast.all {
-        <button class="small" on.click={studio.set_reef(coast.reef())}>{coast.label}</button>
+        <button class="small" on.click={studio.try_reef(coast.reef())}>{coast.label}</button>
       }
-      <button class="small" on.click={studio.set_reef(coasts.surprise(Random.below(1_000_000)))}>
+      <button class="small" on.click={studio.try_reef(coasts.surprise(Random.below(1_000_000)))}>
         "Surprise"
+      </button>
+      <button class="small" disabled={not studio.can_restore_mine} on.click={studio.restore_mine()}>
+        "Mine"
       </button>
     </div>
   </section>

@@ -1,8 +1,13 @@
 import json
-import test_tabs { BrowserTab, css, open_tab }
+import random
+import test_tabs { BrowserTab, css, open_blank_tab, open_tab }
+import ./chart { Chart }
+import ./coasts { Coast }
 import ./design { Design }
-import ./drawn { open_still_tab }
+import ./drawn { lettered, open_still_tab }
+import ./paints { Paints }
 import ./reef { Reef }
+import ./rough
 
 with test_tabs
 
@@ -86,11 +91,11 @@ fn expect_mine_to_follow(steps: [Step]) {
   }
 }
 
-type Steps = List<Step> where it.size <= 10
-
-test "after any steps, Mine has the molded reef that was last on the sign" (steps: Steps) {
+// Each step sends the pigs out again, so there's only time for a few sessions.
+test "after any steps, Mine has the molded reef that was last on the sign" {
   set_time_limit(240s)
-  expect_mine_to_follow(steps)
+  var rng = random.new(each(1..=3))
+  expect_mine_to_follow(List.filled_by(20, _ => Step.all[rng.below(Step.all.size)]))
 }
 
 test "Undo and Redo bring back whether a reef was molded" {
@@ -104,4 +109,80 @@ test "Undo and Redo bring back whether a reef was molded" {
   )
 
   expect_mine_to_follow(steps)
+}
+
+test "a surprise, a dropped drag and a stroke that moves no sand aren't molding" {
+  set_time_limit(120s)
+  tab = open_still_tab()
+  expect tab.is_disabled("Mine")
+  tab.click("Surprise")
+  expect tab.is_disabled("Mine")
+  begin_drag(tab, 600.0)
+  tab.press("escape")
+  tab.pointer_up()
+  expect tab.is_disabled("Mine")
+
+  // Nothing is higher than the beach, and the tool doesn't reach past it from here.
+  tab.point_at(css("#sandbox"), 600.0, 90.0)
+  tab.pointer_down()
+  tab.pointer_up()
+  tab.click("Spit")
+  expect tab.is_disabled("Mine")
+}
+
+test "a drag that was undone isn't in the reef that Mine brings back" {
+  set_time_limit(120s)
+  tab = open_still_tab()
+  drag(tab, 600.0)
+  after_first = stored_reef(tab)
+  drag(tab, 1800.0)
+  expect stored_reef(tab) != after_first
+  for choice in ["Undo", "Islets"] { tab.click(choice) }
+  tab.reload()
+  tab.click("Mine")
+  expect stored_reef(tab) == after_first
+  tab.press("ctrl+z")
+  expect stored_reef(tab) == Coast.islets.reef()
+}
+
+// This is all that the page stored before it had Mine.
+fn open_older_design(reef: Reef) -> BrowserTab {
+  tab = open_blank_tab()
+  choices = `"words":{"above":"A","name":"Oink","below":"B"},"board":"tall","paints":"barkcloth"`
+  tab.store(:local, "design", "\{{choices},\"reef\":{json.encode(reef)},\"tide\":33}")
+  tab.visit("/")
+  tab
+}
+
+test "an older design opens as it was, and its reef counts as molded" {
+  set_time_limit(120s)
+  reef = each(rough.molded(3), coasts.surprise(3))
+  tab = open_older_design(reef)
+  before = tab.attribute(css("#sand"), "d")
+  expect before == Chart(reef, 33, :tall).sand and tab.is_disabled("Mine")
+  tab.click("Slope")
+  tab.reload()
+  tab.click("Mine")
+  expect stored_reef(tab) == reef and tab.attribute(css("#sand"), "d") == before
+  expect lettered(tab) == ["A", "Oink", "B"] and tab.value("Tide") == "33"
+  expect tab.attribute(css("#sand"), "fill") == Paints.barkcloth.sand
+}
+
+test "an older design's reef isn't molded if it's a ready-made one" {
+  set_time_limit(120s)
+  tab = open_older_design(each(Coast.all).reef())
+  expect tab.is_disabled("Mine")
+  tab.click("Surprise")
+  expect tab.is_disabled("Mine")
+}
+
+test "two tabs share one molded reef" {
+  set_time_limit(120s)
+  (first, second) = (open_tab("/"), open_tab("/"))
+  perform(first, :heap)
+  heaped = stored_reef(first)
+  second.click("Spit")
+  first.click("Surprise")
+  second.click("Mine")
+  expect stored_reef(first) == heaped and first.is_disabled("Mine")
 }

@@ -54,7 +54,7 @@ pub view Sandbox(tool: Tool, picked: Pig?) {
     if not event.repeat { @dabbed = none }
     changed = tool.dab(studio.reef, @cursor)
     if changed == studio.reef { return }
-    if @dabbed == studio.reef { studio.amend_reef(changed) } else { studio.set_reef(changed) }
+    if @dabbed == studio.reef { studio.amend_reef(changed) } else { studio.mold_reef(changed) }
     @dabbed = changed
   }
 

@@ -144,7 +144,11 @@ test "each gesture that changes the reef is one step to undo" {
   tab.click("Undo")
   expect tab.stored(:local, "design") == after_one
   tab.click("Undo")
-  expect tab.stored(:local, "design") == json.encode(Design.example()) and tab.is_disabled("Undo")
+  first = json.decode<Design>(after_one else "")
+  set_aside = if gesture == :surprise { none } else { first.reef }
+  expect tab.stored(:local, "design")
+    == json.encode(Design { ..Design.example(), is_molded: false, set_aside })
+  expect tab.is_disabled("Undo")
 }
 
 test "choosing a reef twice is one step to undo, and leaves later words alone" {

@@ -3,7 +3,7 @@ import storage
 import extra/undo
 import ./board { Board }
 import ./chart { Chart }
-import ./design { Design }
+import ./design { Design, Seabed }
 import ./lettering { Words }
 import ./molding { Stroke, Tool }
 import ./paints { Paints }
@@ -14,7 +14,7 @@ import ./trail { Trail }
 import ./wading { Tide, Wader }
 
 live saved = storage.slot("design", Design.example(), on.outside_change: follow_other_tab())
-var history = undo.History<Reef>.new(max_steps: 200)
+var history = undo.History<Seabed>.new(max_steps: 200)
 var stroke: Stroke? = none
 
 // The saved reef that the history and the stroke lead from.
@@ -30,6 +30,7 @@ pub live reef = @stroke?.reef else @saved.value.reef
 pub live is_molding = @stroke is not none
 pub live can_undo = @history.can_undo()
 pub live can_redo = @history.can_redo()
+pub live can_restore_mine = @saved.value.mine() is some(mine) and mine != @saved.value.reef
 
 pub live lines = @words.set_in(@board.room_for_words())
 pub live chart = Chart(@reef, @tide, @board)
@@ -44,31 +45,40 @@ pub fn set_paints(paints: Paints) { @saved.change(it => it.paints = paints) }
 
 pub fn set_tide(tide: Tide) { @saved.change(it => it.tide = tide) }
 
-pub fn set_reef(reef: Reef) {
-  cancel_stroke()
-  if reef == @saved.value.reef { return }
-  @history.record(@saved.value.reef)
-  store_reef(reef)
-}
+// For a ready-made reef or a surprise.
+pub fn try_reef(reef: Reef) { change_seabed(Seabed { reef, is_molded: false }) }
+
+pub fn mold_reef(reef: Reef) { change_seabed(Seabed { reef, is_molded: true }) }
 
 // Makes a change a part of the one before it, so that one Undo takes back both.
-pub fn amend_reef(reef: Reef) { store_reef(reef) }
+pub fn amend_reef(reef: Reef) { store_seabed(Seabed { reef, is_molded: true }) }
 
-fn store_reef(reef: Reef) {
-  @known_reef = reef
-  @saved.change(it => it.reef = copy reef)
+pub fn restore_mine() {
+  if @saved.value.mine() is some(mine) { mold_reef(mine) }
+}
+
+fn change_seabed(seabed: Seabed) {
+  cancel_stroke()
+  if seabed.reef == @saved.value.reef { return }
+  @history.record(@saved.value.seabed())
+  store_seabed(seabed)
+}
+
+fn store_seabed(seabed: Seabed) {
+  @known_reef = seabed.reef
+  @saved.change(it => it.show(seabed))
 }
 
 pub fn undo_reef() {
   if @is_molding { return cancel_stroke() }
-  var restored = copy @saved.value.reef
-  if @history.undo(edit restored) { store_reef(restored) }
+  var restored = @saved.value.seabed()
+  if @history.undo(edit restored) { store_seabed(restored) }
 }
 
 pub fn redo_reef() {
   if @is_molding { return }
-  var restored = copy @saved.value.reef
-  if @history.redo(edit restored) { store_reef(restored) }
+  var restored = @saved.value.seabed()
+  if @history.redo(edit restored) { store_seabed(restored) }
 }
 
 // Edits that were made from an older reef would erase the other tab's.
@@ -86,7 +96,7 @@ pub fn extend_stroke(spot: Spot) {
 }
 
 pub fn finish_stroke() {
-  if @stroke.take() is some(stroke) { set_reef(stroke.reef) }
+  if @stroke.take() is some(stroke) { mold_reef(stroke.reef) }
 }
 
 pub fn cancel_stroke() { @stroke = none }
