@@ -101,3 +101,7 @@ test "a line in a font keeps the unseen characters that shape its letters" {
   name = each("🧑\u{200d}🍳", "❤\u{fe0f}", "\u{6cc}\u{200c}\u{647}")
   expect texts(named(name), :plank) == [name]
 }
+
+test "a price and a Danish name are painted by hand" {
+  expect Run(each("Chips £3 · 10% off", "Bjørn’s Fish")).marks is not none
+}
