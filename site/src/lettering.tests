@@ -63,12 +63,27 @@ test "the brush knows just the characters that README.md lists" {
 }
 
 test "what README.md lists is painted by hand, in either case, and the rest is set in a font" {
-  for known in listed("Letters") + listed("Accents") + listed("Punctuation") {
+  for known in listed("Letters")
+      + listed("Accents")
+      + listed("Special letters")
+      + listed("Punctuation") {
     expect Run("{known} {unicode.lower(known)}").marks is not none
   }
 
   for unknown in listed("In a font") {
     expect Run("Bar {unknown}").marks is none and Run(unicode.lower(unknown)).marks is none
+  }
+}
+
+test "no mark but an accent is painted on a letter, unless README.md lists the pair" {
+  specials = listed("Special letters").map(letter => unicode.nfd(letter))
+  accents = listed("Accents").map(letter => "{unicode.nfd(letter)[1..]}")
+  for code in 0x300..=0x33f {
+    mark = "{Char(code)}"
+    for letter in listed("Letters") + listed("Punctuation") + [""] {
+      is_listed = accents.has(mark) or specials.has(letter + mark)
+      expect (Run(letter + mark).marks is not none) == is_listed
+    }
   }
 }
 
