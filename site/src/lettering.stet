@@ -157,9 +157,9 @@ fn visible_part(text: Str) -> Text {
 
 pub fn Run.new(text: Str) -> Run {
   var marks = List<Mark>(), x = side_margin, middle = side_margin
-  var accents = List<Char>()
+  var base = ' ', accents = List<Char>()
   for letter in unicode.nfd(unicode.upper(visible_part(text))).chars {
-    if alphabet.accent(letter) is some(strokes) {
+    if (alphabet.accent(letter) else alphabet.special_mark(base, letter)) is some(strokes) {
       // The brush can't stack two accents on the same side of a letter.
       if accents.any(other => alphabet.hangs_below(other) == alphabet.hangs_below(letter)) {
         return Run.in_a_font(text)
@@ -172,6 +172,7 @@ pub fn Run.new(text: Str) -> Run {
 
     glyph = alphabet.glyph(letter) else return Run.in_a_font(text)
     marks.push(Mark { x, strokes: glyph.strokes })
+    base = letter
     accents.clear()
     middle = x + glyph.width / 2
     x += glyph.width + letter_gap

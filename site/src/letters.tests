@@ -37,9 +37,10 @@ fn characters_where(is_known: fn(Char) -> Bool) -> List<Char> {
 test "every letter and accent is painted inside its line's box, at either end of it" {
   letters = characters_where(letter => alphabet.glyph(letter) is not none)
   accents = characters_where(mark => alphabet.accent(mark) is not none)
+  specials: List<Text> = ["Ą", "Ę", "Ğ", "İ", "Ż", "Ő", "Ű"]
 
   // I is the narrowest letter, so an accent sticks out farthest from it.
-  ends = letters.map(letter => "{letter}") + accents.map(mark => "I{mark}")
+  ends = letters.map(letter => "{letter}") + accents.map(mark => "I{mark}") + specials
   room = each(Board.all).room_for_words()
   middle = "M".repeat(each(1, 37))
   for end in ends {
@@ -60,5 +61,18 @@ test "on the sign, the words are painted inside their boxes, and the clip is the
   (x, y) = (board.across * 1200 + 450, board.down * 1200 + 450)
   for (name, value) in [("x", -x), ("y", -y), ("width", 2 * x), ("height", 2 * y)] {
     expect tab.attribute(css("#room rect"), name) == "{value}"
+  }
+}
+
+test "prices and European names are painted inside their boxes, and saved without a font"
+    with test_tabs {
+  set_time_limit(120s)
+  words = Words { above: "¡Œufs; ½ kg @ €2!*", name: "Bjørn’s Łąka", below: "Chips £3 · 10% off" }
+  tab = open_finished(Design { ..Design.example(), words })
+  for board in Board.all {
+    tab.click(board.label)
+    file = saved_file(tab)
+    expect not tab.is_visible(css("#font-note")) and not file.contains("<text")
+    expect_letters_fill_their_boxes(file, words.set_in(board.room_for_words()))
   }
 }

@@ -38,6 +38,7 @@ DIRECTIONS = """name => {
 
 # The letters whose top or bottom would be clipped, in any coat of the line that's on the sign.
 CUT_OFF = """letters => {
+  if (!document.querySelector("#words text")) throw Error("no line is in a font")
   const room = document.querySelector("#room rect")
   const [top, height] = [room.y.baseVal.value, room.height.baseVal.value]
   const toBoard = document.querySelector("#words").getCTM().inverse()
@@ -69,8 +70,8 @@ def check_a_hebrew_name(tab):
 
 def check_every_line_runs_as_its_name_does(tab):
     for script, letters in letters_by_script().items():
-        # This takes two lines, and the second has only Latin letters.
-        name = f"24 {letters[0]} Øresund Søndergaard Smørrebrød!"
+        # This takes two lines, both in a font, and the second has only Latin letters.
+        name = f"24 {letters[0]} Þingvellir Seyðisfjörður Þorramatur!"
         tab.run(TYPE_NAME, name)
         expected, drawn = tab.run(DIRECTIONS, name)
         assert len(drawn) > 5 and set(drawn) == {expected}, f"{script} should run {expected}"
@@ -82,7 +83,7 @@ def check_a_low_letter(tab):
 
 
 def check_every_letter_is_whole(tab):
-    tab.run(TYPE_NAME, "Ø")  # A line this short is as high as the room.
+    tab.run(TYPE_NAME, "Þ")  # A line this short is as high as the room.
     scripts = letters_by_script()
     for script in ["LATIN", "GREEK", "CYRILLIC", "HEBREW", "ARABIC"]:
         # Later code points are ligatures and other forms that nobody types.

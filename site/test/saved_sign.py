@@ -14,12 +14,12 @@ sys.dont_write_bytecode = True
 from support import chromium
 from support.server import serve_site
 
-# These take in every board and set of paints, each layout of the page, and a line in a font.
+# These take in every board and set of paints, each layout of the page, and lines in a font.
 CASES = [
     ((1280, 800), "light", "Salty Snout", ["Shopfront", "Lagoon"]),
     ((1920, 1080), "dark", 'Pā & "Sons"', ["Plank", "Barkcloth", "Spit"]),
-    ((1000, 900), "light", "Øl; 100% fine <fish>", ["Square", "Gold leaf", "Islets"]),
-    ((390, 900), "dark", "(Æ) שלום 12!", ["Tall", "Ice cream", "Slope"]),
+    ((1000, 900), "light", "Þorn; 100% fine <fish>", ["Square", "Gold leaf", "Islets"]),
+    ((390, 900), "dark", "(Þ) שלום 12!", ["Tall", "Ice cream", "Slope"]),
 ]
 
 MAKE_SIGN = """async (name, labels) => {
