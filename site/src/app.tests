@@ -51,6 +51,19 @@ test "the page says when it has to use a font" {
   expect tab.is_visible(css("#font-note"))
 }
 
+fn named_in_note(above: Str, name: Str, below: Str) -> Text {
+  tab = open_tab("/")
+  for (field, text) in [("Above", above), ("Name", name), ("Below", below)] {
+    tab.type(field, text)
+  }
+
+  tab.texts(css("#font-note")).join("").cut(':').1 else "nothing"
+}
+
+test "the note names the characters that put a line in a font" {
+  expect named_in_note("Café ♥", "豚 Ø 豚", "£5 ♥") == " ♥ 豚"
+}
+
 test "the design is still there after a reload" {
   tab = open_tab("/")
   tab.type("Name", "Oink")
