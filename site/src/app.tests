@@ -64,6 +64,17 @@ test "the note names the characters that put a line in a font" {
   expect named_in_note("Café ♥", "豚 Ø 豚", "£5 ♥") == " ♥ 豚"
 }
 
+test "the note gives each character as it was typed, whole and once" {
+  (above, name, below, named) = each(
+    ("ш", "Шш", "=", " ш Ш ="),
+    ("Hue\u{302}\u{301}", "Huế", "", " e\u{302}\u{301}"),
+    ("🧑\u{200d}🍳", "a\u{ad}b ❤\u{fe0f}", "❤", " 🧑\u{200d}🍳 ❤\u{fe0f}"),
+    ("Ğă", "ß", "אב", " ă א ב"),
+  )
+
+  expect named_in_note(above, name, below) == named
+}
+
 test "the design is still there after a reload" {
   tab = open_tab("/")
   tab.type("Name", "Oink")
