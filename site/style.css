@@ -169,6 +169,7 @@ button.paint { min-width: 11rem; border-color: var(--driftwood); background: var
 .bench section { display: grid; align-content: start; gap: 0.45rem; min-width: 0 }
 .words label { grid-template-columns: 3rem 1fr; align-items: center }
 .words input { grid-column: 2 }
+.words bdi { color: var(--navy); font-size: 1rem; font-weight: 700 }
 
 .tiles { display: grid; grid-auto-columns: minmax(0, 1fr); grid-auto-flow: column; gap: 0.35rem }
 

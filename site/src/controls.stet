@@ -1,7 +1,7 @@
 // The controls for the tide, the words, the board and the paints.
 import icons { Icon }
 import ./board { Board, sea_radius }
-import ./lettering { Wording, Words, most_letters }
+import ./lettering { Wording, Words, most_letters, unknown_characters }
 import ./paints { Paints }
 import ./studio
 import ./wading { highest_tide }
@@ -42,10 +42,14 @@ pub view WordFields() {
       text={studio.words.below}
       on.write={studio.set_words(Words { ..studio.words, below: value })}
     />
-    if studio.lines.any(line => line.run.marks is none) {
+    unknown = unknown_characters(studio.lines)
+    if not unknown.is_empty() {
       <p class="hint" id="font-note">
-        "The brush doesn’t know some of these letters, so their line is set in a font. "
-        "It may look a little different on another computer."
+        "Some words are set in a font, which may look a little different on another computer, "
+        "because the brush doesn’t know:"
+
+        // Each is isolated, or a run of Hebrew letters would be listed backward.
+        for character in unknown { " " <bdi>{character}</bdi> }
       </p>
     }
   </section>

@@ -185,3 +185,27 @@ pub fn Run.new(text: Str) -> Run {
 fn Run.in_a_font(text: Str) -> Run {
   Run { text, marks: none, width: 63 * unicode.display_width(text) + 2 * side_margin }
 }
+
+// The characters that put these lines in a font, in order, and each as it was first typed.
+pub fn unknown_characters(lines: [Line]) -> List<Text> {
+  var found = Map<Text, Text>()
+  for line in lines {
+    if line.run.marks is not none { continue }
+    for character in characters_of(line.run.text) {
+      if Run(character).marks is not none { continue }
+      _ = found.get_or_insert(unicode.nfd(visible_part(character)), character)
+    }
+  }
+
+  found.values()
+}
+
+// A letter with its accents is one character, even if something unseen comes between them.
+fn characters_of(text: Str) -> List<Text> {
+  var seen = ""
+  for piece in unicode.graphemes(text) {
+    if not visible_part(piece).is_empty() { seen.add(piece) }
+  }
+
+  unicode.graphemes(seen).list().map(character => "{character}")
+}

@@ -120,3 +120,28 @@ test "a line in a font keeps the unseen characters that shape its letters" {
 test "a price and a Danish name are painted by hand" {
   expect Run(each("Chips £3 · 10% off", "Bjørn’s Fish")).marks is not none
 }
+
+// Letters, marks and unseen characters, which can combine in awkward ways.
+const pieces: List<Text> = [
+  "a",
+  "g",
+  "Ø",
+  "é",
+  "ш",
+  "♥",
+  " ",
+  "\u{301}",
+  "\u{306}",
+  "\u{328}",
+  "\u{ad}",
+  "\u{200d}",
+]
+
+test "a line is in a font just when a character of it is named" (board: Board, picks: List<u8>) {
+  name = picks.first_items(30).map(pick => pieces[pick % pieces.size]).join("")
+  for line in named(name).set_in(board.room_for_words()) {
+    unknown = unknown_characters([line])
+    expect unknown.is_empty() == (line.run.marks is not none)
+    expect unknown.all(character => visible_part(name).contains(visible_part(character).trim()))
+  }
+}
