@@ -193,7 +193,8 @@ button.paint { min-width: 11rem; border-color: var(--driftwood); background: var
 
 .reef header { display: flex; align-items: center }
 .reef h2 { flex: 1 }
-.tools, .coasts { display: flex; flex-wrap: wrap; gap: 0.35rem }
+.tools { display: flex; flex-wrap: wrap; gap: 0.35rem }
+.coasts { display: grid; grid-template-columns: repeat(3, 1fr); gap: 0.35rem }
 .tools button, .coasts button { flex: auto; padding-inline: 0.4rem }
 
 #sandbox {

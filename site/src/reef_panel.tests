@@ -186,3 +186,9 @@ test "two tabs share one molded reef" {
   second.click("Mine")
   expect stored_reef(first) == heaped and first.is_disabled("Mine")
 }
+
+test "Mine is beside Surprise, on a laptop and on a phone" {
+  tab = open_tab("/")
+  tab.resize(each(1280, 340), 800)
+  expect tab.bounding_box("Mine").y == tab.bounding_box("Surprise").y
+}
