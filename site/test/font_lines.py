@@ -53,6 +53,37 @@ CUT_OFF = """letters => {
   }))
 }"""
 
+CHOOSE = """async label => {
+  [...document.querySelectorAll("button")].find(button => button.textContent.trim() == label).click()
+  await new Promise(requestAnimationFrame)
+}"""
+
+# Paints the words alone, without the clip that would hide a spill. It returns how far their paint
+# is from the room's left, right, top and bottom, as shares of the room's size.
+MARGINS = """async () => {
+  if (document.querySelector("#words path")) throw Error("a line isn't in a font")
+  const room = document.querySelector("#room rect").getBBox(), size = 1000
+  const picture = document.querySelector("#sign").cloneNode()
+  picture.appendChild(document.querySelector("#words").cloneNode(true)).removeAttribute("clip-path")
+  picture.setAttribute("viewBox", [room.x, room.y, room.width, room.height].map(n => 2 * n).join(" "))
+  picture.setAttribute("preserveAspectRatio", "none")
+  for (const name of ["width", "height"]) picture.setAttribute(name, 2 * size)
+  const image = new Image()
+  image.src = `data:image/svg+xml,${encodeURIComponent(new XMLSerializer().serializeToString(picture))}`
+  await image.decode()
+  const canvas = new OffscreenCanvas(2 * size, 2 * size).getContext("2d")
+  canvas.drawImage(image, 0, 0)
+  const [columns, rows] = [new Set(), new Set()]
+  new Uint32Array(canvas.getImageData(0, 0, 2 * size, 2 * size).data.buffer).forEach((pixel, at) => {
+    if (pixel) { columns.add(at % (2 * size)); rows.add(Math.floor(at / (2 * size))) }
+  })
+  if (!columns.size) throw Error("nothing is painted")
+  return [columns, rows].flatMap(
+    painted => [Math.min(...painted) / size - 0.5, 1.5 - (Math.max(...painted) + 1) / size])
+}"""
+
+BOARDS = ["Shopfront", "Plank", "Square", "Tall"]
+
 
 def letters_by_script():
     scripts = {}
@@ -91,6 +122,22 @@ def check_every_letter_is_whole(tab):
         assert not cut, f"{len(cut)} {script} letters are cut off, such as {ascii(cut[0])}"
 
 
+def check_a_name_is_whole(tab, name):
+    tab.run(TYPE_NAME, name)
+    for board in BOARDS:
+        tab.run(CHOOSE, board)
+        margins = tab.run(MARGINS)
+        assert min(margins) >= 0, f"{ascii(name)} is cut off on {board}, with margins of {margins}"
+
+
+def check_long_lines_fill_the_room(tab, wide_letter, narrow_letter):
+    """No font makes both of these lines as wide as the room, unless it's fitted to them."""
+    for letter in [wide_letter, narrow_letter]:
+        tab.run(TYPE_NAME, letter * 40)
+        ends = tab.run(MARGINS)[:2]
+        assert all(0 <= end < 0.04 for end in ends), f"a line of {ascii(letter)} has ends at {ends}"
+
+
 def main():
     signal.signal(signal.SIGALRM, lambda *_: sys.exit("It took over three minutes."))
     signal.alarm(180)
@@ -103,6 +150,10 @@ def main():
             check_every_line_runs_as_its_name_does(tab)
             check_a_low_letter(tab)
             check_every_letter_is_whole(tab)
+            check_a_name_is_whole(tab, "ШАШЛЫЧНАЯ")
+            check_a_name_is_whole(tab, "מסעדת הדגים")
+            check_long_lines_fill_the_room(tab, "Ш", "і")
+            check_long_lines_fill_the_room(tab, "ש", "ו")
 
 
 main()
