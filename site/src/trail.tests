@@ -4,8 +4,8 @@ import ./reef { Reef }
 import ./rough { molded, rubble }
 import ./wading { Tide }
 
-fn reach(pig: Pig, coast: Coast, tide: Tide) -> Int {
-  Trail(Wader { pig, reef: coast.reef(), tide }).spots.map(spot => spot.out).max() else 0
+fn reach(pig: Pig, reef: Reef, tide: Tide) -> Int {
+  Trail(Wader { pig, reef, tide }).spots.map(spot => spot.out).max() else 0
 }
 
 test "a proposed walk is never refused" (pig: Pig, tide: Tide, seed: u16) {
@@ -45,12 +45,12 @@ test "a walk through deep water is refused" {
 }
 
 test "a bigger pig goes farther out" {
-  reaches = Pig.all.map(pig => reach(pig, :slope, 30))
+  reaches = Pig.all.map(pig => reach(pig, Coast.slope.reef(), 30))
   expect reaches[0] > reaches[1] > reaches[2] > reaches[3]
 }
 
 test "one centimeter of tide gives the piglet the sandbar" {
-  reaches = List.filled_by(31, tide => reach(:piglet, :sandbar, tide))
+  reaches = List.filled_by(31, tide => reach(:piglet, Coast.sandbar.reef(), tide))
   expect any tide in 15..30 { reaches[tide] > reaches[tide + 1] + 7000 }
 }
 
@@ -83,27 +83,22 @@ test "a wide curl by the sow's home doesn't kink her stripe at the corner" {
   expect_trips_begin_and_end_along_the_beach(Wader { pig: :sow, reef: molded(seed), tide })
 }
 
-fn wades(pig: Pig, reef: Reef, tide: Tide) -> Int {
-  trail = Trail(Wader { pig, reef, tide })
-  trail.spots[trail.tip_index()].out
-}
-
 test "the sow doesn't give up a spit when the tide falls" {
-  expect wades(:sow, coasts.surprise(10), each(49, 48)) >= 16_000
+  expect reach(:sow, coasts.surprise(10), each(49, 48)) >= 16_000
 }
 
 test "the piglet doesn't give up ground that's beyond her boldest trip's reach" {
-  expect wades(:piglet, coasts.surprise(5), each(48, 47)) >= 6500
+  expect reach(:piglet, coasts.surprise(5), each(48, 47)) >= 6500
 }
 
 test "the sow goes on along the ready-made spit, and still makes a roomy curl" {
-  expect wades(:sow, Coast.spit.reef(), 55) >= 14_500
+  expect reach(:sow, Coast.spit.reef(), 55) >= 14_500
   expect 2 * trips.plan(Wader { pig: :sow, reef: Coast.spit.reef(), tide: 55 })[0].curl.radius
     >= 3500
 }
 
 test "the piglet wins the ready-made sandbar at a tide of 24" {
-  tenths = [26, 25, 24].map(tide => (reach(:piglet, :sandbar, tide) + 50) / 100)
+  tenths = [26, 25, 24].map(tide => (reach(:piglet, Coast.sandbar.reef(), tide) + 50) / 100)
   expect tenths == [77, 77, 157]
 }
 
@@ -136,7 +131,7 @@ expect model_farthest_patch(Wader { pig: :piglet, reef: coasts.surprise(5), tide
 expect model_farthest_patch(Wader { pig: :sow, reef: Coast.spit.reef(), tide: 55 }) == 16_500
 
 fn expect_near_the_farthest_patch(wader: Wader) {
-  expect wades(wader.pig, wader.reef, wader.tide) >= model_farthest_patch(wader) - 2000
+  expect reach(wader.pig, wader.reef, wader.tide) >= model_farthest_patch(wader) - 2000
 }
 
 test "every pig gets within 2 m of its farthest patch" (tide: Tide, seed: u16) {
@@ -162,7 +157,7 @@ test "a pig follows a causeway that winds past several stretches" {
     if is_way or is_patch { 600 } else { -900 }
   })
 
-  expect 12_500 < wades(:sow, reef, 60) < 13_000
+  expect 12_500 < reach(:sow, reef, 60) < 13_000
 }
 
 test "on a causeway too, every trip leaves and arrives along the beach" (
@@ -181,6 +176,6 @@ test "the sow misses a patch that a hand-made cliff leaves her no room to turn t
 
   cliff = json.decode<Reef>("\{\"heights\":{json.encode(heights)}}")
   wader = Wader { pig: :sow, reef: cliff, tide: 30 }
-  expect model_farthest_patch(wader) == 11_500 and wades(:sow, cliff, 30) < 2000
+  expect model_farthest_patch(wader) == 11_500 and reach(:sow, cliff, 30) < 2000
   expect can_walk(wader, propose(wader))
 }
