@@ -36,10 +36,10 @@ table drawing(letter: Char) -> (Int, Literal)? {
   'X'               => (60, "M1 0L60 100M59 0L0 100")
   'Y'               => (60, "M-1 0L30 56L61 0M30 56V100")
   'Z'               => (56, "M2 0H55L0 100H56")
-  'Ø' => (72, "M36 0C-12 0 -12 100 36 100C84 100 84 0 36 0ZM70 -5L2 105")
-  'Æ' => (100, "M0 100L46 0H100M56 0V100H100M56 48H91M14 72H56")
-  'Œ' => (104, "M104 0H40C-13 0 -13 100 40 100H104M58 0V100M58 48H95")
-  'Ł' => (56, "M14 0V100H60M-4 64L42 36")
+  'Ø'               => (72, "M36 0C-12 0 -12 100 36 100C84 100 84 0 36 0ZM70 -5L2 105")
+  'Æ'               => (100, "M0 100L46 0H100M56 0V100H100M56 48H91M14 72H56")
+  'Œ'               => (104, "M104 0H40C-13 0 -13 100 40 100H104M58 0V100M58 48H95")
+  'Ł'               => (56, "M14 0V100H60M-4 64L42 36")
   '0'               => (58, "M29 0C-10 0 -10 100 29 100C68 100 68 0 29 0Z")
   '1'               => (26, "M0 18L26 0V100")
   '2'               => (54, "M1 15Q9 0 27 0C56 0 62 32 38 56L0 100H54")
@@ -54,12 +54,12 @@ table drawing(letter: Char) -> (Int, Literal)? {
   '.'               => (0, "M0 98V100")
   ','               => (4, "M5 96L-1 112")
   ':'               => (0, "M0 34V36M0 88V90")
-  ';' => (4, "M5 34V36M5 90L-1 110")
+  ';'               => (4, "M5 34V36M5 90L-1 110")
   '·' or '•'        => (0, "M0 50V52")
   '!'               => (0, "M0 0V64M0 98V100")
   '?'               => (48, "M0 12Q8 0 24 0C54 0 56 32 33 45Q22 52 22 65M22 98V100")
-  '¡' => (0, "M0 0V2M0 36V100")
-  '¿' => (48, "M48 88Q40 100 24 100C-6 100 -8 68 15 55Q26 48 26 35M26 0V2")
+  '¡'               => (0, "M0 0V2M0 36V100")
+  '¿'               => (48, "M48 88Q40 100 24 100C-6 100 -8 68 15 55Q26 48 26 35M26 0V2")
   '\'' or '’'       => (2, "M4 0L-1 22")
   'ʻ' or '‘'        => (4, "M8 -3Q-2 8 1 22")
   '"' or '“' or '”' => (28, "M0 0V22M28 0V22")
@@ -70,14 +70,14 @@ table drawing(letter: Char) -> (Int, Literal)? {
   ')'               => (20, "M0 -4Q36 50 0 104")
   '#'               => (70, "M24 4L12 96M58 4L46 96M2 32H70M0 68H68")
   '$'               => (54, "M51 16C8 -8 -20 36 27 49C76 62 48 110 1 83M27 -8V6M27 94V108")
-  '£' => (60, "M58 10Q51 0 38 0C4 0 18 44 18 62Q18 88 0 100H60M0 54H42")
-  '€' => (72, "M72 8Q64 0 51 0C0 0 0 100 51 100Q65 100 73 91M-2 36H48M-2 65H43")
-  '¥' => (64, "M0 0L32 48L64 0M32 48V100M6 50H58M6 79H58")
-  '%' => (112, "M19 0C-6 0 -6 46 19 46C44 46 44 0 19 0ZM93 54C68 54 68 100 93 100C118 100 118 54 93 54ZM82 0L30 100")
-  '@' => (112, "M76 44C66 18 33 28 33 54C33 82 72 82 76 44M78 30L76 62C75 84 112 82 112 46C112 -26 0 -22 0 52C0 100 46 118 82 105")
-  '*' => (56, "M28 28V-2M28 28L57 19M28 28L46 53M28 28L10 53M28 28L-1 19")
-  '½' => (124, "M0 8L17 -2V52M80 0L30 100M87 57C96 38 130 46 119 68Q113 78 88 102H124")
-  '°' => (40, "M20 0C-7 0 -7 40 20 40C47 40 47 0 20 0Z")
+  '£'               => (60, "M58 10Q51 0 38 0C4 0 18 44 18 62Q18 88 0 100H60M0 54H42")
+  '€'               => (72, "M72 8Q64 0 51 0C0 0 0 100 51 100Q65 100 73 91M-2 36H48M-2 65H43")
+  '¥'               => (64, "M0 0L32 48L64 0M32 48V100M6 50H58M6 79H58")
+  '%'               => (112, "M19 0C-6 0 -6 46 19 46C44 46 44 0 19 0ZM93 54C68 54 68 100 93 100C118 100 118 54 93 54ZM82 0L30 100")
+  '@'               => (112, "M76 44C66 18 33 28 33 54C33 82 72 82 76 44M78 30L76 62C75 84 112 82 112 46C112 -26 0 -22 0 52C0 100 46 118 82 105")
+  '*'               => (56, "M28 28V-2M28 28L57 19M28 28L46 53M28 28L10 53M28 28L-1 19")
+  '½'               => (124, "M0 8L17 -2V52M80 0L30 100M87 57C96 38 130 46 119 68Q113 78 88 102H124")
+  '°'               => (40, "M20 0C-7 0 -7 40 20 40C47 40 47 0 20 0Z")
   else              => none
 }
 

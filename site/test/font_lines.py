@@ -54,7 +54,8 @@ CUT_OFF = """letters => {
 }"""
 
 CHOOSE = """async label => {
-  [...document.querySelectorAll("button")].find(button => button.textContent.trim() == label).click()
+  const buttons = [...document.querySelectorAll("button")]
+  buttons.find(button => button.textContent.trim() == label).click()
   await new Promise(requestAnimationFrame)
 }"""
 
@@ -65,16 +66,18 @@ MARGINS = """async () => {
   const room = document.querySelector("#room rect").getBBox(), size = 1000
   const picture = document.querySelector("#sign").cloneNode()
   picture.appendChild(document.querySelector("#words").cloneNode(true)).removeAttribute("clip-path")
-  picture.setAttribute("viewBox", [room.x, room.y, room.width, room.height].map(n => 2 * n).join(" "))
+  const twice = [room.x, room.y, room.width, room.height].map(length => 2 * length)
+  picture.setAttribute("viewBox", twice.join(" "))
   picture.setAttribute("preserveAspectRatio", "none")
   for (const name of ["width", "height"]) picture.setAttribute(name, 2 * size)
-  const image = new Image()
-  image.src = `data:image/svg+xml,${encodeURIComponent(new XMLSerializer().serializeToString(picture))}`
+  const image = new Image(), source = new XMLSerializer().serializeToString(picture)
+  image.src = `data:image/svg+xml,${encodeURIComponent(source)}`
   await image.decode()
   const canvas = new OffscreenCanvas(2 * size, 2 * size).getContext("2d")
   canvas.drawImage(image, 0, 0)
   const [columns, rows] = [new Set(), new Set()]
-  new Uint32Array(canvas.getImageData(0, 0, 2 * size, 2 * size).data.buffer).forEach((pixel, at) => {
+  const pixels = new Uint32Array(canvas.getImageData(0, 0, 2 * size, 2 * size).data.buffer)
+  pixels.forEach((pixel, at) => {
     if (pixel) { columns.add(at % (2 * size)); rows.add(Math.floor(at / (2 * size))) }
   })
   if (!columns.size) throw Error("nothing is painted")
