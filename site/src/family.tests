@@ -24,11 +24,11 @@ test "the piglet's card cheers when she gains the sandbar" {
 test "picking a pig shows its chin line, until it's picked again" {
   tab = open_still_tab()
   tab.click(css("#card-piglet"))
-  expect tab.attribute(css("#sandbox .chin-line"), "href") == "#shallows-piglet"
+  expect tab.attribute(css("#sandbox .chin-line"), "href") == "#close-shallows-piglet"
   expect tab.attribute(css("#sandbox .chin-line"), "fill") == "none"
   expect tab.has_text(css("#sandbox-help"), "over Lupe’s chin")
-  expect tab.count(css(`#sandbox use[href="#stripe-sow"]`)) == 0
+  expect tab.count(css(`#sandbox use[href="#close-stripe-sow"]`)) == 0
   tab.click(css("#card-piglet"))
   expect tab.count(css("#sandbox .chin-line")) == 0
-  expect tab.count(css(`#sandbox use[href="#stripe-sow"]`)) > 0
+  expect tab.count(css(`#sandbox use[href="#close-stripe-sow"]`)) > 0
 }

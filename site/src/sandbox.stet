@@ -1,10 +1,12 @@
-// A close view of one stretch along the top of the sign, where the seabed is molded. It shows the
-// sign's own shapes, so the two can't disagree.
-import ./board { scale, stretch_width }
+// A close view of one stretch along the top of the sign, where the seabed is molded. It's drawn
+// from the sign's own reef and trails, but always on one board, so that it keeps its shape.
+import ./board { Board, scale, stretch_width }
+import ./chart { Chart }
 import ./molding { Tool, tool_radius }
 import ./pigs { Pig }
 import ./reef { Reef, Spot, sea_width, stretch_length }
-import ./sign { Enamel }
+import ./sign { Enamel, Sea, Shapes }
+import ./stripe { Stripe }
 import ./studio
 
 // In the board's units, the view takes in this much of the next stretches, and of the island.
@@ -15,6 +17,13 @@ const view_width = stretch_width + 2 * overlap
 const view_height = sea_height + inland
 
 const key_step = 1000
+
+// The view is of the middle one of this board's three top stretches, so no corner is in sight.
+const close_board = Board.shopfront
+const origin = close_board.place(Spot { along: stretch_length, out: 0 })
+
+live close_chart = Chart(studio.reef, studio.tide, close_board)
+live close_stripes = studio.trails.map(trail => Stripe(trail, close_board))
 
 pub view Sandbox(tool: Tool, picked: Pig?) {
   var cursor = Spot { along: stretch_length / 2, out: sea_width / 2 }
@@ -58,8 +67,6 @@ pub view Sandbox(tool: Tool, picked: Pig?) {
     @dabbed = changed
   }
 
-  origin = studio.board.place(Spot { along: studio.board.across / 2 * stretch_length, out: 0 })
-
   <svg
     id="sandbox"
     viewBox="{-overlap} {-sea_height} {view_width} {view_height}"
@@ -74,12 +81,15 @@ pub view Sandbox(tool: Tool, picked: Pig?) {
     on.keydown={press_key(event)}
   >
     <g transform="translate({-origin.x} {-origin.y})" pointer-events="none">
-      <use href="#sea"/>
+      <Shapes chart={@close_chart} stripes={@close_stripes} prefix="close-"/>
+      <Sea board={close_board} chart={@close_chart} paints={studio.paints} prefix="close-"/>
       if picked is some(pig) {
-        <use class="chin-line" href="#shallows-{pig.name}" fill="none"/>
-        <Enamel pig={pig} paints={studio.paints}/>
+        <use class="chin-line" href="#close-shallows-{pig.name}" fill="none"/>
+        <Enamel pig={pig} paints={studio.paints} prefix="close-"/>
       } else {
-        for pig in Pig.all { <Enamel pig={pig} paints={studio.paints}/> }
+        for pig in Pig.all {
+          <Enamel pig={pig} paints={studio.paints} prefix="close-"/>
+        }
       }
     </g>
     for x in [-overlap - 20, stretch_width] {

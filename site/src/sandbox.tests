@@ -199,10 +199,15 @@ test "Undo and Redo last until another tab changes the reef itself" {
   for button in ["Undo", "Redo"] { expect first.is_enabled(button) == (control != "Slope") }
 }
 
-test "the view lines up with a straight stretch on every board" {
-  tab = open_still_tab()
-  for (board, top) in [("Plank", 2000), ("Square", 2000), ("Tall", 3200), ("Shopfront", 2000)] {
+test "on every board, the view lines up with a straight stretch of the sign's reef and trails" {
+  tab = open_tab("/")
+  tab.click("Islets")
+  tab.type("Tide", "8")
+  shapes = ["sand", "shallows-piglet", "stripe-sow", "stripe-runt"]
+  on_shopfront = shapes.map(shape => tab.attribute(css("#sign #{shape}"), "d"))
+  for board in ["Plank", "Square", "Tall", "Shopfront"] {
     tab.click(board)
-    expect tab.attribute(css("#sandbox > g"), "transform") == "translate(1200 {top})"
+    expect tab.attribute(css("#sandbox > g"), "transform") == "translate(1200 2000)"
+    expect shapes.map(shape => tab.attribute(css("#sandbox #close-{shape}"), "d")) == on_shopfront
   }
 }

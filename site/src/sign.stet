@@ -27,29 +27,10 @@ pub view Sign(
     role="img"
     aria-label="A shop sign with a border painted by pigs. {wording}"
   >
-    <defs>
-      for pig in Pig.all {
-        <path id="shallows-{pig.name}" d={chart.shallows[Int(pig)]} fill-rule="evenodd"/>
-      }
-      for stripe in stripes key stripe.pig {
-        <path
-          id="stripe-{stripe.pig.name}"
-          d={closed_path(stripe.points)}
-          fill="none"
-          stroke-linejoin="round"
-          stroke-linecap="round"
-        />
-      }
-    </defs>
+    <Shapes chart={chart} stripes={stripes}/>
     <Panel area={edge} radius={420} fill={trim(paints).frame}/>
     <Panel area={board.area(sea_radius + 45)} radius={260} fill={paints.enamel(:yearling)}/>
-    <g id="sea">
-      <Panel area={board.area(sea_radius)} radius={220} fill={paints.ocean}/>
-      for pig in Pig.all {
-        <use href="#shallows-{pig.name}" fill={paints.shallows} fill-opacity="0.24"/>
-      }
-      <path id="sand" d={chart.sand} fill={paints.sand} fill-rule="evenodd"/>
-    </g>
+    <Sea board={board} chart={chart} paints={paints}/>
     for stripe in stripes key stripe.pig {
       // One dash covers as much as the pig has painted so far.
       dash = stripe.pose(progress).painted.map(length => "{length.to_fixed(0)} 9999999")
@@ -64,6 +45,34 @@ pub view Sign(
   </svg>
 }
 
+// The close view has shapes of its own, whose ids begin with a prefix.
+pub view Shapes(chart: Chart, stripes: [Stripe], prefix: Literal = "") {
+  <defs>
+    for pig in Pig.all {
+      <path id="{prefix}shallows-{pig.name}" d={chart.shallows[Int(pig)]} fill-rule="evenodd"/>
+    }
+    for stripe in stripes key stripe.pig {
+      <path
+        id="{prefix}stripe-{stripe.pig.name}"
+        d={closed_path(stripe.points)}
+        fill="none"
+        stroke-linejoin="round"
+        stroke-linecap="round"
+      />
+    }
+  </defs>
+}
+
+pub view Sea(board: Board, chart: Chart, paints: Paints, prefix: Literal = "") {
+  <g id="{prefix}sea">
+    <Panel area={board.area(sea_radius)} radius={220} fill={paints.ocean}/>
+    for pig in Pig.all {
+      <use href="#{prefix}shallows-{pig.name}" fill={paints.shallows} fill-opacity="0.24"/>
+    }
+    <path id="{prefix}sand" d={chart.sand} fill={paints.sand} fill-rule="evenodd"/>
+  </g>
+}
+
 view Panel(area: Area, radius: Int, fill: Literal) {
   <rect
     x={-area.half_width}
@@ -75,15 +84,17 @@ view Panel(area: Area, radius: Int, fill: Literal) {
   />
 }
 
-pub view Enamel(pig: Pig, paints: Paints) {
-  <StripeCoat pig={pig} coat={enamel.shadow(pig)} color={trim(paints).ink} opacity={0.55}/>
-  <StripeCoat pig={pig} coat={enamel.color(pig)} color={paints.enamel(pig)}/>
-  <StripeCoat pig={pig} coat={enamel.gleam(pig)} color="#fff" opacity={0.6}/>
+pub view Enamel(pig: Pig, paints: Paints, prefix: Literal = "") {
+  line: HtmlName = "{prefix}stripe-{pig.name}"
+
+  <StripeCoat line={line} coat={enamel.shadow(pig)} color={trim(paints).ink} opacity={0.55}/>
+  <StripeCoat line={line} coat={enamel.color(pig)} color={paints.enamel(pig)}/>
+  <StripeCoat line={line} coat={enamel.gleam(pig)} color="#fff" opacity={0.6}/>
 }
 
-view StripeCoat(pig: Pig, coat: Coat, color: Literal, opacity: F64? = none) {
+view StripeCoat(line: HtmlName, coat: Coat, color: Literal, opacity: F64? = none) {
   <use
-    href="#stripe-{pig.name}"
+    href="#{line}"
     x={coat.x}
     y={coat.y}
     stroke={color}
