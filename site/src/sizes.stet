@@ -1,0 +1,55 @@
+// The size of the real board. Lengths are in micrometers, so that a hundredth of either unit is a
+// whole number, and nothing that's typed is rounded.
+import json { Json }
+import unicode
+
+pub const shortest_side = 100_000
+pub const longest_side = 10_000_000
+pub const most_ratio = 10
+
+pub type Length = Int where shortest_side <= it <= longest_side
+
+pub data BoardSize { width: Length, height: Length }
+  where width <= most_ratio * height and height <= most_ratio * width
+
+pub BoardSize is Json
+
+pub fn BoardSize.shorter(self) -> Length { min(@width, @height) }
+
+pub table Unit | hundredth: Int {
+  cm           | 100
+  inches       | 254
+}
+
+pub Unit is Json
+
+// Reads digits with up to two decimals. A number that's too large to hold comes back as the largest
+// Int, which no board is as long as.
+pub fn Unit.read(self, text: Str) -> Int? {
+  number = unicode.trim(text).replace(",", ".")
+  (whole, after_point) = number.cut('.')
+  decimals = after_point else ""
+  digits = whole + decimals.pad_end(2, '0')
+  if whole.is_empty() or decimals.size > 2 or not digits.bytes.all(byte => byte.is_digit()) {
+    return none
+  }
+
+  digits.parse_digits(10)?.checked_mul(@hundredth) else Int.max_value()
+}
+
+// Rounds to two decimals.
+pub fn Unit.show(self, length: Int) -> Text {
+  decimal_text((length + @hundredth / 2) / @hundredth, places: 2)
+}
+
+pub fn in_millimeters(length: Length) -> Text { "{decimal_text(length, places: 3)}mm" }
+
+// Puts a point before the last `places` digits, and leaves out the zeros that end a fraction.
+pub fn decimal_text(digits: Int, places: Int) -> Text {
+  require digits >= 0 and places >= 0
+
+  if places == 0 { return "{digits}" }
+  if digits % 10 == 0 { return decimal_text(digits / 10, places - 1) }
+  one = Int(10).pow(places)
+  "{digits / one}.{(digits % one).zero_pad(places)}"
+}
