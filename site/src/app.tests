@@ -1,10 +1,11 @@
 import test_tabs { css, open_tab }
-import ./board { Board }
+import ./boards
 import ./chart { Chart }
 import ./coasts { Coast }
 import ./drawn { drawn_reach, lettered, stripe_points }
 import ./pigs { Pig }
 import ./reef { Cell }
+import ./sizes { Preset }
 
 with test_tabs
 
@@ -114,7 +115,7 @@ test "the page still works when nothing can be stored" {
 test "every board fits a phone" {
   tab = open_tab("/")
   tab.resize(340, 700)
-  for board in Board.all {
+  for board in Preset.all {
     tab.click(board.label)
     expect not tab.overflows_horizontally(css("html"))
   }
@@ -130,7 +131,7 @@ test "the sea is drawn for the chosen reef, tide and board" {
   tab.type("Tide", "41")
   tab.click("Islets")
   tab.click("Tall")
-  chart = Chart(Coast.islets.reef(), 41, :tall)
+  chart = Chart(Coast.islets.reef(), 41, boards.tall)
   expect tab.attribute(css("#sand"), "d") == chart.sand
   expect tab.attribute(css("#shallows-piglet"), "d") == chart.shallows[2]
 }

@@ -1,8 +1,9 @@
 // Wraps the stretch of seabed around the island. Stretches run clockwise from the top left, and
 // each corner is one whole stretch that's bent through a quarter turn.
-import json { Json }
 import ./corner { a_corner_never_tears, a_corner_stands_out, round_corner }
 import ./reef { Spot, sea_width, stretch_length }
+import ./side { Side }
+import ./sizes { BoardSize, Border }
 import ./wading { longest_stride }
 
 // A point on the board, from its center, with y pointing down.
@@ -11,22 +12,25 @@ pub data Point { x: Int, y: Int }
 // A rectangle that's centered on the board.
 pub data Area { half_width: Int, half_height: Int }
 
-// How many straight stretches there are along the top, and down each side.
-pub table Board | label: Str  | across: Int | down: Int {
-  shopfront     | "Shopfront" | 3           | 1
-  plank         | "Plank"     | 5           | 1
-  square        | "Square"    | 1           | 1
-  tall          | "Tall"      | 1           | 2
+// The straight parts of the top and bottom, and of the left and right.
+pub data Board { across: Side, down: Side }
+
+pub fn Board.new(size: BoardSize, border: Border) -> Board {
+  Board {
+    across: Side(size.width, size.shorter(), border),
+    down: Side(size.height, size.shorter(), border),
+  }
 }
 
-pub Board is Json
-
-// One unit on the board is this many millimeters of seabed.
+// One unit on the board is this many millimeters of seabed, except along a long side's shore.
 pub const scale = 10
 pub const stretch_width = stretch_length / scale
 pub const corner_radius = 800
 pub const sea_radius = corner_radius + sea_width / scale
 const frame_width = 220
+
+// From the center of a corner to the edge of the board.
+pub const border_depth = sea_radius + frame_width
 
 // No part of the seabed comes this near to the room for the words.
 pub const clearance = 100
@@ -34,17 +38,14 @@ pub const clearance = 100
 // A straight line that's drawn for one stride cuts a corner a little, but keeps this far from it.
 pub const line_clearance = 90
 
-pub fn Board.stretches(self) -> Int { 2 * (@across + @down + 2) }
+pub fn Board.stretches(self) -> Int { 2 * (@across.stretches + @down.stretches + 2) }
 
 // The rectangle that reaches `margin` past the centers of the four corners.
 pub fn Board.area(self, margin: Int) -> Area {
-  Area {
-    half_width: @across * (stretch_width / 2) + margin,
-    half_height: @down * (stretch_width / 2) + margin,
-  }
+  Area { half_width: @across.half_length + margin, half_height: @down.half_length + margin }
 }
 
-pub fn Board.edge(self) -> Area { @area(sea_radius + frame_width) }
+pub fn Board.edge(self) -> Area { @area(border_depth) }
 
 pub fn Board.room_for_words(self) -> Area { @area(450) }
 
@@ -72,15 +73,16 @@ fn Board.place_in(self, stretch: Int, along: Int, out: Int) -> Point {
 
 // The first half of a lap is the top, a corner, the right side and another corner.
 fn Board.place_in_first_half(self, stretch: Int, along: Int, out: Int) -> Point {
-  (right, bottom) = (@area(0).half_width, @area(0).half_height)
+  (right, bottom) = (@across.half_length, @down.half_length)
   radius = corner_radius + out / scale
-  if stretch < @across {
-    Point { x: stretch * stretch_width + along / scale - right, y: -bottom - radius }
-  } else if stretch == @across {
+  past_corner = stretch - @across.stretches - 1
+  if stretch < @across.stretches {
+    Point { x: @across.distance(stretch * stretch_length + along) - right, y: -bottom - radius }
+  } else if stretch == @across.stretches {
     (forward, outward) = round_corner(along, out)
     Point { x: right + forward, y: -bottom - outward }
-  } else if stretch <= @across + @down {
-    Point { x: right + radius, y: (stretch - @across - 1) * stretch_width + along / scale - bottom }
+  } else if past_corner < @down.stretches {
+    Point { x: right + radius, y: @down.distance(past_corner * stretch_length + along) - bottom }
   } else {
     (forward, outward) = round_corner(along, out)
     Point { x: right + outward, y: bottom + forward }
@@ -160,16 +162,16 @@ pub proof fn a_stride_keeps_clear(board: Board, from: Spot, to: Spot) {
 // Reads a point on the board back to the seabed, if it's beside one of the four straight sides.
 // Each of those starts at the beginning of a stretch.
 pub spec fn Board.cell_under(self, point: Point) -> (Int, Int)? {
-  (right, bottom) = (@across * 1200, @down * 1200)
-  (along, from_island) = if point.x.abs() < right {
-    (if point.y < 0 { right + point.x } else { right - point.x }, point.y.abs() - bottom)
+  (right, bottom) = (@across.half_length, @down.half_length)
+  (side, along, from_island) = if point.x.abs() < right {
+    (@across, if point.y < 0 { right + point.x } else { right - point.x }, point.y.abs() - bottom)
   } else if point.y.abs() < bottom {
-    (if point.x > 0 { bottom + point.y } else { bottom - point.y }, point.x.abs() - right)
+    (@down, if point.x > 0 { bottom + point.y } else { bottom - point.y }, point.x.abs() - right)
   } else {
     return none
   }
 
-  (along / 50 % 48, (from_island - 800) / 50)
+  (along * side.stretches * 48 / (2 * side.half_length) % 48, (from_island - 800) / 50)
 }
 
 pub proof fn a_spot_is_drawn_over_its_cell(board: Board, spot: Spot) {

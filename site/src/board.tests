@@ -1,5 +1,7 @@
+import ./boards
+
 fn at(stretches: F64, out: Int) -> (Int, Int) {
-  point = Board.shopfront.place(Spot { along: (stretches * 24_000.0).to_int_clamped(), out })
+  point = boards.shopfront.place(Spot { along: (stretches * 24_000.0).to_int_clamped(), out })
   (point.x, point.y)
 }
 
@@ -19,7 +21,7 @@ test "a spot that's before the first stretch or past the last goes round again" 
 }
 
 test "a ring has no jump in it, even where it closes" {
-  (board, out) = (each(Board.all), each(0, sea_width))
+  (board, out) = (each(boards.samples), each(0, sea_width))
   ring = board.ring(List.filled_by(240, step => Spot { along: step * 100, out }))
   expect ring.size == 240 * board.stretches()
   for index, point in ring {
@@ -29,7 +31,7 @@ test "a ring has no jump in it, even where it closes" {
 }
 
 test "the sea stays inside the frame" {
-  board = each(Board.all)
+  board = each(boards.samples)
   ring = board.ring(List.filled_by(240, step => Spot { along: step * 100, out: sea_width }))
   expect not ring.any(point => board.area(sea_radius).is_clear_of(point, 1))
 }

@@ -1,3 +1,4 @@
+import ./boards
 import ./coasts { Coast }
 import ./pigs { Pig }
 import ./rough
@@ -35,7 +36,7 @@ fn is_filled(rings: [List<Point>], point: Point) -> Bool {
 }
 
 test "the outlines fill just the cells that are high enough" {
-  (reef, board, height) = (coasts.surprise(each(1..4)), each(Board.all), each(-400, 0))
+  (reef, board, height) = (coasts.surprise(each(1..4)), each(boards.samples), each(-400, 0))
   rings = outlines(reef, height, board)
   for column in 0..columns * board.stretches() by 7 {
     for row in 0..rows {
@@ -63,8 +64,8 @@ fn distance_to_outline(rings: [List<Point>], point: Point) -> F64 {
 // Looks at the ends and the middle of each line in a corner and a side. Both the stripe and the
 // outline are drawn as straight lines between whole units, which can move them a little.
 fn expect_stripe_within_chin_line(wader: Wader) {
-  rings = outlines(wader.reef, wader.tide * 10 - wader.pig.chin, :square)
-  points = Stripe(Trail(wader), :square).points
+  rings = outlines(wader.reef, wader.tide * 10 - wader.pig.chin, boards.square)
+  points = Stripe(Trail(wader), boards.square).points
   for index in 0..points.size / 4 {
     (from, to) = (points[index], points[index + 1])
     for point in [from, Point { x: (from.x + to.x) / 2, y: (from.y + to.y) / 2 }] {

@@ -3,6 +3,7 @@ import icons { Icon }
 import ./board { Board, sea_radius }
 import ./lettering { Wording, Words, most_letters, unknown_characters }
 import ./paints { Paints }
+import ./sizes { Preset }
 import ./studio
 import ./wading { highest_tide }
 
@@ -72,9 +73,9 @@ pub view BoardChoices() {
   <section>
     <h2>"Board and paints"</h2>
     <div class="tiles" role="group" aria-label="Board">
-      for board in Board.all {
-        area = board.area(sea_radius)
-        <button aria-pressed={board == studio.board} on.click={studio.set_board(board)}>
+      for preset in Preset.all {
+        area = Board(preset.size(), :bold).area(sea_radius)
+        <button aria-pressed={preset.size() == studio.size} on.click={studio.set_board(preset)}>
           <svg viewBox="-9500 -6000 19000 12000" aria-hidden="true">
             <rect
               x={-area.half_width}
@@ -87,7 +88,7 @@ pub view BoardChoices() {
               stroke-width="900"
             />
           </svg>
-          {board.label}
+          {preset.label}
         </button>
       }
     </div>

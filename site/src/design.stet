@@ -1,15 +1,15 @@
 // Everything that someone chooses about their sign. The rest is worked out from this.
 import json { Json }
-import ./board { Board }
 import ./coasts { Coast }
 import ./lettering { Words }
 import ./paints { Paints }
 import ./reef { Reef }
+import ./sizes { Preset }
 import ./wading { Tide }
 
 pub data Design {
   words: Words,
-  board: Board,
+  board: Preset,
   paints: Paints,
   reef: Reef,
   tide: Tide,

@@ -1,4 +1,5 @@
 import ./board { Board }
+import ./boards
 
 fn named(name: Str) -> Words { Words { above: "", name, below: "" } }
 
@@ -22,9 +23,9 @@ test "another script falls back on a font" {
 
 test "a name breaks to suit the board" {
   words = named("Three Little Piggies")
-  expect texts(words, :plank) == ["Three Little Piggies"]
-  expect texts(words, :shopfront) == ["Three Little", "Piggies"]
-  expect texts(words, :tall) == ["Three", "Little", "Piggies"]
+  expect texts(words, boards.plank) == ["Three Little Piggies"]
+  expect texts(words, boards.shopfront) == ["Three Little", "Piggies"]
+  expect texts(words, boards.tall) == ["Three", "Little", "Piggies"]
 }
 
 test "lines are stacked about the middle" {
@@ -33,12 +34,12 @@ test "lines are stacked about the middle" {
   expect lines.map(line => (line.top, line.height)) == [(-1000, 450), (-550, 1100), (550, 450)]
 }
 
-expect texts(named("  "), :square).is_empty()
-expect texts(named("a\u{1}b"), :plank) == ["a b"]
+expect texts(named("  "), boards.square).is_empty()
+expect texts(named("a\u{1}b"), boards.plank) == ["a b"]
 
-test "no word is lost" (board: Board, words: Words) {
+test "no word is lost" (shape: u16, words: Words) {
   written = words_of("{words.above} {words.name} {words.below}")
-  expect texts(words, board).join(" ") == written.join(" ")
+  expect texts(words, boards.any_board(shape)).join(" ") == written.join(" ")
 }
 
 const readme: [u8] = embed "../../README.md"
@@ -93,12 +94,12 @@ test "two accents aren't painted on top of each other" {
 }
 
 test "a pasted name with a no-break space is painted by hand" {
-  lines = named("Salty\u{a0}Snout").set_in(Board.plank.room_for_words())
+  lines = named("Salty\u{a0}Snout").set_in(boards.plank.room_for_words())
   expect lines.size == 1 and lines[0].run.marks is not none
 }
 
 fn painted(name: Str) -> List<(List<Mark>?, Int, Int)> {
-  lines = Words { above: "", name, below: "x" }.set_in(Board.square.room_for_words())
+  lines = Words { above: "", name, below: "x" }.set_in(boards.square.room_for_words())
   lines.map(line => (line.run.marks, line.top, line.height))
 }
 
@@ -114,7 +115,7 @@ test "every kind of space is painted as a space, and whatever else is unseen as 
 
 test "a line in a font keeps the unseen characters that shape its letters" {
   name = each("🧑\u{200d}🍳", "❤\u{fe0f}", "\u{6cc}\u{200c}\u{647}")
-  expect texts(named(name), :plank) == [name]
+  expect texts(named(name), boards.plank) == [name]
 }
 
 test "a price and a Danish name are painted by hand" {
@@ -137,9 +138,9 @@ const pieces: List<Text> = [
   "\u{200d}",
 ]
 
-test "a line is in a font just when a character of it is named" (board: Board, picks: List<u8>) {
+test "a line is in a font just when a character of it is named" (shape: u16, picks: List<u8>) {
   name = picks.first_items(30).map(pick => pieces[pick % pieces.size]).join("")
-  for line in named(name).set_in(board.room_for_words()) {
+  for line in named(name).set_in(boards.any_board(shape).room_for_words()) {
     unknown = unknown_characters([line])
     expect unknown.is_empty() == (line.run.marks is not none)
     expect unknown.all(character => visible_part(name).contains(visible_part(character).trim()))

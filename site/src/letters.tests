@@ -1,11 +1,13 @@
 import test_tabs { css }
 import unicode
 import ./board { Board }
+import ./boards
 import ./design { Design }
 import ./drawn { open_finished, saved_file }
 import ./ink
 import ./lettering { Words }
 import ./paints { trim }
+import ./sizes { Preset }
 
 // This measures the paint as if there were no clip, which would hide whatever spilled.
 fn expect_letters_fill_their_boxes(svg: Str, lines: [Line]) {
@@ -41,7 +43,7 @@ test "every letter and accent is painted inside its line's box, at either end of
 
   // I is the narrowest letter, so an accent sticks out farthest from it.
   ends = letters.map(letter => "{letter}") + accents.map(mark => "I{mark}") + specials
-  room = each(Board.all).room_for_words()
+  room = each(boards.samples).room_for_words()
   middle = "M".repeat(each(1, 37))
   for end in ends {
     words = Words { above: "{end}{middle}H{end}", name: "{end}{middle}{end}", below: "" }
@@ -54,11 +56,12 @@ test "every letter and accent is painted inside its line's box, at either end of
 
 test "on the sign, the words are painted inside their boxes, and the clip is the whole room"
     with test_tabs {
-  board = each(Board.all)
-  design = Design { ..Design.example(), board }
+  preset = each(Preset.all)
+  board = Board(preset.size(), :bold)
+  design = Design { ..Design.example(), board: preset }
   tab = open_finished(design)
   expect_letters_fill_their_boxes(saved_file(tab), design.words.set_in(board.room_for_words()))
-  (x, y) = (board.across * 1200 + 450, board.down * 1200 + 450)
+  (x, y) = (board.across.half_length + 450, board.down.half_length + 450)
   for (name, value) in [("x", -x), ("y", -y), ("width", 2 * x), ("height", 2 * y)] {
     expect tab.attribute(css("#room rect"), name) == "{value}"
   }
@@ -69,8 +72,9 @@ test "prices and European names are painted inside their boxes, and saved withou
   set_time_limit(120s)
   words = Words { above: "¡Œufs; ½ kg @ €2!*", name: "Bjørn’s Łąka", below: "Chips £3 · 10% off" }
   tab = open_finished(Design { ..Design.example(), words })
-  for board in Board.all {
-    tab.click(board.label)
+  for preset in Preset.all {
+    board = Board(preset.size(), :bold)
+    tab.click(preset.label)
     file = saved_file(tab)
     expect not tab.is_visible(css("#font-note")) and not file.contains("<text")
     expect_letters_fill_their_boxes(file, words.set_in(board.room_for_words()))

@@ -1,6 +1,7 @@
 import json
 import random
 import test_tabs { BrowserTab, css, open_blank_tab, open_tab }
+import ./boards
 import ./chart { Chart }
 import ./coasts { Coast }
 import ./design { Design }
@@ -159,7 +160,7 @@ test "an older design opens as it was, and its reef counts as molded" {
   reef = each(rough.molded(3), coasts.surprise(3))
   tab = open_older_design(reef)
   before = tab.attribute(css("#sand"), "d")
-  expect before == Chart(reef, 33, :tall).sand and tab.is_disabled("Mine")
+  expect before == Chart(reef, 33, boards.tall).sand and tab.is_disabled("Mine")
   tab.click("Slope")
   tab.reload()
   tab.click("Mine")

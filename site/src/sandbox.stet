@@ -6,6 +6,7 @@ import ./molding { Tool, tool_radius }
 import ./pigs { Pig }
 import ./reef { Reef, Spot, sea_width, stretch_length }
 import ./sign { Enamel, Sea, Shapes }
+import ./sizes { Preset }
 import ./stripe { Stripe }
 import ./studio
 
@@ -19,7 +20,7 @@ const view_height = sea_height + inland
 const key_step = 1000
 
 // The view is of the middle one of this board's three top stretches, so no corner is in sight.
-const close_board = Board.shopfront
+const close_board = Board(Preset.shopfront.size(), :bold)
 const origin = close_board.place(Spot { along: stretch_length, out: 0 })
 
 live close_chart = Chart(studio.reef, studio.tide, close_board)

@@ -1,10 +1,12 @@
 import test_tabs
+import ./boards
 import ./coasts { Coast }
 import ./design { Design }
 import ./drawn { open_finished, saved_file, stripe_points }
 import ./ink { Ink }
 import ./reef { Reef, Spot, sea_width }
 import ./rough { molded, rubble }
+import ./sizes { Preset }
 
 with test_tabs
 
@@ -12,7 +14,7 @@ with test_tabs
 // a corner.
 fn seabed_under(board: Board, x: F64, y: F64) -> (Int, Spot) {
   var across = x, up = -y
-  var half_length = F64(board.across * 1200), to_side = F64(board.down * 1200)
+  var half_length = F64(board.across.half_length), to_side = F64(board.down.half_length)
   for side in 0..8 by 2 {
     (past_end, outward) = (across - half_length, up - to_side)
     if outward > 0.0 and past_end >= 0.0 {
@@ -40,9 +42,10 @@ fn in_centimeters(along: F64, out: F64) -> Spot {
 const rounding = 40.0
 
 test "all round every board, no stripe is drawn in water that's over its pig's chin" {
-  board = each(Board.all)
+  preset = each(Preset.all)
+  board = Board(preset.size(), :bold)
   (reef, tide) = each((Coast.islets.reef(), 12), (molded(88), 27), (rubble(5, 2), 40))
-  tab = open_finished(Design { ..Design.example(), board, reef, tide })
+  tab = open_finished(Design { ..Design.example(), board: preset, reef, tide })
   for (pig, chin) in [(Pig.sow, 75), (Pig.yearling, 52), (Pig.piglet, 32), (Pig.runt, 20)] {
     points = stripe_points(tab, pig)
     var sides = Set<Int>()
@@ -65,8 +68,9 @@ test "all round every board, no stripe is drawn in water that's over its pig's c
 }
 
 test "each stripe is a closed line that makes one lap, and the same trail in every stretch" {
-  board = each(Board.all)
-  tab = open_finished(Design { ..Design.example(), board, reef: molded(162), tide: 40 })
+  preset = each(Preset.all)
+  board = Board(preset.size(), :bold)
+  tab = open_finished(Design { ..Design.example(), board: preset, reef: molded(162), tide: 40 })
   for pig in Pig.all {
     expect drawn.stripe_path(tab, pig).ends_with("Z")
     spots = stripe_points(tab, pig).map(point => seabed_under(board, F64(point.x), F64(point.y)).1)
@@ -78,7 +82,7 @@ test "each stripe is a closed line that makes one lap, and the same trail in eve
       walked += (next.along - spot.along + 12_000).floor_mod(24_000) - 12_000
     }
 
-    expect walked == 24_000 * (2 * board.across + 2 * board.down + 4)
+    expect walked == 24_000 * (2 * board.across.stretches + 2 * board.down.stretches + 4)
   }
 }
 
@@ -88,8 +92,9 @@ test "no enamel, shadow or resting pig is painted in the room for the words" {
   // With the sea dug out, the pigs all crowd by the shore.
   (reef, tide) = each((Coast.sandbar.reef(), 19), (Reef.shaped(_ => -5000), 60))
   tab = open_finished(Design { ..Design.example(), reef, tide })
-  for board in Board.all {
-    tab.click(board.label)
+  for preset in Preset.all {
+    board = Board(preset.size(), :bold)
+    tab.click(preset.label)
     strokes = ink.strokes_in(saved_file(tab))
     for pig in Pig.all {
       coats = strokes.filter(stroke => stroke.groups.has("enamel-{pig.name}"))
@@ -103,7 +108,7 @@ test "no enamel, shadow or resting pig is painted in the room for the words" {
 }
 
 fn expect_on_the_board(pig: [Ink], board: Board) {
-  (right, bottom) = (F64(board.across * 1200 + 3120), F64(board.down * 1200 + 3120))
+  (right, bottom) = (F64(board.across.half_length + 3120), F64(board.down.half_length + 3120))
   expect not pig.is_empty()
   for piece in pig.flat_map(stroke => stroke.pieces) {
     expect max(-piece.left, piece.right) <= right
@@ -116,16 +121,17 @@ test "the sow is whole in the saved sign when she rests at the edge of the sea" 
   file = saved_file(tab)
   expect file.contains(`viewBox="-6720 -4320 13440 8640"`)
   sow = ink.strokes_in(file).filter(stroke => stroke.groups.has("pig-sow"))
-  expect_on_the_board(sow, :shopfront)
+  expect_on_the_board(sow, boards.shopfront)
 }
 
 test "a pig is whole wherever it stands, and whichever way it faces" (
   pig: Pig,
-  board: Board,
+  shape: u16,
   along: u32,
   inshore: u16,
   degrees: u16,
 ) {
+  board = boards.any_board(shape)
   point = board.place(Spot { along, out: sea_width - inshore % sea_width })
   heading = F64(degrees % 360) - 180.0
   pose = Pose { x: F64(point.x), y: F64(point.y), heading, to_go: F64(along), painted: none }

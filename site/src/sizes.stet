@@ -16,6 +16,29 @@ pub BoardSize is Json
 
 pub fn BoardSize.shorter(self) -> Length { min(@width, @height) }
 
+// The sizes that have a button, in centimeters.
+pub table Preset | label: Str  | width: Int | height: Int {
+  shopfront      | "Shopfront" | 140        | 90
+  plank          | "Plank"     | 190        | 90
+  square         | "Square"    | 90         | 90
+  tall           | "Tall"      | 90         | 115
+}
+
+pub Preset is Json
+
+pub fn Preset.size(self) -> BoardSize {
+  BoardSize { width: @width * 10_000, height: @height * 10_000 }
+}
+
+// How many stretches there are along each short side, between the corners.
+pub table Border | label: Str | stretches: Int {
+  bold           | "Bold"     | 1
+  medium         | "Medium"   | 2
+  fine           | "Fine"     | 4
+}
+
+pub Border is Json
+
 pub table Unit | hundredth: Int {
   cm           | 100
   inches       | 254

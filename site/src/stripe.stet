@@ -67,8 +67,8 @@ fn first_stretch(pig: Pig, board: Board) -> Int {
   match pig {
     :sow => board.stretches() - 1
     :yearling => bottom_right
-    :piglet => board.across - 1
-    :runt => bottom_right + board.across
+    :piglet => board.across.stretches - 1
+    :runt => bottom_right + board.across.stretches
   }
 }
 

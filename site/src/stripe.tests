@@ -1,3 +1,4 @@
+import ./boards { any_board }
 import ./coasts { Coast }
 import ./enamel { brush_width }
 import ./reef { Reef }
@@ -5,15 +6,16 @@ import ./rough { molded, pitted, rubble }
 import ./wading { Tide, Wader }
 
 fn yearling_stripe() -> Stripe {
-  Stripe(Trail(Wader { pig: :yearling, reef: Coast.sandbar.reef(), tide: 30 }), :square)
+  Stripe(Trail(Wader { pig: :yearling, reef: Coast.sandbar.reef(), tide: 30 }), boards.square)
 }
 
 test "a stripe has no gap, and its paint stays off the words" (
   pig: Pig,
-  board: Board,
+  shape: u16,
   tide: Tide,
   seed: u16,
 ) {
+  board = any_board(shape)
   points = Stripe(Trail(Wader { pig, reef: coasts.surprise(seed), tide }), board).points
   for index, from in points {
     to = points[(index + 1) % points.size]
@@ -38,46 +40,42 @@ fn sharpest_turn(wader: Wader, board: Board) -> F64 {
   sharpest
 }
 
-test "a stripe never doubles back on a molded reef" (
-  pig: Pig,
-  board: Board,
-  tide: Tide,
-  seed: u16,
-) {
-  expect sharpest_turn(Wader { pig, reef: molded(seed), tide }, board) < 90.0
+test "a stripe never doubles back on a molded reef" (pig: Pig, shape: u16, tide: Tide, seed: u16) {
+  expect sharpest_turn(Wader { pig, reef: molded(seed), tide }, any_board(shape)) < 90.0
 }
 
-test "a stripe never doubles back in rubble" (pig: Pig, board: Board, tide: Tide, seed: u16) {
-  expect sharpest_turn(Wader { pig, reef: rubble(seed, 1 + seed % 4), tide }, board) < 90.0
+test "a stripe never doubles back in rubble" (pig: Pig, shape: u16, tide: Tide, seed: u16) {
+  expect sharpest_turn(Wader { pig, reef: rubble(seed, 1 + seed % 4), tide }, any_board(shape))
+    < 90.0
 }
 
-test "a stripe never doubles back among pits" (pig: Pig, board: Board, tide: Tide, seed: u16) {
-  expect sharpest_turn(Wader { pig, reef: pitted(seed), tide }, board) < 90.0
+test "a stripe never doubles back among pits" (pig: Pig, shape: u16, tide: Tide, seed: u16) {
+  expect sharpest_turn(Wader { pig, reef: pitted(seed), tide }, any_board(shape)) < 90.0
 }
 
 test "a stripe has no sharp corner on a ready-made reef" {
   wader = Wader { pig: each(Pig.all), reef: each(Coast.all).reef(), tide: each(0, 19, 26, 45, 60) }
-  expect sharpest_turn(wader, :square) < 90.0
+  expect sharpest_turn(wader, boards.square) < 90.0
 }
 
 test "a pig that roams past its home swings round, and leaves no spike there" {
   (pig, seed, tide) = each((Pig.runt, 88, 27), (Pig.piglet, 162, 40), (Pig.runt, 167, 45))
-  expect sharpest_turn(Wader { pig, reef: molded(seed), tide }, :square) < 90.0
+  expect sharpest_turn(Wader { pig, reef: molded(seed), tide }, boards.square) < 90.0
 }
 
 test "a way that cuts through a turn is eased out of it" {
   (seed, tide) = each((44, 44), (53, 53), (592, 43))
-  expect sharpest_turn(Wader { pig: :sow, reef: molded(seed), tide }, :square) < 90.0
+  expect sharpest_turn(Wader { pig: :sow, reef: molded(seed), tide }, boards.square) < 90.0
 }
 
 test "a pig doesn't overshoot a curl that's beside its home" {
   (seed, tide) = each((784, 52), (1034, 58))
-  expect sharpest_turn(Wader { pig: :sow, reef: molded(seed), tide }, :square) < 90.0
+  expect sharpest_turn(Wader { pig: :sow, reef: molded(seed), tide }, boards.square) < 90.0
 }
 
 test "a stripe has no spike where it catches on deep water beside a turn" {
   (pig, seed, tide) = each((Pig.yearling, 88, 58), (Pig.sow, 250, 55))
-  expect sharpest_turn(Wader { pig, reef: molded(seed), tide }, :square) < 90.0
+  expect sharpest_turn(Wader { pig, reef: molded(seed), tide }, boards.square) < 90.0
 }
 
 test "the yearling sets out westward from the beach at the bottom right" {
@@ -96,11 +94,11 @@ test "he rests at the tip of his loop, with the whole stripe painted" {
 
 test "the sow leaves no spike where a causeway begins beside her turn" {
   (seed, tide) = each((955, 36), (1379, 15), (1533, 56), (1781, 23))
-  expect sharpest_turn(Wader { pig: :sow, reef: rough.causeway(seed), tide }, :square) < 90.0
+  expect sharpest_turn(Wader { pig: :sow, reef: rough.causeway(seed), tide }, boards.square) < 90.0
 }
 
-test "a stripe never doubles back on a causeway" (pig: Pig, board: Board, tide: Tide, seed: u16) {
-  expect sharpest_turn(Wader { pig, reef: rough.causeway(seed), tide }, board) < 90.0
+test "a stripe never doubles back on a causeway" (pig: Pig, shape: u16, tide: Tide, seed: u16) {
+  expect sharpest_turn(Wader { pig, reef: rough.causeway(seed), tide }, any_board(shape)) < 90.0
 }
 
 test "a stripe never doubles back, wherever a narrow way leaves the shore near a home" {
@@ -113,6 +111,6 @@ test "a stripe never doubles back, wherever a narrow way leaves the shore near a
       if is_ground { 600 } else { -900 }
     })
 
-    expect sharpest_turn(Wader { pig, reef, tide }, :square) < 90.0
+    expect sharpest_turn(Wader { pig, reef, tide }, boards.square) < 90.0
   }
 }

@@ -9,6 +9,7 @@ import ./molding { Stroke, Tool }
 import ./paints { Paints }
 import ./pigs { Pig }
 import ./reef { Reef, Spot }
+import ./sizes { Preset }
 import ./stripe { Stripe }
 import ./trail { Trail }
 import ./wading { Tide, Wader }
@@ -22,7 +23,8 @@ var known_reef = @saved.value.reef
 
 // Each part is a value of its own, so that typing a word doesn't send the pigs out again.
 pub live words = @saved.value.words
-pub live board = @saved.value.board
+pub live size = @saved.value.board.size()
+pub live board = Board(@size, :bold)
 pub live paints = @saved.value.paints
 pub live tide: Tide = @saved.value.tide
 pub live reef = @stroke?.reef else @saved.value.reef
@@ -39,7 +41,7 @@ pub live stripes = @trails.map(trail => Stripe(trail, @board))
 
 pub fn set_words(words: Words) { @saved.change(it => it.words = copy words) }
 
-pub fn set_board(board: Board) { @saved.change(it => it.board = board) }
+pub fn set_board(board: Preset) { @saved.change(it => it.board = board) }
 
 pub fn set_paints(paints: Paints) { @saved.change(it => it.paints = paints) }
 

@@ -1,0 +1,46 @@
+// The straight part of one side of the board, between its corners, and the stretches that fill it.
+import ./board { border_depth, stretch_width }
+import ./reef { cell_size, stretch_length }
+import ./sizes { Border, Length, most_ratio }
+
+// A stretch is never more than a third longer or shorter than usual.
+pub type Side { pub readonly stretches: Int, pub readonly half_length: Int }
+  claim 1 <= @stretches <= 63 and 800 * @stretches <= @half_length <= 1600 * @stretches
+
+// The side that's `length` long, on a board whose shorter side is `shorter`.
+pub fn Side.new(length: Length, shorter: Length, border: Border) -> Side {
+  require shorter <= length <= most_ratio * shorter
+  claim if length == shorter {
+    result.stretches == border.stretches and 2 * result.half_length == border.stretches * 2400
+  }
+
+  // These are in the board's units, multiplied by `shorter` so that a tie is exact.
+  whole = (border.stretches * stretch_width + 2 * border_depth) * length
+  straight = whole - 2 * border_depth * shorter
+  Side {
+    stretches: best_count(straight, stretch_width * shorter),
+    half_length: (straight + shorter) / (2 * shorter),
+  }
+}
+
+// How many equal parts of `total` come nearest to the `usual` length. A tie goes to the fewer.
+fn best_count(total: Int, usual: Int) -> Int {
+  require 0 < usual <= total
+
+  fewer = total / usual
+  gained = (total - fewer * usual) * (fewer + 1)
+  lost = ((fewer + 1) * usual - total) * fewer
+  if gained <= lost { fewer } else { fewer + 1 }
+}
+
+// How far from the start of the side a spot is drawn, if it's that many millimeters along the
+// shore.
+pub fn Side.distance(self, along: Int) -> Int {
+  require 0 <= along <= @stretches * stretch_length
+
+  (drawn, seabed) = (2 * @half_length, @stretches * stretch_length)
+
+  // Rounding down mustn't move a spot into the cell before its own, which may be too deep.
+  cell_start = (along / cell_size * cell_size * drawn).ceil_div(seabed)
+  max(along * drawn / seabed, cell_start)
+}
