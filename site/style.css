@@ -43,7 +43,14 @@ h2 { color: var(--navy); font-size: 1.15rem; font-weight: 700 }
 
 button.paint { min-width: 11rem; border-color: var(--driftwood); background: var(--paper) }
 
-#sign { display: block; width: 100%; max-height: max(20rem, 100dvh - 18rem) }
+.stand { --tallest: max(20rem, 100dvh - 18rem) }
+
+#sign {
+  display: block;
+  width: min(100%, var(--tallest) * var(--proportions));
+  height: auto;
+  margin-inline: auto;
+}
 
 .tide {
   --track: linear-gradient(to right, #fbeecb, #2fc4c4 40%, #14688a);

@@ -49,6 +49,8 @@ pub fn Board.edge(self) -> Area { @area(border_depth) }
 
 pub fn Board.room_for_words(self) -> Area { @area(450) }
 
+pub fn Area.shorter_half(self) -> Int { min(@half_width, @half_height) }
+
 pub fn Area.is_clear_of(self, point: Point, gap: Int) -> Bool {
   point.x.abs() >= @half_width + gap or point.y.abs() >= @half_height + gap
 }

@@ -75,7 +75,7 @@ pub view BoardChoices() {
     <div class="tiles" role="group" aria-label="Board">
       for preset in Preset.all {
         area = Board(preset.size(), :bold).area(sea_radius)
-        <button aria-pressed={preset.size() == studio.size} on.click={studio.set_board(preset)}>
+        <button aria-pressed={preset.size() == studio.size} on.click={studio.set_size(preset.size())}>
           <svg viewBox="-9500 -6000 19000 12000" aria-hidden="true">
             <rect
               x={-area.half_width}

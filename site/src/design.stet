@@ -4,11 +4,12 @@ import ./coasts { Coast }
 import ./lettering { Words }
 import ./paints { Paints }
 import ./reef { Reef }
-import ./sizes { Preset }
+import ./sizes { BoardSize, Border, Preset, Unit }
 import ./wading { Tide }
 
 pub data Design {
   words: Words,
+  // All that an older design says of its size. It counts only until a size is chosen.
   board: Preset,
   paints: Paints,
   reef: Reef,
@@ -17,6 +18,9 @@ pub data Design {
   is_molded: Bool? = none,
   // The last molded reef, while one that isn't molded is on the sign.
   set_aside: Reef? = none,
+  chosen_size: BoardSize? = none,
+  unit: Unit = :cm,
+  border: Border = :bold,
 }
 
 pub Design is Json
@@ -39,6 +43,8 @@ pub fn Design.example() -> Design {
   }
 }
 
+pub fn Design.size(self) -> BoardSize { @chosen_size else @board.size() }
+
 pub fn Design.seabed(self) -> Seabed {
   Seabed { reef: @reef, is_molded: @is_molded else (not is_ready_made(@reef)) }
 }
@@ -57,6 +63,7 @@ pub fn Design.show(edit self, seabed: Seabed) {
   // Trying another reef never loses the molded one, or changes anything else on the sign.
   claim if not seabed.is_molded { @mine() == old @mine() }
   claim (@words, @board, @paints, @tide) == old (@words, @board, @paints, @tide)
+  claim (@chosen_size, @unit, @border) == old (@chosen_size, @unit, @border)
 
   @set_aside = if seabed.is_molded { none } else { @mine() }
   @reef = seabed.reef

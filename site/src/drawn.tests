@@ -4,6 +4,7 @@ import test_tabs { BrowserTab, css, open_blank_tab }
 import ./board { Point }
 import ./design { Design }
 import ./pigs { Pig }
+import ./sizes { BoardSize, Border }
 
 // With reduced motion, the page opens with the border finished and the pigs at rest.
 pub fn open_still_tab() -> BrowserTab {
@@ -19,6 +20,10 @@ pub fn open_finished(design: Design) -> BrowserTab {
   tab.visit("/")
   tab.click("Finish painting")
   tab
+}
+
+pub fn fitted(size: BoardSize, border: Border) -> Design {
+  Design { ..Design.example(), chosen_size: size, border }
 }
 
 pub fn saved_file(tab: BrowserTab) -> Text {

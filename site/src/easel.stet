@@ -58,14 +58,18 @@ fn file_name(shop_name: Str) -> Text {
 }
 
 pub view Easel() {
-  <Sign
-    board={studio.board}
-    paints={studio.paints}
-    chart={studio.chart}
-    stripes={studio.stripes}
-    lines={studio.lines}
-    progress={@progress}
-  />
+  // The style sheet fits the sign's box to its proportions, so no margin shows round the frame.
+  <div class="stand" style.--proportions={F64(studio.size.width) / F64(studio.size.height)}>
+    <Sign
+      size={studio.size}
+      board={studio.board}
+      paints={studio.paints}
+      chart={studio.chart}
+      stripes={studio.stripes}
+      lines={studio.lines}
+      progress={@progress}
+    />
+  </div>
 }
 
 pub view EaselButtons() {

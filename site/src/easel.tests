@@ -46,6 +46,7 @@ test "the saved sign matches the screen, pigs included" {
   file = tab.downloads()[0]
   expect file.name == "pā-sons-sign.svg"
   expect file.text().starts_with(`<svg xmlns="http://www.w3.org/2000/svg"`)
+  expect file.text().contains(` width="900mm"`) and file.text().contains(` height="1150mm"`)
   expect file.text().contains(`viewBox="-4320 -5520 8640 11040"`)
   for pig in ["sow", "yearling", "piglet", "runt"] {
     expect file.text().contains("id=\"pig-{pig}\"")

@@ -3,7 +3,7 @@ import unicode
 import ./board { Board }
 import ./boards
 import ./design { Design }
-import ./drawn { open_finished, saved_file }
+import ./drawn { fitted, open_finished, saved_file }
 import ./ink
 import ./lettering { Words }
 import ./paints { trim }
@@ -56,9 +56,9 @@ test "every letter and accent is painted inside its line's box, at either end of
 
 test "on the sign, the words are painted inside their boxes, and the clip is the whole room"
     with test_tabs {
-  preset = each(Preset.all)
-  board = Board(preset.size(), :bold)
-  design = Design { ..Design.example(), board: preset }
+  (size, border) = each(boards.choices)
+  board = Board(size, border)
+  design = fitted(size, border)
   tab = open_finished(design)
   expect_letters_fill_their_boxes(saved_file(tab), design.words.set_in(board.room_for_words()))
   (x, y) = (board.across.half_length + 450, board.down.half_length + 450)

@@ -7,9 +7,11 @@ import ./letters { Letters }
 import ./paints { Paints, trim }
 import ./pigs { Pig }
 import ./portrait { Portrait }
+import ./sizes { BoardSize, decimal_text, in_millimeters }
 import ./stripe { Pose, Stripe }
 
 pub view Sign(
+  size: BoardSize,
   board: Board,
   paints: Paints,
   chart: Chart,
@@ -17,18 +19,20 @@ pub view Sign(
   lines: [Line],
   progress: F64,
 ) {
-  edge = board.edge()
-
+  (left, width) = span(size.width, size, board)
+  (top, height) = span(size.height, size, board)
   wording = lines.map(line => line.run.text).join(" ")
 
   <svg
     id="sign"
-    viewBox="{-edge.half_width} {-edge.half_height} {2 * edge.half_width} {2 * edge.half_height}"
+    width={in_millimeters(size.width)}
+    height={in_millimeters(size.height)}
+    viewBox="{left} {top} {width} {height}"
     role="img"
     aria-label="A shop sign with a border painted by pigs. {wording}"
   >
     <Shapes chart={chart} stripes={stripes}/>
-    <Panel area={edge} radius={420} fill={trim(paints).frame}/>
+    <rect id="frame" x={left} y={top} width={width} height={height} fill={trim(paints).frame}/>
     <Panel area={board.area(sea_radius + 45)} radius={260} fill={paints.enamel(:yearling)}/>
     <Sea board={board} chart={chart} paints={paints}/>
     for stripe in stripes key stripe.pig {
@@ -43,6 +47,13 @@ pub view Sign(
     }
     <Letters lines={lines} room={board.room_for_words()} trim={trim(paints)}/>
   </svg>
+}
+
+// Where the picture begins, and how long it is, in the board's units. The border is drawn in whole
+// units, but this isn't, since the frame would then stop short of the real board's ends.
+fn span(length: Int, size: BoardSize, board: Board) -> (Text, Text) {
+  half = 1000 * board.edge().shorter_half() * length / size.shorter()
+  ("-{decimal_text(half, places: 3)}", decimal_text(2 * half, places: 3))
 }
 
 // The close view has shapes of its own, whose ids begin with a prefix.

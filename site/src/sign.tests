@@ -1,8 +1,8 @@
-import test_tabs
+import test_tabs { BrowserTab, css }
 import ./boards
 import ./coasts { Coast }
 import ./design { Design }
-import ./drawn { open_finished, saved_file, stripe_points }
+import ./drawn { fitted, open_finished, saved_file, stripe_points }
 import ./ink { Ink }
 import ./reef { Reef, Spot, sea_width }
 import ./rough { molded, rubble }
@@ -15,6 +15,7 @@ with test_tabs
 fn seabed_under(board: Board, x: F64, y: F64) -> (Int, Spot) {
   var across = x, up = -y
   var half_length = F64(board.across.half_length), to_side = F64(board.down.half_length)
+  var stretches = board.across.stretches, next_stretches = board.down.stretches
   for side in 0..8 by 2 {
     (past_end, outward) = (across - half_length, up - to_side)
     if outward > 0.0 and past_end >= 0.0 {
@@ -24,28 +25,33 @@ fn seabed_under(board: Board, x: F64, y: F64) -> (Int, Spot) {
     }
 
     if outward > 0.0 and across >= -half_length {
-      return (side, in_centimeters(across + half_length, outward - 800.0))
+      along = (across + half_length) * F64(1200 * stretches) / half_length
+      return (side, in_centimeters(along, outward - 800.0))
     }
 
     // Turns the board so that the next side is on top.
     (across, up, half_length, to_side) = (-up, across, to_side, half_length)
+    (stretches, next_stretches) = (next_stretches, stretches)
   }
 
   panic("it's in the middle of the island")
 }
 
 fn in_centimeters(along: F64, out: F64) -> Spot {
-  Spot { along: 0, out: 0 }.shifted(along * 10.0, out * 10.0)
+  // Rounding to the nearest would move a spot that's at the very end of a cell into the next.
+  Spot { along: 0, out: 0 }.shifted((along * 10.0).floor(), out * 10.0)
 }
 
 // Points are drawn to a whole unit, which round a corner can move them by this many millimeters.
 const rounding = 40.0
 
 test "all round every board, no stripe is drawn in water that's over its pig's chin" {
-  preset = each(Preset.all)
-  board = Board(preset.size(), :bold)
-  (reef, tide) = each((Coast.islets.reef(), 12), (molded(88), 27), (rubble(5, 2), 40))
-  tab = open_finished(Design { ..Design.example(), board: preset, reef, tide })
+  set_time_limit(240s)
+  (size, border) = each(boards.choices)
+  board = Board(size, border)
+  (reef, tide) =
+    each((Coast.islets.reef(), 12), (Coast.islets.reef(), 8), (molded(88), 27), (rubble(5, 2), 40))
+  tab = open_finished(Design { ..fitted(size, border), reef, tide })
   for (pig, chin) in [(Pig.sow, 75), (Pig.yearling, 52), (Pig.piglet, 32), (Pig.runt, 20)] {
     points = stripe_points(tab, pig)
     var sides = Set<Int>()
@@ -68,9 +74,10 @@ test "all round every board, no stripe is drawn in water that's over its pig's c
 }
 
 test "each stripe is a closed line that makes one lap, and the same trail in every stretch" {
-  preset = each(Preset.all)
-  board = Board(preset.size(), :bold)
-  tab = open_finished(Design { ..Design.example(), board: preset, reef: molded(162), tide: 40 })
+  set_time_limit(120s)
+  (size, border) = each(boards.choices)
+  board = Board(size, border)
+  tab = open_finished(Design { ..fitted(size, border), reef: molded(162), tide: 40 })
   for pig in Pig.all {
     expect drawn.stripe_path(tab, pig).ends_with("Z")
     spots = stripe_points(tab, pig).map(point => seabed_under(board, F64(point.x), F64(point.y)).1)
@@ -136,4 +143,31 @@ test "a pig is whole wherever it stands, and whichever way it faces" (
   heading = F64(degrees % 360) - 180.0
   pose = Pose { x: F64(point.x), y: F64(point.y), heading, to_go: F64(along), painted: none }
   expect_on_the_board(ink.strokes_in(Painter.html(pig, pose, board, :lagoon).text()), board)
+}
+
+fn numbers_in(tab: BrowserTab, selector: Str, names: [Str]) -> List<F64> {
+  words = names.map(name => tab.attribute(css(selector), name) else "").join(" ").words().list()
+  words.map(word => word.to_float() else panic("it's no number"))
+}
+
+test "the picture has the board's size and proportions, and the frame fills it" {
+  set_time_limit(120s)
+  (size, border) = each(boards.choices)
+  tab = open_finished(fitted(size, border))
+  for (name, length) in [("width", size.width), ("height", size.height)] {
+    stated = tab.attribute(css("#sign"), name) else ""
+    expect stated.strip_suffix("mm")?.to_float() == F64(length) / 1000.0
+  }
+
+  picture = numbers_in(tab, "#sign", ["viewBox"])
+  expect (picture[2] / picture[3] - F64(size.width) / F64(size.height)).abs() < 0.000_001
+  expect numbers_in(tab, "#frame", ["x", "y", "width", "height"]) == picture
+  expect tab.attribute(css("#frame"), "rx") is none
+
+  // The border is equally deep all round, to within the rounding of a long side.
+  room = numbers_in(tab, "#room rect", ["x", "y"])
+  for axis in 0..2 {
+    expect picture[axis] == -picture[axis + 2] / 2.0
+    expect (room[axis] - picture[axis] - 2670.0).abs() <= 0.5
+  }
 }

@@ -9,7 +9,7 @@ import ./molding { Stroke, Tool }
 import ./paints { Paints }
 import ./pigs { Pig }
 import ./reef { Reef, Spot }
-import ./sizes { Preset }
+import ./sizes { BoardSize }
 import ./stripe { Stripe }
 import ./trail { Trail }
 import ./wading { Tide, Wader }
@@ -23,8 +23,8 @@ var known_reef = @saved.value.reef
 
 // Each part is a value of its own, so that typing a word doesn't send the pigs out again.
 pub live words = @saved.value.words
-pub live size = @saved.value.board.size()
-pub live board = Board(@size, :bold)
+pub live size = @saved.value.size()
+pub live border = @saved.value.border
 pub live paints = @saved.value.paints
 pub live tide: Tide = @saved.value.tide
 pub live reef = @stroke?.reef else @saved.value.reef
@@ -34,6 +34,7 @@ pub live can_undo = @history.can_undo()
 pub live can_redo = @history.can_redo()
 pub live can_restore_mine = @saved.value.mine() is some(mine) and mine != @saved.value.reef
 
+pub live board = Board(@size, @border)
 pub live lines = @words.set_in(@board.room_for_words())
 pub live chart = Chart(@reef, @tide, @board)
 pub live trails = Pig.all.map(pig => Trail(Wader { pig, reef: @reef, tide: @tide }))
@@ -41,7 +42,7 @@ pub live stripes = @trails.map(trail => Stripe(trail, @board))
 
 pub fn set_words(words: Words) { @saved.change(it => it.words = copy words) }
 
-pub fn set_board(board: Preset) { @saved.change(it => it.board = board) }
+pub fn set_size(size: BoardSize) { @saved.change(it => it.chosen_size = size) }
 
 pub fn set_paints(paints: Paints) { @saved.change(it => it.paints = paints) }
 
