@@ -196,6 +196,13 @@ button.paint { min-width: 11rem; border-color: var(--driftwood); background: var
   box-shadow: inset 0 0 0 1px var(--primary);
 }
 
+/* The size */
+
+.sides { display: grid; grid-template-columns: 1fr 1fr auto; align-items: end; gap: 0.35rem }
+.sides input { width: 100%; min-width: 0 }
+.sides button { min-width: 2.75rem }
+#size-note { color: var(--coral) }
+
 /* The reef */
 
 .reef header { display: flex; align-items: center }

@@ -1,10 +1,11 @@
 import widgets/shortcuts
-import ./controls { BoardChoices, TideSlider, WordFields }
+import ./controls { PaintChoices, TideSlider, WordFields }
 import ./easel { Easel, EaselButtons }
 import ./family { Family }
 import ./letters { Masthead }
 import ./pigs { Pig }
 import ./reef_panel { ReefPanel }
+import ./size_panel { SizePanel }
 import ./studio
 
 type Command = undo | redo | cancel
@@ -46,7 +47,8 @@ view Page() {
     <div class="bench">
       <WordFields/>
       <ReefPanel picked={@picked}/>
-      <BoardChoices/>
+      <SizePanel/>
+      <PaintChoices/>
     </div>
   </main>
 }

@@ -1,9 +1,7 @@
-// The controls for the tide, the words, the board and the paints.
+// The controls for the tide, the words and the paints.
 import icons { Icon }
-import ./board { Board, sea_radius }
 import ./lettering { Wording, Words, most_letters, unknown_characters }
 import ./paints { Paints }
-import ./sizes { Preset }
 import ./studio
 import ./wading { highest_tide }
 
@@ -69,29 +67,9 @@ view WordField(label: Str, text: Str, on.write: Wording) {
   </label>
 }
 
-pub view BoardChoices() {
+pub view PaintChoices() {
   <section>
-    <h2>"Board and paints"</h2>
-    <div class="tiles" role="group" aria-label="Board">
-      for preset in Preset.all {
-        area = Board(preset.size(), :bold).area(sea_radius)
-        <button aria-pressed={preset.size() == studio.size} on.click={studio.set_size(preset.size())}>
-          <svg viewBox="-9500 -6000 19000 12000" aria-hidden="true">
-            <rect
-              x={-area.half_width}
-              y={-area.half_height}
-              width={2 * area.half_width}
-              height={2 * area.half_height}
-              rx="900"
-              fill="none"
-              stroke="currentColor"
-              stroke-width="900"
-            />
-          </svg>
-          {preset.label}
-        </button>
-      }
-    </div>
+    <h2>"Your paints"</h2>
     <div class="tiles" role="group" aria-label="Paints">
       for paints in Paints.all {
         <button aria-pressed={paints == studio.paints} on.click={studio.set_paints(paints)}>

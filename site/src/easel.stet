@@ -81,6 +81,6 @@ pub view EaselButtons() {
         <Icon name={icons.paintbrush}/>"Watch them paint"
       }
     </button>
-    <button class="primary" on.click={save()}><Icon name={icons.download}/>"Save as SVG"</button>
+    <button class="primary" disabled={studio.refusal is not none} on.click={save()}><Icon name={icons.download}/>"Save as SVG"</button>
   </div>
 }

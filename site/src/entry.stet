@@ -8,6 +8,13 @@ pub table Field | label: Str {
 
 pub type Refusal = no_number(Field) | out_of_range(Field) | too_narrow
 
+pub fn Refusal.concerns(self, field: Field) -> Bool {
+  match self {
+    :no_number(refused) | :out_of_range(refused) => refused == field
+    :too_narrow => true
+  }
+}
+
 pub type Entry {
   pub readonly size: BoardSize,
   pub readonly unit: Unit,

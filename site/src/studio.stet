@@ -4,12 +4,13 @@ import extra/undo
 import ./board { Board }
 import ./chart { Chart }
 import ./design { Design, Seabed }
+import ./entry { Entry, Field }
 import ./lettering { Words }
 import ./molding { Stroke, Tool }
 import ./paints { Paints }
 import ./pigs { Pig }
 import ./reef { Reef, Spot }
-import ./sizes { BoardSize }
+import ./sizes { BoardSize, Unit }
 import ./stripe { Stripe }
 import ./trail { Trail }
 import ./wading { Tide, Wader }
@@ -17,6 +18,7 @@ import ./wading { Tide, Wader }
 live saved = storage.slot("design", Design.example(), on.outside_change: follow_other_tab())
 var history = undo.History<Seabed>.new(max_steps: 200)
 var stroke: Stroke? = none
+pub var entry = Entry(@saved.value.size(), @saved.value.unit)
 
 // The saved reef that the history and the stroke lead from.
 var known_reef = @saved.value.reef
@@ -29,6 +31,7 @@ pub live paints = @saved.value.paints
 pub live tide: Tide = @saved.value.tide
 pub live reef = @stroke?.reef else @saved.value.reef
 
+pub live refusal = @entry.refusal()
 pub live is_molding = @stroke is not none
 pub live can_undo = @history.can_undo()
 pub live can_redo = @history.can_redo()
@@ -42,7 +45,23 @@ pub live stripes = @trails.map(trail => Stripe(trail, @board))
 
 pub fn set_words(words: Words) { @saved.change(it => it.words = copy words) }
 
-pub fn set_size(size: BoardSize) { @saved.change(it => it.chosen_size = size) }
+pub fn set_size(size: BoardSize) {
+  @entry = Entry(size, @entry.unit)
+  store_size(size)
+}
+
+pub fn type_side(field: Field, text: Str) {
+  @entry.write(field, text)
+  if @refusal is none { store_size(@entry.size) }
+}
+
+fn store_size(size: BoardSize) { @saved.change(it => it.chosen_size = size) }
+
+pub fn set_unit(unit: Unit) {
+  if unit == @entry.unit { return }
+  @entry = Entry(@size, unit)
+  @saved.change(it => it.unit = unit)
+}
 
 pub fn set_paints(paints: Paints) { @saved.change(it => it.paints = paints) }
 
@@ -84,8 +103,12 @@ pub fn redo_reef() {
   if @history.redo(edit restored) { store_seabed(restored) }
 }
 
-// Edits that were made from an older reef would erase the other tab's.
+// Edits that were made from an older size or reef would erase the other tab's.
 fn follow_other_tab() {
+  if @entry.size != @size or @entry.unit != @saved.value.unit {
+    @entry = Entry(@size, @saved.value.unit)
+  }
+
   if @saved.value.reef == @known_reef { return }
   @known_reef = @saved.value.reef
   cancel_stroke()

@@ -1,0 +1,136 @@
+import test_tabs { BrowserTab, css, open_tab }
+
+with test_tabs
+
+// Replaces the whole field at once, where `type` would pass through other sizes on the way.
+fn fill(tab: BrowserTab, field: Str, text: Str) {
+  tab.type(field, "")
+  if not text.is_empty() { tab.paste(field, text) }
+}
+
+fn fields(tab: BrowserTab) -> Text { "{tab.value("Width")} by {tab.value("Height")}" }
+
+fn stated(tab: BrowserTab) -> Text {
+  ["width", "height"].map(name => tab.attribute(css("#sign"), name) else "").join(" by ")
+}
+
+fn pressed(tab: BrowserTab) -> Text { tab.texts(css(`.size [aria-pressed="true"]`)).join(" ") }
+
+fn note(tab: BrowserTab) -> Text { tab.texts(css("#size-note")).join("") }
+
+test "a first visit has Shopfront in cm, and each button fills in its size" {
+  tab = open_tab("/")
+  expect fields(tab) == "140 by 90" and pressed(tab) == "Shopfront cm" and note(tab) == ""
+  for (button, size) in [("Plank", "190 by 90"), ("Square", "90 by 90"), ("Tall", "90 by 115")] {
+    tab.click(button)
+    expect fields(tab) == size and pressed(tab) == "{button} cm"
+  }
+
+  fill(tab, "Height", "90,0")
+  expect pressed(tab) == "Square cm" and tab.is_disabled("Undo")
+}
+
+test "a size in inches outlasts a reload, and a button leaves the unit alone" {
+  set_time_limit(120s)
+  tab = open_tab("/")
+  tab.click("inches")
+  tab.type("Width", "48")
+  tab.type("Height", "23.75")
+  for _ in 0..2 {
+    expect fields(tab) == "48 by 23.75" and stated(tab) == "1219.2mm by 603.25mm"
+    expect pressed(tab) == "inches"
+    tab.reload()
+  }
+
+  tab.click("Plank")
+  expect fields(tab) == "74.8 by 35.43" and stated(tab) == "1900mm by 900mm"
+  expect pressed(tab) == "Plank inches"
+}
+
+test "changing the unit never alters the size, and typing one side never alters the other" {
+  set_time_limit(120s)
+  tab = open_tab("/")
+  fill(tab, "Width", "100")
+  fill(tab, "Height", "10")
+  tab.click("inches")
+  expect fields(tab) == "39.37 by 3.94" and stated(tab) == "1000mm by 100mm"
+  tab.type("Height", "20")
+  expect fields(tab) == "39.37 by 20" and stated(tab) == "1000mm by 508mm"
+  tab.click("cm")
+  expect fields(tab) == "100 by 50.8"
+}
+
+test "a refused width gets a note, disables Save, and leaves the sign as it was" {
+  set_time_limit(120s)
+  tab = open_tab("/")
+  malformed = "Width takes digits, with up to two decimals, such as 59.5."
+  for (text, why) in [
+    ("", malformed),
+    ("wide", malformed),
+    ("-50", malformed),
+    ("1e2", malformed),
+    ("50.123", malformed),
+    ("9.99", "Width must be from 10 to 1000 cm."),
+    ("900.01", "The longer side can be at most ten times the shorter."),
+  ] {
+    fill(tab, "Width", text)
+    expect note(tab) == why and tab.is_disabled("Save as SVG")
+    expect fields(tab) == "{text} by 90" and stated(tab) == "1400mm by 900mm"
+  }
+
+  tab.reload()
+  expect fields(tab) == "140 by 90" and note(tab) == "" and tab.is_enabled("Save as SVG")
+  for (text, width) in [("900", 9000), ("10", 100), (" 59,5 ", 595)] {
+    fill(tab, "Width", text)
+    expect note(tab) == "" and tab.is_enabled("Save as SVG")
+    expect fields(tab) == "{text} by 90" and stated(tab) == "{width}mm by 900mm"
+  }
+}
+
+test "a side is refused until the other suits it" {
+  set_time_limit(120s)
+  tab = open_tab("/")
+  for field in ["Width", "Height"] { fill(tab, field, "1000") }
+  for text in ["1000.01", "20"] {
+    tab.type("Width", text)
+    expect note(tab) != "" and stated(tab) == "10000mm by 10000mm"
+  }
+
+  tab.type("Height", "20")
+  expect note(tab) == "" and stated(tab) == "200mm by 200mm"
+}
+
+test "a refused size gives way to a change of unit or a button, and to nothing else" {
+  tab = open_tab("/")
+  tab.click("inches")
+  fill(tab, "Height", "3.93")
+  for choice in ["inches", "Barkcloth"] { tab.click(choice) }
+  expect note(tab) == "Height must be from 3.94 to 393.7 inches."
+  expect tab.attribute("Height", "aria-invalid") == "true"
+  expect tab.attribute("Width", "aria-invalid") != "true"
+  (button, shown) = each(("cm", "140 by 90"), ("Shopfront", "55.12 by 35.43"))
+  tab.click(button)
+  expect fields(tab) == shown and note(tab) == "" and tab.is_enabled("Save as SVG")
+}
+
+test "what's typed lasts until another tab changes the size or the unit" {
+  set_time_limit(120s)
+  (first, second) = (open_tab("/"), open_tab("/"))
+  fill(first, "Width", "5")
+  second.click("Barkcloth")
+  expect fields(first) == "5 by 90" and second.is_enabled("Save as SVG")
+  fill(second, "Height", "60")
+  expect fields(first) == "140 by 60" and note(first) == ""
+  fill(first, "Width", "127")
+  second.click("inches")
+  expect fields(first) == "50 by 23.62" and stated(second) == "1270mm by 600mm"
+}
+
+test "a stored size that breaks the rules gives way to the example" {
+  tab = open_tab("/")
+  tab.click("Square")
+  saved = tab.stored(:local, "design") else ""
+  tab.store(:local, "design", saved.replace(`"width":900000`, each(`"width":0`, `"width":9000001`)))
+  tab.reload()
+  expect fields(tab) == "140 by 90"
+}
