@@ -32,6 +32,10 @@ pub fn saved_file(tab: BrowserTab) -> Text {
   tab.downloads().get(earlier)?.text() else panic("nothing was saved")
 }
 
+pub fn number_in(tab: BrowserTab, selector: Str, attribute: Str) -> F64 {
+  tab.attribute(css(selector), attribute)?.to_float() else panic("it's no number")
+}
+
 pub fn stripe_path(tab: BrowserTab, pig: Pig) -> Text {
   tab.attribute(css("#stripe-{pig.name}"), "d") else panic("there's no stripe")
 }

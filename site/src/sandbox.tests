@@ -1,8 +1,9 @@
 import json
 import test_tabs { BrowserTab, css, open_blank_tab, open_tab, wait }
+import ./boards { in_mm }
 import ./coasts { Coast }
 import ./design { Design }
-import ./drawn { drawn_reach, open_still_tab, stripe_path }
+import ./drawn { drawn_reach, fitted, open_still_tab, stripe_path }
 import ./reef { Cell }
 
 with test_tabs
@@ -210,4 +211,25 @@ test "on every board, the view lines up with a straight stretch of the sign's re
     expect tab.attribute(css("#sandbox > g"), "transform") == "translate(1200 2000)"
     expect shapes.map(shape => tab.attribute(css("#sandbox #close-{shape}"), "d")) == on_shopfront
   }
+}
+
+test "the same drag gives the same reef, close view and cards on any board" {
+  set_time_limit(240s)
+  outcomes = [(1400, 900), (1180, 1080), (1181, 1080), (1080, 1180)].map(((width, height)) => {
+    tab = open_blank_tab(browser: "for {width}")
+    design = Design { ..fitted(in_mm(width, height), :bold), reef: Coast.islets.reef(), tide: 8 }
+    tab.store(:local, "design", json.encode(design))
+    tab.visit("/")
+    point_at(tab, 3.0, 8.0)
+    tab.pointer_down()
+    point_at(tab, 6.0, 9.0)
+    tab.pointer_up()
+    reef = json.decode<Design>(tab.stored(:local, "design") else "").reef
+    expect reef != design.reef
+    outcome = (reef, tab.attribute(css("#close-stripe-sow"), "d"), tab.texts(css(".family button")))
+    tab.close()
+    outcome
+  })
+
+  expect outcomes.all(outcome => outcome == outcomes[0])
 }

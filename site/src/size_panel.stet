@@ -1,7 +1,7 @@
-// The controls for the size of the board.
+// The controls for the size of the board, and for its border.
 import ./board { Board, sea_radius }
 import ./entry { Field, Refusal }
-import ./sizes { Preset, Unit, longest_side, shortest_side }
+import ./sizes { Border, Preset, Unit, longest_side, shortest_side }
 import ./studio
 
 pub view SizePanel() {
@@ -23,6 +23,14 @@ pub view SizePanel() {
     <div role="status">
       if studio.refusal is some(refusal) {
         <p class="hint" id="size-note">{explain(refusal, studio.entry.unit)}</p>
+      }
+    </div>
+    <div class="tools" role="group" aria-labelledby="border-label">
+      <span id="border-label">"Border"</span>
+      for border in Border.all {
+        <button aria-pressed={border == studio.border} on.click={studio.set_border(border)}>
+          {border.label}
+        </button>
       }
     </div>
   </section>

@@ -1,4 +1,13 @@
-import test_tabs { BrowserTab, css, open_tab }
+import codec
+import json
+import sha256
+import test_tabs { BrowserTab, css, open_blank_tab, open_tab }
+import ./coasts { Coast }
+import ./design { Design }
+import ./drawn { lettered, number_in, stripe_path, stripe_points }
+import ./paints { Paints }
+import ./pigs { Pig }
+import ./rough
 
 with test_tabs
 
@@ -18,33 +27,61 @@ fn pressed(tab: BrowserTab) -> Text { tab.texts(css(`.size [aria-pressed="true"]
 
 fn note(tab: BrowserTab) -> Text { tab.texts(css("#size-note")).join("") }
 
-test "a first visit has Shopfront in cm, and each button fills in its size" {
+// Counts the sow's loops along the top and down the right. On the opening reef, she makes one in
+// each stretch, which takes her over 15 m out.
+fn stretches(tab: BrowserTab) -> (Int, Int) {
+  (right, bottom) =
+    (-number_in(tab, "#room rect", "x") - 450.0, -number_in(tab, "#room rect", "y") - 450.0)
+  var along_the_top = 0, down_the_side = 0, was_far = false
+  for point in stripe_points(tab, :sow) {
+    (x, y) = (F64(point.x), F64(point.y))
+    (is_on_top, is_on_side) =
+      (x.abs() < right and y < -bottom - 2300.0, y.abs() < bottom and x > right + 2300.0)
+    if is_on_top and not was_far { along_the_top += 1 }
+    if is_on_side and not was_far { down_the_side += 1 }
+    was_far = is_on_top or is_on_side
+  }
+
+  (along_the_top, down_the_side)
+}
+
+fn centimeters_per_unit(tab: BrowserTab) -> F64 {
+  millimeters = tab.attribute(css("#sign"), "height")?.strip_suffix("mm")?.to_float()
+  (millimeters else panic("it has no height")) / 10.0 / number_in(tab, "#frame", "height")
+}
+
+fn room(tab: BrowserTab) -> Text {
+  sides = ["width", "height"].map(name => number_in(tab, "#room rect", name))
+  sides.map(side => (side * centimeters_per_unit(tab)).to_fixed(1)).join(" by ")
+}
+
+test "a first visit has Shopfront in cm with Bold, and each button fills in its size" {
   tab = open_tab("/")
-  expect fields(tab) == "140 by 90" and pressed(tab) == "Shopfront cm" and note(tab) == ""
+  expect fields(tab) == "140 by 90" and pressed(tab) == "Shopfront cm Bold" and note(tab) == ""
   for (button, size) in [("Plank", "190 by 90"), ("Square", "90 by 90"), ("Tall", "90 by 115")] {
     tab.click(button)
-    expect fields(tab) == size and pressed(tab) == "{button} cm"
+    expect fields(tab) == size and pressed(tab) == "{button} cm Bold"
   }
 
   fill(tab, "Height", "90,0")
-  expect pressed(tab) == "Square cm" and tab.is_disabled("Undo")
+  expect pressed(tab) == "Square cm Bold" and tab.is_disabled("Undo")
 }
 
-test "a size in inches outlasts a reload, and a button leaves the unit alone" {
+test "a size in inches outlasts a reload, and a button leaves the unit and border alone" {
   set_time_limit(120s)
   tab = open_tab("/")
-  tab.click("inches")
+  for choice in ["inches", "Medium"] { tab.click(choice) }
   tab.type("Width", "48")
   tab.type("Height", "23.75")
   for _ in 0..2 {
     expect fields(tab) == "48 by 23.75" and stated(tab) == "1219.2mm by 603.25mm"
-    expect pressed(tab) == "inches"
+    expect pressed(tab) == "inches Medium" and stretches(tab) == (7, 2)
     tab.reload()
   }
 
   tab.click("Plank")
   expect fields(tab) == "74.8 by 35.43" and stated(tab) == "1900mm by 900mm"
-  expect pressed(tab) == "Plank inches"
+  expect pressed(tab) == "Plank inches Medium"
 }
 
 test "changing the unit never alters the size, and typing one side never alters the other" {
@@ -133,4 +170,55 @@ test "a stored size that breaks the rules gives way to the example" {
   tab.store(:local, "design", saved.replace(`"width":900000`, each(`"width":0`, `"width":9000001`)))
   tab.reload()
   expect fields(tab) == "140 by 90"
+}
+
+test "a finer border has more stretches, and leaves more room for the words" {
+  set_time_limit(120s)
+  tab = open_tab("/")
+  fill(tab, "Width", "300")
+  fill(tab, "Height", "60")
+  for (border, counts, left_over) in [
+    ("Bold", (15, 1), "262.9 by 22.9"),
+    ("Fine", (30, 4), "279.8 by 39.8"),
+    ("Medium", (20, 2), "271.0 by 31.0"),
+  ] {
+    tab.click(border)
+    expect stated(tab) == "3000mm by 600mm" and stretches(tab) == counts and room(tab) == left_over
+  }
+
+  fill(tab, "Width", "60")
+  fill(tab, "Height", "300")
+  expect stretches(tab) == (2, 20)
+}
+
+// The hashes are of the stripes' paths, as the page drew them before a board had a size.
+test "an older design opens at its board's size, with the very same stripes" {
+  set_time_limit(120s)
+  (board, size, hash) = each(
+    ("Shopfront", "140 by 90", "6c1b4d4ee6a29f43"),
+    ("Plank", "190 by 90", "49326166e0825d0b"),
+    ("Square", "90 by 90", "cd51f2ce86548f48"),
+    ("Tall", "90 by 115", "a99d270b2a5e8fea"),
+  )
+
+  older = `{"words":{"above":"A","name":"Oink","below":"B"},"paints":"barkcloth","tide":33,`
+    + "\"board\":\"{board.lower_ascii()}\",\"reef\":{json.encode(Coast.islets.reef())},"
+    + "\"is_molded\":false,\"set_aside\":{json.encode(rough.molded(3))}}"
+
+  tab = open_blank_tab()
+  tab.store(:local, "design", older)
+  tab.visit("/")
+  expect fields(tab) == size and pressed(tab) == "{board} cm Bold" and tab.value("Tide") == "33"
+  expect lettered(tab) == ["A", "Oink", "B"]
+  expect tab.attribute(css("#sand"), "fill") == Paints.barkcloth.sand
+  paths = Pig.all.map(pig => stripe_path(tab, pig)).join("")
+  expect codec.hex(sha256.sha256(paths)).starts_with(hash)
+
+  fill(tab, "Width", "118")
+  tab.click("Medium")
+  expect tab.is_disabled("Undo")
+  tab.click("Mine")
+  expect json.decode<Design>(tab.stored(:local, "design") else "").reef == rough.molded(3)
+  tab.click("Undo")
+  expect tab.value("Width") == "118" and pressed(tab) == "cm Medium"
 }

@@ -10,7 +10,7 @@ import ./molding { Stroke, Tool }
 import ./paints { Paints }
 import ./pigs { Pig }
 import ./reef { Reef, Spot }
-import ./sizes { BoardSize, Unit }
+import ./sizes { BoardSize, Border, Unit }
 import ./stripe { Stripe }
 import ./trail { Trail }
 import ./wading { Tide, Wader }
@@ -62,6 +62,8 @@ pub fn set_unit(unit: Unit) {
   @entry = Entry(@size, unit)
   @saved.change(it => it.unit = unit)
 }
+
+pub fn set_border(border: Border) { @saved.change(it => it.border = border) }
 
 pub fn set_paints(paints: Paints) { @saved.change(it => it.paints = paints) }
 
