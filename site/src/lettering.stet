@@ -46,7 +46,7 @@ pub spec fn are_apart(lines: [Line]) -> Bool {
 }
 
 pub fn Words.set_in(self, room: Area) -> List<Line> {
-  require room.half_height >= 0
+  require room.shorter_half() >= 0
   claim every line in result { is_inside(line, room) }
   claim are_apart(result)
 
@@ -56,11 +56,12 @@ pub fn Words.set_in(self, room: Area) -> List<Line> {
   stacked(above + name.map(line => Line { ..line, is_name: true }) + below, room)
 }
 
-// Small words take a second line only if they'd shrink a lot on one.
+// Small words get 520 units where the room's shorter side is 3,300, as it is with a Bold border.
+// They take a second line only if they'd shrink a lot on one.
 fn small_lines(text: Str, room: Area) -> List<Line> {
-  proved require room.half_height >= 0
+  proved require room.shorter_half() >= 0
 
-  largest_lines(text, room, min(room.half_height * 9 / 20, 520), most_lines: 2)
+  largest_lines(text, room, 520 * room.shorter_half() / 1650, most_lines: 2)
 }
 
 // Takes another line only if that makes the letters a fifth larger.

@@ -1,5 +1,7 @@
 import ./board { Board }
 import ./boards
+import ./design
+import ./sizes { Border }
 
 fn named(name: Str) -> Words { Words { above: "", name, below: "" } }
 
@@ -30,8 +32,29 @@ test "a name breaks to suit the board" {
 
 test "lines are stacked about the middle" {
   lines =
-    Words { above: "A", name: "B", below: "C" }.set_in(Area { half_width: 5000, half_height: 1000 })
-  expect lines.map(line => (line.top, line.height)) == [(-1000, 450), (-550, 1100), (550, 450)]
+    Words { above: "A", name: "B", below: "C" }.set_in(Area { half_width: 5000, half_height: 3300 })
+  expect lines.map(line => (line.top, line.height)) == [(-3300, 1040), (-2260, 4520), (2260, 1040)]
+}
+
+test "all three lines grow in step with their room, on a wide board or a tall one" {
+  size = each(boards.in_mm(3000, 600), boards.in_mm(600, 3000), boards.in_mm(1400, 900))
+  words = design.Design.example().words
+  heights = [Border.bold, Border.fine].map(border => {
+    board = Board(size, border)
+    words.set_in(board.room_for_words())
+      .map(line => F64(line.height) / F64(board.edge().half_height))
+  })
+
+  // A shopfront's name fills its room's width, which only grows from 84.4 to 109.7 cm.
+  growth = if size.width == 1_400_000 { 1.29 } else { 1.7 }
+  expect heights[0].size == heights[1].size
+  for at, on_bold in heights[0] { expect heights[1][at] >= growth * on_bold }
+}
+
+test "short words have the height that they always had on each button's board" {
+  board = each(boards.shopfront, boards.plank, boards.square, boards.tall)
+  lines = Words { above: "A", name: "B", below: "C" }.set_in(board.room_for_words())
+  expect (lines[0].height, lines[2].height) == (520, 520)
 }
 
 expect texts(named("  "), boards.square).is_empty()
