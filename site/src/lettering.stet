@@ -8,6 +8,7 @@ import ./board { Area }
 pub const line_height = 176
 pub const headroom = 42
 pub const side_margin = 36
+pub const name_brush = 23
 const letter_gap = 38
 
 // More than this would be too small to read. A field counts in units of up to three bytes.
@@ -54,6 +55,14 @@ pub fn Words.set_in(self, room: Area) -> List<Line> {
   left_over = 2 * room.half_height - (above + below).sum(line => line.height)
   name = largest_lines(@name, room, left_over, most_lines: 3)
   stacked(above + name.map(line => Line { ..line, is_name: true }) + below, room)
+}
+
+// How tall the name's capitals are painted, in the board's units. The brush reaches half its width
+// above and below them. It's none if there's no name, or if any of it is in a font.
+pub fn capitals_height(lines: [Line]) -> F64? {
+  name = lines.filter(line => line.is_name)
+  if name.any(line => line.run.marks is none) { return none }
+  F64((try name.first()).height * (100 + name_brush)) / F64(line_height)
 }
 
 // Small words get 520 units where the room's shorter side is 3,300, as it is with a Bold border.

@@ -1,7 +1,7 @@
 // Paints the words, with a block shadow under the larger ones and a gleam on top.
 import ./alphabet { accent_scale }
 import ./board { Area }
-import ./lettering { Line, Run, headroom, line_height, side_margin }
+import ./lettering { Line, Run, headroom, line_height, name_brush, side_margin }
 import ./paints { Trim }
 
 pub view Letters(lines: [Line], room: Area, trim: Trim) {
@@ -45,9 +45,9 @@ view PaintedLine(line: Line, trim: Trim) {
   >
     if line.is_name {
       for depth in [9, 6, 3] {
-        <Coat run={line.run} offset={depth} color={trim.shade} width={23}/>
+        <Coat run={line.run} offset={depth} color={trim.shade} width={name_brush}/>
       }
-      <Coat run={line.run} color={trim.letters} width={23}/>
+      <Coat run={line.run} color={trim.letters} width={name_brush}/>
       if line.run.marks is not none {
         <g stroke-opacity="0.5"><Coat run={line.run} offset={-4} color="#fff" width={3}/></g>
       }

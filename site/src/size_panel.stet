@@ -1,6 +1,7 @@
 // The controls for the size of the board, and for its border.
 import ./board { Board, sea_radius }
 import ./entry { Field, Refusal }
+import ./lettering { capitals_height }
 import ./sizes { Border, Preset, Unit, longest_side, shortest_side }
 import ./studio
 
@@ -25,6 +26,13 @@ pub view SizePanel() {
         <p class="hint" id="size-note">{explain(refusal, studio.entry.unit)}</p>
       }
     </div>
+    if capitals_height(studio.lines) is some(units) {
+      unit = studio.entry.unit
+      length = units * F64(studio.size.height) / F64(2 * studio.board.edge().half_height)
+      <p class="hint" id="capitals">
+        "The Name’s capitals are {unit.show(length.round().to_int_clamped())} {unit.name} tall."
+      </p>
+    }
     <div class="tools" role="group" aria-labelledby="border-label">
       <span id="border-label">"Border"</span>
       for border in Border.all {

@@ -4,7 +4,8 @@ import sha256
 import test_tabs { BrowserTab, css, open_blank_tab, open_tab }
 import ./coasts { Coast }
 import ./design { Design }
-import ./drawn { lettered, number_in, stripe_path, stripe_points }
+import ./drawn { lettered, number_in, open_still_tab, saved_file, stripe_path, stripe_points }
+import ./ink
 import ./paints { Paints }
 import ./pigs { Pig }
 import ./rough
@@ -221,4 +222,43 @@ test "an older design opens at its board's size, with the very same stripes" {
   expect json.decode<Design>(tab.stored(:local, "design") else "").reef == rough.molded(3)
   tab.click("Undo")
   expect tab.value("Width") == "118" and pressed(tab) == "cm Medium"
+}
+
+// The E is the third stroke of the name's fourth coat, which lies over the three of its shadow.
+fn painted_height_of_e(tab: BrowserTab) -> F64 {
+  strokes = ink.strokes_in(saved_file(tab)).filter(stroke => stroke.groups == ["words", "The Reef"])
+  pieces = strokes[3 * "The Reef".size + 2].pieces
+  top = pieces.map(piece => piece.top).min() else panic("it has no paint")
+  bottom = pieces.map(piece => piece.bottom).max() else panic("it has no paint")
+  (bottom - top) * centimeters_per_unit(tab)
+}
+
+test "the height that's shown for the capitals is the E's in the file" {
+  set_time_limit(240s)
+  tab = open_still_tab()
+  tab.type("Name", "The Reef")
+  fill(tab, "Width", "300")
+  fill(tab, "Height", "60")
+  for (border, unit, shown, centimeters) in [
+    ("Bold", "cm", "10.97", 10.97),
+    ("Fine", "cm", "19.04", 19.04),
+    ("Fine", "inches", "7.5", 7.5 * 2.54),
+  ] {
+    for choice in [border, unit] { tab.click(choice) }
+    expect tab.texts(css("#capitals")) == ["The Name’s capitals are {shown} {unit} tall."]
+    expect (painted_height_of_e(tab) / centimeters - 1.0).abs() < 0.002
+  }
+}
+
+test "no height is shown if the name is empty, or any of it is in a font" {
+  set_time_limit(120s)
+  tab = open_tab("/")
+  for name in ["ШАШЛЫЧНАЯ", "", " ", "Three Little Þiggies"] {
+    fill(tab, "Name", name)
+    expect not tab.is_visible(css("#capitals"))
+  }
+
+  fill(tab, "Name", "Oink")
+  fill(tab, "Above", "豚")
+  expect tab.is_visible(css("#capitals"))
 }
