@@ -7,6 +7,9 @@ import ./studio
 
 const seconds_per_stretch = 2.5
 
+// The pigs hurry on a long board, so that it's done well within a minute.
+const most_seconds = 45.0
+
 // The page opens with the border nearly done, so that there's both a sign to see and pigs at work.
 const opening_progress = 0.84
 
@@ -24,10 +27,10 @@ action paint(start: F64) {
   while @progress < 1.0 {
     now = await Window.next_frame()
 
-    // A hidden tab gets no frames, so the pigs wait for it to come back.
-    seconds = (now - last_frame).clamp(0.0, 250.0) / 1000.0
+    // A hidden tab gets no frames, so the pigs wait for it to come back. A slow frame counts.
+    seconds = (now - last_frame).clamp(0.0, 1000.0) / 1000.0
     last_frame = now
-    lap_seconds = seconds_per_stretch * F64(studio.board.stretches())
+    lap_seconds = min(seconds_per_stretch * F64(studio.board.stretches()), most_seconds)
     @progress = min(@progress + seconds / lap_seconds, 1.0)
   }
 }
@@ -81,6 +84,8 @@ pub view EaselButtons() {
         <Icon name={icons.paintbrush}/>"Watch them paint"
       }
     </button>
-    <button class="primary" disabled={studio.refusal is not none} on.click={save()}><Icon name={icons.download}/>"Save as SVG"</button>
+    <button class="primary" disabled={studio.refusal is not none} on.click={save()}>
+      <Icon name={icons.download}/>"Save as SVG"
+    </button>
   </div>
 }

@@ -1,6 +1,7 @@
 import html
 import test_tabs { BrowserTab, css, open_tab, wait }
-import ./drawn { open_still_tab, stripe_points }
+import ./boards { in_mm }
+import ./drawn { fitted, open_finished, open_still_tab, stripe_points }
 
 with test_tabs
 
@@ -30,7 +31,8 @@ fn expect_file_matches_screen(tab: BrowserTab, file: Str) {
       if name == "xmlns" { continue }
 
       // The tokenizer lowers the case of names.
-      expect tab.attribute(css(selector), name.replace("viewbox", "viewBox")) == value
+      cased = name.replace("viewbox", "viewBox").replace("aspectratio", "AspectRatio")
+      expect tab.attribute(css(selector), cased) == value
     }
 
     if not tag.is_self_closing { parents.push((selector, 0)) }
@@ -90,6 +92,17 @@ test "the pigs leave the beach, paint one lap and come to rest" {
   wait(16s)
   expect unfinished_stripes(tab) == 0 and tab.is_visible("Watch them paint")
   expect tab.attribute(css("#pig-sow"), "transform") == at_rest
+}
+
+test "painting the longest border ends within a minute, even at a frame a second" {
+  set_time_limit(480s)
+  tab = open_finished(fitted(each(in_mm(10_000, 1000), in_mm(100, 1000)), :fine))
+  tab.set_frame_rate(1)
+  tab.click("Watch them paint")
+  wait(30s)
+  expect unfinished_stripes(tab) == 4
+  wait(30s)
+  expect unfinished_stripes(tab) == 0 and tab.is_visible("Watch them paint")
 }
 
 test "the design can change while they paint" {

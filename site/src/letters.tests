@@ -67,6 +67,16 @@ test "on the sign, the words are painted inside their boxes, and the clip is the
   }
 }
 
+test "40 W's in each field stay in the room, on the longest boards" {
+  room = Board(each(boards.in_mm(10_000, 1000), boards.in_mm(100, 1000)), :fine).room_for_words()
+
+  // The lines are told apart by their text, and are painted in capitals.
+  words = Words { above: "w".repeat(40), name: "W".repeat(40), below: "Ww".repeat(20) }
+  lines = words.set_in(room)
+  expect lines.size == 3
+  expect_letters_fill_their_boxes(Letters.html(lines, room, trim(:lagoon)).text(), lines)
+}
+
 test "prices and European names are painted inside their boxes, and saved without a font"
     with test_tabs {
   set_time_limit(120s)

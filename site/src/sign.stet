@@ -23,11 +23,13 @@ pub view Sign(
   (top, height) = span(size.height, size, board)
   wording = lines.map(line => line.run.text).join(" ")
 
+  // A viewer rounds the size to its own pixels. With `slice`, that can't leave a bare hairline.
   <svg
     id="sign"
     width={in_millimeters(size.width)}
     height={in_millimeters(size.height)}
     viewBox="{left} {top} {width} {height}"
+    preserveAspectRatio="xMidYMid slice"
     role="img"
     aria-label="A shop sign with a border painted by pigs. {wording}"
   >

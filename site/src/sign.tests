@@ -7,6 +7,8 @@ import ./ink { Ink }
 import ./reef { Reef, Spot, sea_width }
 import ./rough { molded, rubble }
 import ./sizes { Preset }
+import ./trail { Trail }
+import ./wading { Wader }
 
 with test_tabs
 
@@ -115,7 +117,8 @@ test "no enamel, shadow or resting pig is painted in the room for the words" {
 }
 
 fn expect_on_the_board(pig: [Ink], board: Board) {
-  (right, bottom) = (F64(board.across.half_length + 3120), F64(board.down.half_length + 3120))
+  // A long side can be up to half a unit shorter than the border that's drawn along it.
+  (right, bottom) = (F64(board.across.half_length) + 3119.5, F64(board.down.half_length) + 3119.5)
   expect not pig.is_empty()
   for piece in pig.flat_map(stroke => stroke.pieces) {
     expect max(-piece.left, piece.right) <= right
@@ -129,6 +132,27 @@ test "the sow is whole in the saved sign when she rests at the edge of the sea" 
   expect file.contains(`viewBox="-6720 -4320 13440 8640"`)
   sow = ink.strokes_in(file).filter(stroke => stroke.groups.has("pig-sow"))
   expect_on_the_board(sow, boards.shopfront)
+}
+
+test "on the longest boards, the whole sign is in view, and all four pigs are whole" {
+  set_time_limit(480s)
+  size = each(boards.in_mm(10_000, 1000), boards.in_mm(100, 1000))
+  tab = open_finished(fitted(size, :fine))
+  for (width, height) in [(1280, 800), (390, 844)] {
+    tab.resize(width, height)
+    sign = tab.bounding_box(css("#sign"))
+    expect not tab.overflows_horizontally(css("html"))
+    expect sign.y >= 0.0 and sign.y + sign.height <= F64(height)
+    expect (sign.width / sign.height * F64(size.height) / F64(size.width) - 1.0).abs() < 0.001
+  }
+
+  board = Board(size, :fine)
+  for pig in Pig.all {
+    pose = Stripe(Trail(Wader { pig, reef: Coast.sandbar.reef(), tide: 26 }), board).pose(1.0)
+    place = "translate({pose.x.to_fixed(0)} {pose.y.to_fixed(0)})"
+    expect tab.attribute(css("#pig-{pig.name}"), "transform") == place
+    expect_on_the_board(ink.strokes_in(Painter.html(pig, pose, board, :lagoon).text()), board)
+  }
 }
 
 test "a pig is whole wherever it stands, and whichever way it faces" (

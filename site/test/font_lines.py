@@ -10,6 +10,7 @@ import unicodedata
 
 sys.dont_write_bytecode = True
 from support import chromium
+from support.page import CHOOSE, TYPE_SIZE
 from support.server import serve_site
 
 TYPE_NAME = """async name => {
@@ -51,12 +52,6 @@ CUT_OFF = """letters => {
     return f + d * (baseline - ink.actualBoundingBoxAscent) < top
       || f + d * (baseline + ink.actualBoundingBoxDescent) > top + height
   }))
-}"""
-
-CHOOSE = """async label => {
-  const buttons = [...document.querySelectorAll("button")]
-  buttons.find(button => button.textContent.trim() == label).click()
-  await new Promise(requestAnimationFrame)
 }"""
 
 # Paints the words alone, without the clip that would hide a spill. It returns how far their paint
@@ -133,6 +128,15 @@ def check_a_name_is_whole(tab, name):
         assert min(margins) >= 0, f"{ascii(name)} is cut off on {board}, with margins of {margins}"
 
 
+def check_a_name_is_whole_on_long_boards(tab, name):
+    tab.run(TYPE_NAME, name)
+    tab.run(CHOOSE, "Fine")
+    for size in [("1000", "100"), ("10", "100")]:
+        tab.run(TYPE_SIZE, *size)
+        margins = tab.run(MARGINS)
+        assert min(margins) >= 0, f"{ascii(name)} is cut off at {size}, with margins of {margins}"
+
+
 def check_long_lines_fill_the_room(tab, wide_letter, narrow_letter):
     """No font makes both of these lines as wide as the room, unless it's fitted to them."""
     for letter in [wide_letter, narrow_letter]:
@@ -157,6 +161,7 @@ def main():
             check_a_name_is_whole(tab, "מסעדת הדגים")
             check_long_lines_fill_the_room(tab, "Ш", "і")
             check_long_lines_fill_the_room(tab, "ש", "ו")
+            check_a_name_is_whole_on_long_boards(tab, "ШАШЛЫЧНАЯ")
 
 
 main()

@@ -12,14 +12,18 @@ import time
 
 sys.dont_write_bytecode = True
 from support import chromium
+from support.page import TYPE_SIZE
 from support.server import serve_site
 
-# These take in every board and set of paints, each layout of the page, and lines in a font.
+# These take in every button, border and set of paints, each layout of the page, and lines in a font.
 CASES = [
     ((1280, 800), "light", "Salty Snout", ["Shopfront", "Lagoon"]),
     ((1920, 1080), "dark", 'Pā & "Sons"', ["Plank", "Barkcloth", "Spit"]),
     ((1000, 900), "light", "Þorn; 100% fine <fish>", ["Square", "Gold leaf", "Islets"]),
     ((390, 900), "dark", "(Þ) שלום 12!", ["Tall", "Ice cream", "Slope"]),
+    ((1440, 900), "light", "The Reef", ["Bold", "Lagoon"], ("300", "60")),
+    ((1440, 900), "light", "The Reef", ["Medium", "Barkcloth"], ("121.92", "60.33")),
+    ((1440, 900), "light", "W" * 40, ["Fine", "Lagoon"], ("10", "100")),
 ]
 
 MAKE_SIGN = """async (name, labels) => {
@@ -65,7 +69,22 @@ COMPARE = """async (pictures, { x, y, width, height }) => {
 }"""
 
 
-def check(tab, url, downloads, window, scheme, name, choices):
+# Draws the file as a printer would, and returns its size in millimeters, and its corners' opacity.
+PRINT_FILE = """async source => {
+  const root = new DOMParser().parseFromString(source, "image/svg+xml").documentElement
+  const size = [root.width, root.height].map(side => side.baseVal.value / 96 * 25.4)
+  const [width, height] = size.map(side => Math.round(side / Math.max(...size) * 2000))
+  const image = new Image()
+  image.src = `data:image/svg+xml,${encodeURIComponent(source)}`
+  await image.decode()
+  const canvas = new OffscreenCanvas(width, height).getContext("2d")
+  canvas.drawImage(image, 0, 0, width, height)
+  const opacity = (x, y) => canvas.getImageData(x, y, 1, 1).data[3]
+  return [size, [0, width - 1].flatMap(x => [0, height - 1].map(y => opacity(x, y)))]
+}"""
+
+
+def check(tab, url, downloads, window, scheme, name, choices, size=None):
     tab.call("Emulation.setDeviceMetricsOverride", width=window[0], height=window[1],
              deviceScaleFactor=1, mobile=False)
     tab.call("Emulation.setEmulatedMedia",
@@ -74,6 +93,8 @@ def check(tab, url, downloads, window, scheme, name, choices):
     tab.call("Browser.setDownloadBehavior", behavior="allow", downloadPath=str(downloads))
 
     tab.visit(url)
+    if size:
+        tab.run(TYPE_SIZE, *size)
     tab.run(MAKE_SIGN, name, choices + ["Save as SVG"])
     while not (files := list(downloads.glob("*.svg"))):
         time.sleep(0.05)
@@ -87,6 +108,11 @@ def check(tab, url, downloads, window, scheme, name, choices):
     different, colors = tab.run(COMPARE, [on_screen, alone], place)
     assert colors > 1000, f"{name}: the sign on the screen is nearly blank"
     assert different == 0, f"{name}: {different} pixels of the file differ from the screen"
+
+    millimeters, corners = tab.run(PRINT_FILE, files[0].read_text(encoding="utf-8"))
+    assert corners == [255] * 4, f"{name}: the board shows at a corner, where opacity is {corners}"
+    for typed, printed in zip(size or [], millimeters):
+        assert abs(10 * float(typed) - printed) < 0.01, f"{name}: {typed} cm prints as {printed} mm"
 
 
 def main():

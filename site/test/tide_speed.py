@@ -1,0 +1,50 @@
+#!/usr/bin/env python3
+"""Times a change of tide in the built site, on the boards that have the most stretches.
+
+This is a script because a page test's clock is simulated.
+"""
+import signal
+import statistics
+import sys
+import tempfile
+
+sys.dont_write_bytecode = True
+from support import chromium
+from support.page import CHOOSE, TYPE_SIZE
+from support.server import serve_site
+
+# The third frame can't begin until the one with the new stripes is on its way to the screen.
+MOVE_TIDE = """async tide => {
+  const runt = () => document.querySelector("#stripe-runt").getAttribute("d")
+  const [slider, before, start] = [document.querySelector("#tide"), runt(), performance.now()]
+  slider.value = tide
+  slider.dispatchEvent(new Event("input", { bubbles: true }))
+  for (let frame = 0; frame < 3; frame++) await new Promise(requestAnimationFrame)
+  const time = performance.now() - start
+  if (runt() == before) throw Error("the stripe wasn't redrawn")
+  return time
+}"""
+
+
+def main():
+    signal.signal(signal.SIGALRM, lambda *_: sys.exit("It took over three minutes."))
+    signal.alarm(180)
+    with tempfile.TemporaryDirectory(ignore_cleanup_errors=True) as profile:
+        with chromium.open_tab(profile) as tab:
+            tab.call("Emulation.setDeviceMetricsOverride", width=1440, height=900,
+                     deviceScaleFactor=1, mobile=False)
+            tab.call("Emulation.setEmulatedMedia",
+                     features=[{"name": "prefers-reduced-motion", "value": "reduce"}])
+            tab.visit(serve_site())
+            for size in [("1000", "100"), ("10", "100")]:
+                tab.run(TYPE_SIZE, *size)
+                tab.run(CHOOSE, "Fine")
+                for reef in ["Sandbar", "Spit", "Islets", "Slope"]:
+                    tab.run(CHOOSE, reef)
+
+                    # The median leaves out a moment when the computer is busy with something else.
+                    time = statistics.median(tab.run(MOVE_TIDE, tide) for tide in [0, 19, 8, 26, 45])
+                    assert time < 500, f"the tide took {time:.0f} ms on {reef}, at {size}"
+
+
+main()
