@@ -11,10 +11,38 @@ pub fn Bounds.overlaps(self, area: Area) -> Bool {
 }
 
 // One stroked path, with a box round each short piece of it. `groups` has the id or the label of
-// each group that it's in.
-pub data Ink { groups: List<Text>, pieces: List<Bounds> }
+// each group that it's in. Its paint is at most `reach` from the pieces of its middle line.
+pub data Ink {
+  groups: List<Text>,
+  pieces: List<Bounds>,
+  middle: List<(Position, Position)>,
+  reach: F64,
+}
 
-data Position { x: F64, y: F64 }
+// How much bare board there is between two strokes. It's negative if they overlap.
+pub fn Ink.gap_to(self, other: Ink) -> F64 {
+  distances = @middle.flat_map(ours => other.middle.map(theirs => distance_between(ours, theirs)))
+  (distances.min() else panic("a stroke is empty")) - @reach - other.reach
+}
+
+fn distance_between(a: (Position, Position), b: (Position, Position)) -> F64 {
+  if a.0.side_of(b) * a.1.side_of(b) < 0.0 and b.0.side_of(a) * b.1.side_of(a) < 0.0 { return 0.0 }
+  min(min(a.0.distance_to(b), a.1.distance_to(b)), min(b.0.distance_to(a), b.1.distance_to(a)))
+}
+
+fn Position.side_of(self, piece: (Position, Position)) -> F64 {
+  (from, to) = piece
+  (to.x - from.x) * (@y - from.y) - (to.y - from.y) * (@x - from.x)
+}
+
+fn Position.distance_to(self, piece: (Position, Position)) -> F64 {
+  (from, to) = piece
+  (across, down, x, y) = (to.x - from.x, to.y - from.y, @x - from.x, @y - from.y)
+  share = ((x * across + y * down) / max(across * across + down * down, 0.000_001)).clamp(0.0, 1.0)
+  (x - share * across).hypot(y - share * down)
+}
+
+pub data Position { x: F64, y: F64 }
 
 // As in SVG's `matrix`.
 data Transform {
@@ -102,8 +130,8 @@ fn Transform.after(self, inner: Transform) -> Transform {
 fn Brush.stroke(self, path: Str) -> Ink {
   wide = @width / 2.0 * @transform.a.hypot(@transform.c)
   high = @width / 2.0 * @transform.b.hypot(@transform.d)
-  pieces = straight_pieces(path).map(piece => {
-    (from, to) = (@transform.apply(piece.0), @transform.apply(piece.1))
+  middle = straight_pieces(path).map(((from, to)) => (@transform.apply(from), @transform.apply(to)))
+  pieces = middle.map(((from, to)) => {
     Bounds {
       left: min(from.x, to.x) - wide,
       top: min(from.y, to.y) - high,
@@ -112,7 +140,10 @@ fn Brush.stroke(self, path: Str) -> Ink {
     }
   })
 
-  Ink { groups: @groups, pieces }
+  // A slant draws the round brush out into an oval, and this is half of its longer axis.
+  (a, b, c, d) = (@transform.a, @transform.b, @transform.c, @transform.d)
+  reach = @width / 4.0 * ((a + d).hypot(b - c) + (a - d).hypot(b + c))
+  Ink { groups: @groups, pieces, middle, reach }
 }
 
 fn straight_pieces(path: Str) -> List<(Position, Position)> {
@@ -169,4 +200,10 @@ test "a stroke's box takes in its shift, its scale and its width" {
 test "a curve bulges only partway to its control point" {
   pieces = strokes_in(`<svg><path d="M0 0Q10 40 20 0"/></svg>`)[0].pieces
   expect pieces.any(piece => piece.bottom == 20.0) and pieces.all(piece => piece.bottom <= 20.0)
+}
+
+test "the gap between two strokes leaves out their widths" {
+  svg = `<svg stroke-width="4"><path d="M0 0H20"/><path d="M10 7V30"/><path d="M5 -9V9"/></svg>`
+  strokes = strokes_in(svg)
+  expect strokes[0].gap_to(strokes[1]) == 3.0 and strokes[0].gap_to(strokes[2]) < 0.0
 }

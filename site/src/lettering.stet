@@ -181,6 +181,7 @@ pub fn Run.new(text: Str) -> Run {
     }
 
     glyph = alphabet.glyph(letter) else return Run.in_a_font(text)
+    x -= alphabet.kerning(base, not accents.is_empty(), letter)
     marks.push(Mark { x, strokes: glyph.strokes })
     base = letter
     accents.clear()

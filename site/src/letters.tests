@@ -67,6 +67,49 @@ test "on the sign, the words are painted inside their boxes, and the clip is the
   }
 }
 
+// The least gap between the paint of two letters of a name, with their accents and their shadows.
+fn gap_between(left: Str, right: Str) -> F64 {
+  line = Line { run: Run("{left}{right}"), top: 0, height: line_height, is_name: true }
+  strokes = ink.strokes_in(PaintedLine.html(line, trim(:lagoon)).text())
+  per_coat = strokes.size / 5
+
+  // The first coat is the far end of the shadow, and the fourth is the face.
+  var least = 1000.0
+  for (ours, theirs) in [(0, 3), (3, 3), (3, 0)] {
+    for stroke in strokes[ours * per_coat..][..left.char_count()] {
+      for other in strokes[theirs * per_coat..][left.char_count()..per_coat] {
+        least = min(least, stroke.gap_to(other))
+      }
+    }
+  }
+
+  least
+}
+
+test "letters that lean apart are set about as close as upright ones" {
+  (left, right) = each(("L", "T"), ("L", "Y"), ("A", "V"), ("T", "A"), ("P", "A"))
+  expect 0.0 < gap_between(left, right) < gap_between("H", "H") + 5.0
+}
+
+test "no pair that's set closer touches, whatever accents it has" {
+  letters = characters_where(letter => alphabet.glyph(letter) is not none)
+  accents = characters_where(mark => alphabet.accent(mark) is not none)
+  marks = accents.map(accent => "{accent}") + ["", "\u{328}"]
+  (first_mark, second_mark) = (each(marks), each(marks))
+  for left in letters {
+    for right in letters.filter(letter => alphabet.kerning(left, false, letter) > 0) {
+      (first, second) = ("{left}{first_mark}", "{right}{second_mark}")
+      expect Run(first + second).marks is none or gap_between(first, second) > 0.0
+    }
+  }
+}
+
+test "pairs that are set closer are painted inside their line's box" {
+  room = each(boards.samples).room_for_words()
+  lines = Words { above: "TJ", name: "LT LY AV TA PA", below: "AW" }.set_in(room)
+  expect_letters_fill_their_boxes(Letters.html(lines, room, trim(:lagoon)).text(), lines)
+}
+
 test "40 W's in each field stay in the room, on the longest boards" {
   room = Board(each(boards.in_mm(10_000, 1000), boards.in_mm(100, 1000)), :fine).room_for_words()
 
