@@ -11,6 +11,12 @@ pub table Paints | label: Str  | ocean: Literal | shallows: Literal | sand: Lite
 
 pub Paints is Json
 
+// Gold leaf's island is nearly black, to set off its letters. The close view has none, and there
+// the sand has to stand out from the water.
+pub fn Paints.close_sand(self) -> Literal {
+  if self == :gold_leaf { "#a39068" } else { @sand }
+}
+
 pub data Trim {
   frame: Literal,
   letters: Literal,

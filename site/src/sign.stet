@@ -36,7 +36,7 @@ pub view Sign(
     <Shapes chart={chart} stripes={stripes}/>
     <rect id="frame" x={left} y={top} width={width} height={height} fill={trim(paints).frame}/>
     <Panel area={board.area(sea_radius + 45)} radius={260} fill={paints.enamel(:yearling)}/>
-    <Sea board={board} chart={chart} paints={paints}/>
+    <Sea board={board} chart={chart} paints={paints} sand={paints.sand}/>
     for stripe in stripes key stripe.pig {
       // One dash covers as much as the pig has painted so far.
       dash = stripe.pose(progress).painted.map(length => "{length.to_fixed(0)} 9999999")
@@ -76,13 +76,13 @@ pub view Shapes(chart: Chart, stripes: [Stripe], prefix: Literal = "") {
   </defs>
 }
 
-pub view Sea(board: Board, chart: Chart, paints: Paints, prefix: Literal = "") {
+pub view Sea(board: Board, chart: Chart, paints: Paints, sand: Literal, prefix: Literal = "") {
   <g id="{prefix}sea">
     <Panel area={board.area(sea_radius)} radius={220} fill={paints.ocean}/>
     for pig in Pig.all {
       <use href="#{prefix}shallows-{pig.name}" fill={paints.shallows} fill-opacity="0.24"/>
     }
-    <path id="{prefix}sand" d={chart.sand} fill={paints.sand} fill-rule="evenodd"/>
+    <path id="{prefix}sand" d={chart.sand} fill={sand} fill-rule="evenodd"/>
   </g>
 }
 

@@ -1,0 +1,20 @@
+import colors { Color }
+import palette
+import test_tabs { BrowserTab, css, open_tab }
+
+with test_tabs
+
+fn color_of(tab: BrowserTab, selector: Str, attribute: Str) -> Color {
+  colors.parse(tab.attribute(css(selector), attribute) else "") else panic("it's no color")
+}
+
+test "in Gold leaf's close view, the sand stands out from deep water and from the shallows" {
+  tab = open_tab("/")
+  tab.click("Gold leaf")
+  sand = color_of(tab, "#close-sand", "fill")
+  expect palette.contrast(sand, color_of(tab, "#close-sea rect", "fill")) > 4.5
+
+  // The water by the shore is four thin coats of this, so it's darker still.
+  expect palette.contrast(sand, color_of(tab, "#close-sea use:last-of-type", "fill")) > 2.0
+  expect tab.attribute(css("#sand"), "fill") == "#10261f"
+}
