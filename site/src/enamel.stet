@@ -16,6 +16,9 @@ pub type Coat { pub readonly x: Int, pub readonly y: Int, pub readonly width: In
 
 pub fn shadow(pig: Pig) -> Coat { Coat { x: 8, y: 14, width: brush_width(pig) + 14 } }
 
+// A shadow that shows on every side.
+pub fn outline(pig: Pig) -> Coat { Coat { x: 2, y: 4, width: brush_width(pig) + 34 } }
+
 pub fn color(pig: Pig) -> Coat { Coat { x: 0, y: 0, width: brush_width(pig) } }
 
 pub fn gleam(pig: Pig) -> Coat {

@@ -42,3 +42,6 @@ pub fn Paints.enamel(self, pig: Pig) -> Literal {
 
   tins[Int(pig)]
 }
+
+// White is lost on cream sand, and no one color stands out from both that and every shade of water.
+pub fn Paints.outlines(self, pig: Pig) -> Bool { pig == :runt and self is :lagoon | :barkcloth }

@@ -100,7 +100,11 @@ view Panel(area: Area, radius: Int, fill: Literal) {
 pub view Enamel(pig: Pig, paints: Paints, prefix: Literal = "") {
   line: HtmlName = "{prefix}stripe-{pig.name}"
 
-  <StripeCoat line={line} coat={enamel.shadow(pig)} color={trim(paints).ink} opacity={0.55}/>
+  if paints.outlines(pig) {
+    <StripeCoat line={line} coat={enamel.outline(pig)} color={trim(paints).ink}/>
+  } else {
+    <StripeCoat line={line} coat={enamel.shadow(pig)} color={trim(paints).ink} opacity={0.55}/>
+  }
   <StripeCoat line={line} coat={enamel.color(pig)} color={paints.enamel(pig)}/>
   <StripeCoat line={line} coat={enamel.gleam(pig)} color="#fff" opacity={0.6}/>
 }
