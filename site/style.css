@@ -39,7 +39,14 @@ h2 { color: var(--navy); font-size: 1.15rem; font-weight: 700 }
 
 /* The sign and the tide */
 
-.easel { display: grid; grid-column: 1; gap: 0.9rem }
+.easel {
+  position: sticky;
+  top: 1rem;
+  display: grid;
+  grid-area: 2 / 1 / 4;
+  align-self: start;
+  gap: 0.9rem;
+}
 
 button.paint { min-width: 11rem; border-color: var(--driftwood); background: var(--paper) }
 
@@ -246,8 +253,24 @@ button.paint { min-width: 11rem; border-color: var(--driftwood); background: var
 }
 
 @media (width < 56rem) {
-  .workshop { grid-template: none / minmax(0, 1fr); padding: 0.75rem }
-  .bench { grid-area: auto; grid-template-columns: repeat(auto-fit, minmax(min(18rem, 100%), 1fr)) }
+  .workshop { display: flex; flex-direction: column; padding: 0.75rem }
+  .bench { align-self: auto; grid-template-columns: repeat(auto-fit, minmax(min(18rem, 100%), 1fr)) }
+
+  /* The sign stays at the top while the rest scrolls under it, and the close view fits below. */
+  :root { scroll-padding-top: calc(40svh + 1rem) }
+  .easel { display: contents }
+
+  .stand {
+    --tallest: 40svh;
+    position: sticky;
+    top: 0;
+    z-index: 1;
+    margin: -0.4rem -0.75rem;
+    padding: 0.4rem 0.75rem;
+    background: var(--beach);
+  }
+
+  #sandbox { max-width: 72svh; justify-self: center }
   .tide { gap: 0.5rem; padding-inline: 0.8rem }
   .tide small { display: none }
   .family svg { width: 28% }

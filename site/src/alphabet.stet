@@ -84,13 +84,13 @@ table drawing(letter: Char) -> (Int, Literal)? {
 // How much closer a pair is set, where one of the two leans away from the other or overhangs it.
 // An accent on an L stands where the next letter would tuck in.
 pub table kerning(left: Char, has_accent: Bool, right: Char) -> Int {
-  'L' or 'Ł' | true | 'T' or 'V' or 'W' or 'Y' => 14
-  'A' or 'L' or 'Ł' | _ | 'T' or 'V' or 'Y' => 28
-  'A' or 'L' or 'Ł' | _ | 'W' => 20
-  'T' or 'V' or 'Y' | _ | 'A' or 'Æ' => 22
-  'T' or 'Y' | _ | 'J' => 24
-  'F' or 'P' or 'V' or 'W' | _ | 'A' or 'Æ' or 'J' => 14
-  _ | _ | _ => 0
+  'L' or 'Ł'               | true | 'T' or 'V' or 'W' or 'Y' => 14
+  'A' or 'L' or 'Ł'        | _    | 'T' or 'V' or 'Y'        => 28
+  'A' or 'L' or 'Ł'        | _    | 'W'                      => 20
+  'T' or 'V' or 'Y'        | _    | 'A' or 'Æ'               => 22
+  'T' or 'Y'               | _    | 'J'                      => 24
+  'F' or 'P' or 'V' or 'W' | _    | 'A' or 'Æ' or 'J'        => 14
+  _                        | _    | _                        => 0
 }
 
 // An accent is drawn large and then shrunk by this much, which gives it a finer brush.

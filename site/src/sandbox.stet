@@ -83,7 +83,13 @@ pub view Sandbox(tool: Tool, picked: Pig?) {
   >
     <g transform="translate({-origin.x} {-origin.y})" pointer-events="none">
       <Shapes chart={@close_chart} stripes={@close_stripes} prefix="close-"/>
-      <Sea board={close_board} chart={@close_chart} paints={studio.paints} sand={studio.paints.close_sand()} prefix="close-"/>
+      <Sea
+        board={close_board}
+        chart={@close_chart}
+        paints={studio.paints}
+        sand={studio.paints.close_sand()}
+        prefix="close-"
+      />
       if picked is some(pig) {
         <use class="chin-line" href="#close-shallows-{pig.name}" fill="none"/>
         <Enamel pig={pig} paints={studio.paints} prefix="close-"/>

@@ -233,3 +233,22 @@ test "the same drag gives the same reef, close view and cards on any board" {
 
   expect outcomes.all(outcome => outcome == outcomes[0])
 }
+
+test "on a phone, the whole sign and the whole close view are in sight during a drag" {
+  set_time_limit(240s)
+  (width, height) = each((390, 844), (844, 390))
+  tab = open_still_tab()
+  tab.resize(width, height)
+  for board in ["Shopfront", "Tall"] {
+    tab.click(board)
+    tab.focus(css("#sandbox"))
+    begin_causeway(tab)
+    (sign, close) = (tab.bounding_box(css("#sign")), tab.bounding_box(css("#sandbox")))
+    expect 0.0 <= sign.y and sign.y + sign.height <= close.y
+    expect close.y + close.height <= F64(height)
+    expect (close.width / close.height - 32.0 / 22.0).abs() < 0.01
+    tab.pointer_up()
+  }
+
+  expect rise(tab, 24, 20) > 0
+}
