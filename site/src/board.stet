@@ -2,7 +2,7 @@
 // each corner is one whole stretch that's bent through a quarter turn.
 import ./corner { a_corner_never_tears, a_corner_stands_out, round_corner }
 import ./reef { Spot, sea_width, stretch_length }
-import ./side { Side }
+import ./side { Side, a_side_never_tears, a_spot_keeps_its_column }
 import ./sizes { BoardSize, Border }
 import ./wading { longest_stride }
 
@@ -16,6 +16,14 @@ pub data Area { half_width: Int, half_height: Int }
 pub data Board { across: Side, down: Side }
 
 pub fn Board.new(size: BoardSize, border: Border) -> Board {
+  // A short side has the border's own stretches, at their usual length.
+  spec short = if size.width < size.height { result.across } else { result.down }
+  claim short.stretches == border.stretches and short.half_length == border.stretches * 1200
+
+  // The board has the size's proportions, to within half a unit at each end of its long side.
+  claim 2 * (result.edge().half_width * size.height - result.edge().half_height * size.width).abs()
+    <= size.shorter()
+
   Board {
     across: Side(size.width, size.shorter(), border),
     down: Side(size.height, size.shorter(), border),
@@ -95,11 +103,26 @@ spec fn Point.touches(self, other: Point) -> Bool {
   (@x - other.x).abs() <= 2 and (@y - other.y).abs() <= 2
 }
 
+// For a straight stretch, its side, and how far along the shore a spot is from the start of that.
+spec fn Board.on_a_side(self, stretch: Int, along: Int) -> (Side, Int)? {
+  in_half = if stretch < @stretches() / 2 { stretch } else { stretch - @stretches() / 2 }
+  past_corner = in_half - @across.stretches - 1
+  if past_corner < -1 { return (@across, in_half * stretch_length + along) }
+  if 0 <= past_corner < @down.stretches {
+    (@down, past_corner * stretch_length + along)
+  } else {
+    none
+  }
+}
+
 proof fn a_stretch_never_tears(board: Board, stretch: Int, along: Int, out: Int) {
   require 0 <= stretch < board.stretches() and 0 <= along < stretch_length and 0 <= out <= sea_width
   claim board.place_in(stretch, along, out).touches(board.place_in(stretch, along + 1, out))
 
   a_corner_never_tears(along, out)
+  if board.on_a_side(stretch, along) is some((side, from_start)) {
+    a_side_never_tears(side, from_start)
+  }
 }
 
 // Carried on to its full length, each stretch would end exactly where the next begins.
@@ -131,6 +154,9 @@ pub proof fn goes_round_again(board: Board, spot: Spot, a_lap_on: Spot) {
   require a_lap_on.out == spot.out and 0 <= spot.out <= sea_width
   claim board.place(a_lap_on) == board.place(spot)
 
+  prove a_lap_on.along.floor_div(stretch_length)
+    == spot.along.floor_div(stretch_length) + board.stretches()
+  prove a_lap_on.along.floor_mod(stretch_length) == spot.along.floor_mod(stretch_length)
   prove board.stretch_of(a_lap_on) == board.stretch_of(spot)
 }
 
@@ -173,13 +199,28 @@ pub spec fn Board.cell_under(self, point: Point) -> (Int, Int)? {
     return none
   }
 
-  (along * side.stretches * 48 / (2 * side.half_length) % 48, (from_island - 800) / 50)
+  (side.column_at(along) % 48, (from_island - 800) / 50)
 }
 
 pub proof fn a_spot_is_drawn_over_its_cell(board: Board, spot: Spot) {
   require 0 <= spot.out <= sea_width
   claim if board.cell_under(board.place(spot)) is some((column, row)) {
     column == spot.cell().column.floor_mod(48) and row == spot.cell().row
+  }
+
+  (stretch, along) = (board.stretch_of(spot), spot.along.floor_mod(stretch_length))
+  prove spot.cell().column.floor_mod(48) == along / 500
+  a_stretch_is_drawn_over_its_cells(board, stretch, along, spot.out)
+}
+
+proof fn a_stretch_is_drawn_over_its_cells(board: Board, stretch: Int, along: Int, out: Int) {
+  require 0 <= stretch < board.stretches() and 0 <= along < stretch_length and 0 <= out <= sea_width
+  claim if board.cell_under(board.place_in(stretch, along, out)) is some((column, row)) {
+    column == along / 500 and row == out / 500
+  }
+
+  if board.on_a_side(stretch, along) is some((side, from_start)) {
+    a_spot_keeps_its_column(side, from_start)
   }
 }
 

@@ -26,6 +26,10 @@ pub fn Side.new(length: Length, shorter: Length, border: Border) -> Side {
 // How many equal parts of `total` come nearest to the `usual` length. A tie goes to the fewer.
 fn best_count(total: Int, usual: Int) -> Int {
   require 0 < usual <= total
+  claim result >= 1
+  claim every other: Int {
+    other < 1 or other == result or is_better(result, other, total, usual)
+  }
 
   fewer = total / usual
   gained = (total - fewer * usual) * (fewer + 1)
@@ -33,14 +37,38 @@ fn best_count(total: Int, usual: Int) -> Int {
   if gained <= lost { fewer } else { fewer + 1 }
 }
 
+// Each of `count` parts differs from the usual length by `(total - count * usual) / count`.
+spec fn is_better(count: Int, other: Int, total: Int, usual: Int) -> Bool {
+  (ours, theirs) = ((total - count * usual).abs() * other, (total - other * usual).abs() * count)
+  ours < theirs or (ours == theirs and count < other)
+}
+
 // How far from the start of the side a spot is drawn, if it's that many millimeters along the
 // shore.
 pub fn Side.distance(self, along: Int) -> Int {
   require 0 <= along <= @stretches * stretch_length
+  claim 0 <= result <= 2 * @half_length
+  claim if along == 0 { result == 0 }
+  claim (result == 2 * @half_length) == (along == @stretches * stretch_length)
 
   (drawn, seabed) = (2 * @half_length, @stretches * stretch_length)
 
   // Rounding down mustn't move a spot into the cell before its own, which may be too deep.
   cell_start = (along / cell_size * cell_size * drawn).ceil_div(seabed)
   max(along * drawn / seabed, cell_start)
+}
+
+pub proof fn a_side_never_tears(side: Side, along: Int) {
+  require 0 <= along < side.stretches * stretch_length
+  claim (side.distance(along + 1) - side.distance(along)).abs() <= 2
+}
+
+// Which column of cells is drawn at this distance from the start of the side.
+pub spec fn Side.column_at(self, distance: Int) -> Int {
+  distance * @stretches * 48 / (2 * @half_length)
+}
+
+pub proof fn a_spot_keeps_its_column(side: Side, along: Int) {
+  require 0 <= along < side.stretches * stretch_length
+  claim side.column_at(side.distance(along)) == along / cell_size
 }
