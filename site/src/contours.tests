@@ -61,12 +61,13 @@ fn distance_to_outline(rings: [List<Point>], point: Point) -> F64 {
   distances.min() else panic("there's no outline")
 }
 
-// Looks at the ends and the middle of each line in a corner and a side. Both the stripe and the
-// outline are drawn as straight lines between whole units, which can move them a little.
-fn expect_stripe_within_chin_line(wader: Wader) {
-  rings = outlines(wader.reef, wader.tide * 10 - wader.pig.chin, boards.square)
-  points = Stripe(Trail(wader), boards.square).points
-  for index in 0..points.size / 4 {
+// Looks at the ends and the middle of each line in half a lap, which the other half repeats. Both
+// the stripe and the outline are drawn as straight lines between whole units, which can move them a
+// little.
+fn expect_stripe_within_chin_line(wader: Wader, board: Board = boards.square) {
+  rings = outlines(wader.reef, wader.tide * 10 - wader.pig.chin, board)
+  points = Stripe(Trail(wader), board).points
+  for index in 0..points.size / 2 {
     (from, to) = (points[index], points[index + 1])
     for point in [from, Point { x: (from.x + to.x) / 2, y: (from.y + to.y) / 2 }] {
       expect is_filled(rings, point) or distance_to_outline(rings, point) < 3.0
@@ -80,4 +81,10 @@ test "the piglet doesn't cross her chin line between two islets" {
 
 test "no stripe is drawn past its pig's chin line" (pig: Pig, tide: Tide, seed: u16) {
   expect_stripe_within_chin_line(Wader { pig, reef: rough.of_any_kind(seed), tide })
+}
+
+test "nor is one on the longest and the shortest stretches" {
+  board = Board(boards.in_mm(each(1180, 1181), 1080), :bold)
+  (reef, tide) = each((Coast.islets.reef(), 8), (Coast.islets.reef(), 29), (rough.rubble(5, 2), 40))
+  expect_stripe_within_chin_line(Wader { pig: each(Pig.all), reef, tide }, board)
 }
