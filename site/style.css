@@ -207,8 +207,7 @@ button.paint { min-width: 11rem; border-color: var(--driftwood); background: var
 
 .sides { display: grid; grid-template-columns: 1fr 1fr auto; align-items: end; gap: 0.35rem }
 .sides input { width: 100%; min-width: 0 }
-.sides button { min-width: 2.75rem }
-#border-label { align-self: center; min-width: 3.4rem; font-weight: 500 }
+.size .row > .segmented, .size .row button { flex: 1 }
 #size-note { color: var(--coral) }
 
 /* The reef */

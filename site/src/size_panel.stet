@@ -13,7 +13,7 @@ pub view SizePanel() {
     </div>
     <div class="sides">
       for field in Field.all { <SideField field={field}/> }
-      <div class="tools" role="group" aria-label="Unit">
+      <div class="segmented" role="group" aria-label="Unit">
         for unit in Unit.all {
           <button aria-pressed={unit == studio.entry.unit} on.click={studio.set_unit(unit)}>
             {unit.name}
@@ -33,13 +33,15 @@ pub view SizePanel() {
         "The Name’s capitals are {unit.show(length.round().to_int_clamped())} {unit.name} tall."
       </p>
     }
-    <div class="tools" role="group" aria-labelledby="border-label">
+    <div class="row">
       <span id="border-label">"Border"</span>
-      for border in Border.all {
-        <button aria-pressed={border == studio.border} on.click={studio.set_border(border)}>
-          {border.label}
-        </button>
-      }
+      <div class="segmented" role="group" aria-labelledby="border-label">
+        for border in Border.all {
+          <button aria-pressed={border == studio.border} on.click={studio.set_border(border)}>
+            {border.label}
+          </button>
+        }
+      </div>
     </div>
   </section>
 }
