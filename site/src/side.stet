@@ -43,8 +43,7 @@ spec fn is_better(count: Int, other: Int, total: Int, usual: Int) -> Bool {
   ours < theirs or (ours == theirs and count < other)
 }
 
-// How far from the start of the side a spot is drawn, if it's that many millimeters along the
-// shore.
+// How far from the side's start a spot is drawn, if it's that many millimeters along the shore.
 pub fn Side.distance(self, along: Int) -> Int {
   require 0 <= along <= @stretches * stretch_length
   claim 0 <= result <= 2 * @half_length
