@@ -15,7 +15,7 @@ from support import chromium
 from support.page import TYPE_SIZE
 from support.server import serve_site
 
-# These take in every button, border and set of paints, each layout of the page, and lines in a font.
+# These take in every board button, border and set of paints, each layout, and lines in a font.
 CASES = [
     ((1280, 800), "light", "Salty Snout", ["Shopfront", "Lagoon"]),
     ((1920, 1080), "dark", 'Pā & "Sons"', ["Plank", "Barkcloth", "Spit"]),
@@ -40,7 +40,9 @@ MAKE_SIGN = """async (name, labels) => {
 }"""
 
 # Chromium stretches an SVG in a page to whole pixels, but not one in a file, so this trims it first.
+# It also smooths edges differently in a sticky element's own layer, so this lets the sign scroll.
 FIND_SIGN = """() => {
+  for (const holder of document.querySelectorAll(".easel, .stand")) holder.style.position = "static"
   const sign = document.querySelector("#sign")
   const { width, height } = sign.getBoundingClientRect()
   sign.style.width = `${Math.floor(width)}px`

@@ -43,7 +43,8 @@ def main():
                     tab.run(CHOOSE, reef)
 
                     # The median leaves out a moment when the computer is busy with something else.
-                    time = statistics.median(tab.run(MOVE_TIDE, tide) for tide in [0, 19, 8, 26, 45])
+                    tides = [0, 19, 8, 26, 45]
+                    time = statistics.median(tab.run(MOVE_TIDE, tide) for tide in tides)
                     assert time < 500, f"the tide took {time:.0f} ms on {reef}, at {size}"
 
 
