@@ -64,9 +64,9 @@ fn distance_to_outline(rings: [List<Point>], point: Point) -> F64 {
 // Looks at the ends and the middle of each line in half a lap, which the other half repeats. Both
 // the stripe and the outline are drawn as straight lines between whole units, which can move them a
 // little.
-fn expect_stripe_within_chin_line(wader: Wader, board: Board = boards.square) {
+fn expect_stripe_within_chin_line(wader: Wader, board: Board = boards.square, hold: Tide? = none) {
   rings = outlines(wader.reef, wader.tide * 10 - wader.pig.chin, board)
-  points = Stripe(Trail(wader), board).points
+  points = Stripe(Trail.held_at(hold, wader), board).points
   for index in 0..points.size / 2 {
     (from, to) = (points[index], points[index + 1])
     for point in [from, Point { x: (from.x + to.x) / 2, y: (from.y + to.y) / 2 }] {
@@ -87,4 +87,16 @@ test "nor is one on the longest and the shortest stretches" {
   board = Board(boards.in_mm(each(1180, 1181), 1080), :bold)
   (reef, tide) = each((Coast.islets.reef(), 8), (Coast.islets.reef(), 29), (rough.rubble(5, 2), 40))
   expect_stripe_within_chin_line(Wader { pig: each(Pig.all), reef, tide }, board)
+}
+
+test "nor is a held pig's, once the tide has risen" (pig: Pig, hold: Tide, rise: u8, seed: u16) {
+  wader = Wader { pig, reef: rough.of_any_kind(seed), tide: min(hold + 1 + rise % 4, 60) }
+  expect_stripe_within_chin_line(wader, hold: hold)
+}
+
+test "a held trail is given up if it's past the chin line, though no cell of it is too deep" {
+  wader = Wader { pig: :yearling, reef: Coast.islets.reef(), tide: 11 }
+  held = Trail(Wader { ..wader, tide: 10 }).spots
+  expect every at in 1..held.size { wader.can_stride(held[at - 1], held[at]) }
+  expect Trail.held_at(10, wader) == Trail(wader)
 }

@@ -26,12 +26,18 @@ fn Footing.allows(self, from: Spot, to: Spot) -> Bool {
   @wader.can_stride(from, to) and not @chin_line.is_crossed(from, to)
 }
 
-pub fn footprints(wader: Wader, trip: Trip) -> List<Spot> {
-  footing = Footing {
-    wader,
-    chin_line: Brink(wader.reef, water_level(wader.tide) - wader.pig.chin),
-  }
+fn chin_line_of(wader: Wader) -> Brink {
+  Brink(wader.reef, water_level(wader.tide) - wader.pig.chin)
+}
 
+// The spots are at most a stride apart.
+pub fn crosses_chin_line(wader: Wader, spots: [Spot]) -> Bool {
+  chin_line = chin_line_of(wader)
+  any at in 1..spots.size { chin_line.is_crossed(spots[at - 1], spots[at]) }
+}
+
+pub fn footprints(wader: Wader, trip: Trip) -> List<Spot> {
+  footing = Footing { wader, chin_line: chin_line_of(wader) }
   var spots = in_short_steps(outline(trip))
   last = spots.size - 1
   curl = Peg { center: trip.curl.cell.center(), radius: F64(trip.curl.radius) }

@@ -4,7 +4,7 @@ import ./footwork
 import ./pigs { Pig }
 import ./reef { Cell, Spot, columns, stretch_length }
 import ./trips
-import ./wading { Wader, is_between, is_within_depth, longest_stride }
+import ./wading { Tide, Wader, is_between, is_within_depth, longest_stride }
 
 pub type Trail { pub readonly wader: Wader, pub readonly spots: List<Spot> }
   claim @spots.size >= 2
@@ -30,6 +30,24 @@ pub fn Trail.new(wader: Wader) -> Trail {
   Trail { wader, spots: if can_walk(wader, proposed) { proposed } else { along_the_beach(wader) } }
 }
 
+// The trail of a pig that may be held at a tide of its own. `wader` has the slider's tide.
+pub fn Trail.held_at(hold: Tide?, wader: Wader) -> Trail {
+  // A pig that isn't held follows the slider, and one that is keeps its trail as the tide falls.
+  claim if hold is none { result == Trail(wader) }
+  claim if hold is some(tide) and tide >= wader.tide { result == Trail(Wader { ..wader, tide }) }
+
+  // Whatever the hold, it's never over its chin in the water that's shown.
+  claim every at in 1..result.spots.size {
+    every spot: Spot {
+      if is_between(spot, result.spots[at - 1], result.spots[at]) { is_within_depth(wader, spot) }
+    }
+  }
+
+  tide = hold else return Trail(wader)
+  held = Trail(Wader { ..wader, tide })
+  if tide >= wader.tide or can_retrace(wader, held.spots) { held } else { Trail(wader) }
+}
+
 // Which footprint is farthest from shore.
 pub fn Trail.tip_index(self) -> Int {
   var tip = 0
@@ -52,6 +70,11 @@ fn can_walk(wader: Wader, spots: [Spot]) -> Bool {
     and spots[0] == home.center()
     and spots[spots.size - 1] == Cell { ..home, column: home.column + columns }.center()
     and every at in 1..spots.size { wader.can_stride(spots[at - 1], spots[at]) }
+}
+
+// Whether a line that was planned at a lower tide is still safe, and is drawn inside the chin line.
+fn can_retrace(wader: Wader, spots: [Spot]) -> Bool {
+  can_walk(wader, spots) and not footwork.crosses_chin_line(wader, spots)
 }
 
 // No reef is known to need this, but it's safe on all of them.

@@ -44,6 +44,33 @@ test "a walk through deep water is refused" {
   expect not can_walk(Wader { ..at_low_tide, tide: 40 }, propose(at_low_tide))
 }
 
+test "a held pig keeps its trail as the tide falls" (pig: Pig, one: Tide, other: Tide, seed: u16) {
+  held = Wader { pig, reef: rough.of_any_kind(seed), tide: max(one, other) }
+  expect Trail.held_at(held.tide, Wader { ..held, tide: min(one, other) }) == Trail(held)
+}
+
+fn deepest_footprint(trail: Trail, tide: Tide) -> Int {
+  depths = trail.spots.map(spot => tide * 10 - trail.wader.reef.height(spot.cell()))
+  depths.max() else panic("a trail has footprints")
+}
+
+test "a held pig keeps its trail as the tide rises, until that's over its chin" {
+  (pig, hold, last_safe) = each((Pig.sow, 5, 10), (Pig.yearling, 26, 29), (Pig.runt, 26, 26))
+  wader = Wader { pig, reef: Coast.sandbar.reef(), tide: hold }
+  held = Trail(wader)
+  for tide in hold..=last_safe { expect Trail.held_at(hold, Wader { ..wader, tide }) == held }
+  for tide in [last_safe + 1, 60] {
+    flooded = Wader { ..wader, tide }
+    expect deepest_footprint(held, tide) > pig.chin
+    expect Trail.held_at(hold, flooded) == Trail(flooded)
+  }
+}
+
+test "a held trail that's safe at the highest tide is kept there" {
+  wader = Wader { pig: each(Pig.all), reef: Reef.shaped(_ => -5000), tide: 60 }
+  expect Trail.held_at(59, wader).wader.tide == 59
+}
+
 test "a bigger pig goes farther out" {
   reaches = Pig.all.map(pig => reach(pig, Coast.slope.reef(), 30))
   expect reaches[0] > reaches[1] > reaches[2] > reaches[3]
