@@ -50,7 +50,7 @@ h2 { color: var(--navy); font-size: 1.15rem; font-weight: 700 }
 
 button.paint { min-width: 11rem; border-color: var(--driftwood); background: var(--paper) }
 
-.stand { --tallest: max(20rem, 100dvh - 18rem) }
+.stand { --tallest: max(20rem, 100dvh - 19rem) }
 
 #sign {
   display: block;
@@ -123,14 +123,26 @@ button.paint { min-width: 11rem; border-color: var(--driftwood); background: var
 
 /* The pigs */
 
-.family { display: grid; grid-template-columns: repeat(4, minmax(0, 1fr)); gap: 0.6rem }
+.family {
+  --portrait-width: clamp(2.9rem, 5vw, 4.2rem);
+  --portrait-height: calc(var(--portrait-width) * 0.62);
+  display: grid;
+  grid-template-columns: repeat(4, minmax(0, 1fr));
+  gap: 0.6rem;
+}
+
 .family p { grid-column: 1 / -1 }
 
-.family button {
+.family .pig { position: relative; display: grid }
+
+/* There's always room for the line about a hold, so that nothing moves when it's pressed. */
+.family .pick {
   position: relative;
+  align-items: start;
   justify-content: start;
   gap: 0.55rem;
   height: auto;
+  min-height: 5.7rem;
   padding: 0.45rem 0.55rem;
   border: 1px solid var(--driftwood);
   border-bottom-width: 6px;
@@ -141,11 +153,24 @@ button.paint { min-width: 11rem; border-color: var(--driftwood); background: var
   white-space: normal;
 }
 
-.family button[aria-pressed="true"] { background: #dff2f1; box-shadow: 0 0 0 2px var(--primary) }
-.family svg { flex: none; width: 34%; max-width: 5.5rem; height: auto }
+.family .pick[aria-pressed="true"] { background: #dff2f1; box-shadow: 0 0 0 2px var(--primary) }
+.family svg { flex: none; width: var(--portrait-width); height: var(--portrait-height) }
 .family .water { fill: #1aa7bd77 }
 .family span { display: grid }
 .family small { color: var(--muted-foreground); font-size: 0.78rem; font-weight: 400 }
+.family .held { color: var(--navy); font-weight: 700 }
+
+.family .hold {
+  position: absolute;
+  top: calc(var(--portrait-height) + 0.75rem);
+  left: 0.6rem;
+  width: var(--portrait-width);
+  height: calc(4.25rem - var(--portrait-height));
+  min-height: 0;
+  padding: 0;
+}
+
+.family .hold[aria-pressed="true"] { background: var(--navy); color: white }
 
 .family mark {
   position: absolute;
@@ -272,5 +297,4 @@ button.paint { min-width: 11rem; border-color: var(--driftwood); background: var
   #sandbox { max-width: 72svh; justify-self: center }
   .tide { gap: 0.5rem; padding-inline: 0.8rem }
   .tide small { display: none }
-  .family svg { width: 28% }
 }

@@ -3,6 +3,7 @@ import json { Json }
 import ./coasts { Coast }
 import ./lettering { Words }
 import ./paints { Paints }
+import ./pigs { Pig }
 import ./reef { Reef }
 import ./sizes { BoardSize, Border, Preset, Unit }
 import ./wading { Tide }
@@ -21,6 +22,8 @@ pub data Design {
   chosen_size: BoardSize? = none,
   unit: Unit = :cm,
   border: Border = :bold,
+  // The tide that each held pig is held at.
+  holds: Map<Pig, Tide> = Map(),
 }
 
 pub Design is Json
@@ -45,6 +48,17 @@ pub fn Design.example() -> Design {
 
 pub fn Design.size(self) -> BoardSize { @chosen_size else @board.size() }
 
+// Holds a pig at the slider's tide, or lets it go if it's held.
+pub fn Design.toggle_hold(edit self, pig: Pig) {
+  claim if (old @holds).has(pig) { not @holds.has(pig) } else { @holds.get(pig) == @tide }
+
+  // It never changes another pig's hold, or anything else in the design.
+  claim every other: Pig { other == pig or @holds.get(other) == (old @holds).get(other) }
+  claim identical(self, Design { ..old self, holds: @holds })
+
+  if @holds.swap_remove(pig) is none { @holds[pig] = @tide }
+}
+
 pub fn Design.seabed(self) -> Seabed {
   Seabed { reef: @reef, is_molded: @is_molded else (not is_ready_made(@reef)) }
 }
@@ -63,7 +77,7 @@ pub fn Design.show(edit self, seabed: Seabed) {
   // Trying another reef never loses the molded one, or changes anything else on the sign.
   claim if not seabed.is_molded { @mine() == old @mine() }
   claim (@words, @board, @paints, @tide) == old (@words, @board, @paints, @tide)
-  claim (@chosen_size, @unit, @border) == old (@chosen_size, @unit, @border)
+  claim (@chosen_size, @unit, @border, @holds) == old (@chosen_size, @unit, @border, @holds)
 
   @set_aside = if seabed.is_molded { none } else { @mine() }
   @reef = seabed.reef

@@ -3,17 +3,32 @@ import ./outing { Outing }
 import ./pigs { Pig }
 import ./portrait { Portrait, chin_level, hoof_level }
 import ./studio
+import ./wading { Tide }
 
 pub view Family(edit picked: Pig?) {
   <section class="family" aria-label="The pigs">
     for trail in studio.trails key trail.wader.pig {
       pig = trail.wader.pig
-      <PigCard
-        pig={pig}
-        outing={Outing(trail)}
-        aria-pressed={@picked == pig}
-        on.click={@picked = if @picked == pig { none } else { pig }}
-      />
+      hold = studio.holds.get(pig)
+
+      // A button can't be inside another, so Hold is laid over a corner of the card.
+      <div class="pig">
+        <PigCard
+          pig={pig}
+          outing={Outing(trail)}
+          hold={hold}
+          aria-pressed={@picked == pig}
+          on.click={@picked = if @picked == pig { none } else { pig }}
+        />
+        <button
+          class="hold small"
+          aria-label="Hold {pig.title}"
+          aria-pressed={hold is not none}
+          on.click={studio.toggle_hold(pig)}
+        >
+          "Hold"
+        </button>
+      </div>
     }
     <p class="hint">
       "On parts of Tonga’s coast, pigs wade out at low tide to root for seafood. "
@@ -22,10 +37,10 @@ pub view Family(edit picked: Pig?) {
   </section>
 }
 
-view PigCard(pig: Pig, outing: Outing, ...button) {
+view PigCard(pig: Pig, outing: Outing, hold: Tide?, ...button) {
   enamel = studio.paints.enamel(pig)
   waterline = hoof_level - (hoof_level - chin_level) * outing.deepest / pig.chin
-  <button id="card-{pig.name}" style.border-bottom-color={enamel} ...>
+  <button id="card-{pig.name}" class="pick" style.border-bottom-color={enamel} ...>
     <svg viewBox="-76 -46 148 90" aria-hidden="true">
       <Portrait pig={pig} enamel={enamel}/>
       <rect class="water" x="-76" y={waterline} width="148" height={44 - waterline} rx="6"/>
@@ -34,6 +49,7 @@ view PigCard(pig: Pig, outing: Outing, ...button) {
       <strong>"{pig.title} " <small>{pig.role}</small></strong>
       <small class="fact">"Chin at {pig.chin / 10} cm"</small>
       <small class="fact">"Wades {in_meters(outing.reach)} m out"</small>
+      if hold is some(tide) { <small class="held">"Held at {tide} cm"</small> }
     </span>
     if outing.has_sandbar { <mark>"Sandbar!"</mark> }
   </button>

@@ -3,6 +3,7 @@
 // `chin` is the deepest water that a pig will stand in, and `curl` is the radius that it likes to
 // root around, both in millimeters. It makes `trips` trips in each stretch. The first begins at its
 // own `column` and `row` of the beach, so that the stripes interleave.
+import json { Json }
 import ./reef { Cell, columns }
 
 pub table Pig | title: Str | role: Str | chin: Int | curl: Int | trips: Int | column: Int
@@ -12,6 +13,8 @@ pub table Pig | title: Str | role: Str | chin: Int | curl: Int | trips: Int | co
   piglet   | "Lupe"  | "piglet"      | 320 | 1400 | 3 | 0  | 1
   runt     | "Siʻi"  | "tiny piglet" | 200 | 900  | 6 | 4  | 0
 }
+
+pub Pig is Json
 
 // Where on the beach a trip begins, which is also where the one before it ends.
 pub fn Pig.home(self, trip: Int) -> Cell {

@@ -29,6 +29,7 @@ pub live size = @saved.value.size()
 pub live border = @saved.value.border
 pub live paints = @saved.value.paints
 pub live tide: Tide = @saved.value.tide
+pub live holds = @saved.value.holds
 pub live reef = @stroke?.reef else @saved.value.reef
 
 pub live refusal = @entry.refusal()
@@ -40,7 +41,11 @@ pub live can_restore_mine = @saved.value.mine() is some(mine) and mine != @saved
 pub live board = Board(@size, @border)
 pub live lines = @words.set_in(@board.room_for_words())
 pub live chart = Chart(@reef, @tide, @board)
-pub live trails = Pig.all.map(pig => Trail(Wader { pig, reef: @reef, tide: @tide }))
+
+pub live trails = Pig.all.map(pig => {
+  Trail.held_at(@holds.get(pig), Wader { pig, reef: @reef, tide: @tide })
+})
+
 pub live stripes = @trails.map(trail => Stripe(trail, @board))
 
 pub fn set_words(words: Words) { @saved.change(it => it.words = copy words) }
@@ -68,6 +73,8 @@ pub fn set_border(border: Border) { @saved.change(it => it.border = border) }
 pub fn set_paints(paints: Paints) { @saved.change(it => it.paints = paints) }
 
 pub fn set_tide(tide: Tide) { @saved.change(it => it.tide = tide) }
+
+pub fn toggle_hold(pig: Pig) { @saved.change(it => it.toggle_hold(pig)) }
 
 // For a ready-made reef or a surprise.
 pub fn try_reef(reef: Reef) { change_seabed(Seabed { reef, is_molded: false }) }
