@@ -131,11 +131,12 @@ button.paint { min-width: 11rem; border-color: var(--driftwood); background: var
   gap: 0.6rem;
 }
 
-.family p { grid-column: 1 / -1 }
+.family footer { grid-column: 1 / -1 }
+#depth-note { color: var(--navy); font-weight: 700 }
 
 .family .pig { position: relative; display: grid }
 
-/* There's always room for the line about a hold, so that nothing moves when it's pressed. */
+/* A card is tall enough for Hold, and for the line that it adds. */
 .family .pick {
   position: relative;
   align-items: start;
@@ -184,6 +185,8 @@ button.paint { min-width: 11rem; border-color: var(--driftwood); background: var
   font-weight: 700;
   rotate: -5deg;
 }
+
+.family .too-deep { left: auto; right: 0.3rem; background: var(--coral); color: white; rotate: 5deg }
 
 @media (prefers-reduced-motion: no-preference) {
   .family mark { animation: cheer 0.4s cubic-bezier(0.3, 2.2, 0.6, 1) }

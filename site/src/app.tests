@@ -17,9 +17,15 @@ test "sliding the tide down wins the piglet a sandbar" {
   expect drawn_reach(tab, :piglet) > 1500 and drawn_reach(tab, :runt) < 1000
 }
 
-test "no stripe is drawn in water that's over its pig's chin" {
+test "no stripe is drawn in water that's over its pig's chin, even if the pig is held" {
+  set_time_limit(120s)
   tab = open_tab("/")
   reef = Coast.sandbar.reef()
+  if each(none, some(0), some(18), some(60)) is some(hold) {
+    tab.type("Tide", "{hold}")
+    for pig in Pig.all { tab.click("Hold {pig.title}") }
+  }
+
   for tide in [0, 19, 45, 60] {
     tab.type("Tide", "{tide}")
     for (pig, chin) in [(Pig.sow, 75), (Pig.yearling, 52), (Pig.piglet, 32), (Pig.runt, 20)] {

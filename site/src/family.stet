@@ -30,10 +30,23 @@ pub view Family(edit picked: Pig?) {
         </button>
       </div>
     }
-    <p class="hint">
-      "On parts of Tonga’s coast, pigs wade out at low tide to root for seafood. "
-      "Each shade of water ends at one pig’s chin. Pick a pig to see where it has to turn."
-    </p>
+    <footer>
+      <div role="status">
+        if not studio.driven_back.is_empty() {
+          <p class="hint" id="depth-note">
+            "Too deep for {studio.driven_back.map(pig => pig.title).join(", ")}. "
+            "A held pig follows the slider while its own stripe would be over its chin. "
+            "Lower the tide to get that stripe back."
+          </p>
+        }
+      </div>
+      if studio.driven_back.is_empty() {
+        <p class="hint">
+          "On parts of Tonga’s coast, pigs wade out at low tide to root for seafood. "
+          "Each shade of water ends at one pig’s chin. Pick a pig to see where it has to turn."
+        </p>
+      }
+    </footer>
   </section>
 }
 
@@ -52,6 +65,7 @@ view PigCard(pig: Pig, outing: Outing, hold: Tide?, ...button) {
       if hold is some(tide) { <small class="held">"Held at {tide} cm"</small> }
     </span>
     if outing.has_sandbar { <mark>"Sandbar!"</mark> }
+    if studio.driven_back.has(pig) { <mark class="too-deep">"Too deep!"</mark> }
   </button>
 }
 

@@ -225,3 +225,28 @@ test "two tabs share their holds, which leave Undo alone" {
     expect wades(tab).words().list()[2] == "7.7"
   }
 }
+
+test "a held pig is driven back while the tide is over her chin, and the page says why" {
+  set_time_limit(120s)
+  tab = open_tab("/")
+  tab.type("Tide", "5")
+  for pig in ["Mele", "Lupe"] { tab.click("Hold {pig}") }
+  at_5 = stripes(tab)
+
+  // At 9 cm, the sow's held stripe is still safe, and the piglet's isn't.
+  tab.type("Tide", "9")
+  unheld = open_unheld(9)
+  expect stripes(tab) == at_5[..1] + stripes(unheld)[1..] and stripes(unheld)[0] != at_5[0]
+  expect close_stripe(tab, :piglet) == close_stripe(unheld, :piglet)
+  expect tab.count(css(".too-deep")) == 1 and tab.has_text(css("#card-piglet"), "Too deep!")
+  expect tab.has_text(css("#depth-note"), "Too deep for Lupe. ")
+
+  tab.type("Tide", "26")
+  tab.reload()
+  expect wades(tab) == "19.0 16.9! 7.7 5.6"
+    and holds(tab) == "Mele: Held at 5 cm, Lupe: Held at 5 cm"
+  expect tab.has_text(css("#depth-note"), "Too deep for Mele, Lupe. ")
+
+  tab.type("Tide", "5")
+  expect stripes(tab) == at_5 and tab.count(css(".too-deep, #depth-note")) == 0
+}

@@ -46,6 +46,11 @@ pub live trails = Pig.all.map(pig => {
   Trail.held_at(@holds.get(pig), Wader { pig, reef: @reef, tide: @tide })
 })
 
+// The held pigs that have had to follow the slider, since their own trails are too deep.
+pub live driven_back = Pig.all.filter(pig => {
+  @holds.get(pig) is some(tide) and tide != @trails[Int(pig)].wader.tide
+})
+
 pub live stripes = @trails.map(trail => Stripe(trail, @board))
 
 pub fn set_words(words: Words) { @saved.change(it => it.words = copy words) }
