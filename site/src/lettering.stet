@@ -46,14 +46,24 @@ pub spec fn are_apart(lines: [Line]) -> Bool {
   every at in 1..lines.size { lines[at - 1].top + lines[at - 1].height <= lines[at].top }
 }
 
-pub fn Words.set_in(self, room: Area) -> List<Line> {
+// `is_tall` is whether the board is taller than it's wide. The room is rounded, so it can't tell.
+pub fn Words.set_in(self, room: Area, is_tall: Bool = false) -> List<Line> {
   require room.shorter_half() >= 0
   claim every line in result { is_inside(line, room) }
   claim are_apart(result)
 
-  (above, below) = (small_lines(@above, room), small_lines(@below, room))
-  left_over = 2 * room.half_height - (above + below).sum(line => line.height)
+  var above = small_lines(@above, room), below = small_lines(@below, room)
+  left_over = 2 * room.half_height - height_of(above) - height_of(below)
   name = largest_lines(@name, room, left_over, most_lines: 3)
+  if is_tall {
+    // Above is offered half of the spare height, Below the rest, and Above what Below leaves.
+    available = 2 * room.half_height - height_of(name)
+    spare = left_over - height_of(name)
+    set_aside = height_of(enlarged(@above, above, room, height_of(above) + spare / 2))
+    below = enlarged(@below, below, room, available - set_aside)
+    above = enlarged(@above, above, room, available - height_of(below))
+  }
+
   stacked(above + name.map(line => Line { ..line, is_name: true }) + below, room)
 }
 
@@ -65,12 +75,31 @@ pub fn capitals_height(lines: [Line]) -> F64? {
   F64((try name.first()).height * (100 + name_brush)) / F64(line_height)
 }
 
+fn height_of(lines: [Line]) -> Int { lines.sum(line => line.height) }
+
 // Small words get 520 units where the room's shorter side is 3,300, as it is with a Bold border.
+fn small_height(room: Area) -> Int { 520 * room.shorter_half() / 1650 }
+
 // They take a second line only if they'd shrink a lot on one.
 fn small_lines(text: Str, room: Area) -> List<Line> {
   proved require room.shorter_half() >= 0
 
-  largest_lines(text, room, 520 * room.shorter_half() / 1650, most_lines: 2)
+  largest_lines(text, room, small_height(room), most_lines: 2)
+}
+
+// Sets small words on two lines that each get a whole share, if that makes them a fifth larger.
+fn enlarged(text: Str, usual: [Line], room: Area, total_height: Int) -> List<Line> {
+  proved require every line in usual { fits_across(line, room) }
+  proved require height_of(usual) <= total_height
+  claim every line in result { fits_across(line, room) }
+  claim height_of(result) <= total_height
+
+  words = words_of(text)
+  if words.size < 2 or usual.is_empty() { return usual }
+  runs = balanced(words, 2)
+  height = min(min(small_height(room), total_height / 2), tallest_fit(widest(runs), room))
+  if 5 * height < 6 * usual[0].height { return usual }
+  runs.map(run => Line { ..usual[0], run, height })
 }
 
 // Takes another line only if that makes the letters a fifth larger.

@@ -1,3 +1,4 @@
+import random
 import ./board { Board }
 import ./boards
 import ./design
@@ -41,7 +42,7 @@ test "all three lines grow in step with their room, on a wide board or a tall on
   words = design.Design.example().words
   heights = [Border.bold, Border.fine].map(border => {
     board = Board(size, border)
-    words.set_in(board.room_for_words())
+    words.set_in(board.room_for_words(), is_tall: size.is_tall())
       .map(line => F64(line.height) / F64(board.edge().half_height))
   })
 
@@ -53,16 +54,95 @@ test "all three lines grow in step with their room, on a wide board or a tall on
 
 test "short words have the height that they always had on each button's board" {
   board = each(boards.shopfront, boards.plank, boards.square, boards.tall)
-  lines = Words { above: "A", name: "B", below: "C" }.set_in(board.room_for_words())
+  words = Words { above: "A", name: "B", below: "C" }
+  lines = words.set_in(board.room_for_words(), is_tall: board == boards.tall)
   expect (lines[0].height, lines[2].height) == (520, 520)
+}
+
+const clams = "Fresh clams & cold coconuts"
+
+fn heights_in_tall_room(words: Words, half_height: Int) -> List<Int> {
+  words.set_in(Area { half_width: 1650, half_height }, is_tall: true).map(line => line.height)
+}
+
+// In these rooms, the name takes 2,186 units, and each small line would take 232.
+test "Above and Below share the spare height, and either can have what the other leaves" {
+  both = Words { above: clams, name: "Salty Snout", below: clams }
+  expect heights_in_tall_room(both, 2850) == [453, 453, 1093, 1093, 453, 453]
+  expect heights_in_tall_room(both, 1693) == [300, 300, 1093, 1093, 300, 300]
+  expect heights_in_tall_room(Words { ..both, above: "" }, 1650) == [1093, 1093, 453, 453]
+  expect heights_in_tall_room(Words { ..both, below: "A" }, 1700) == [347, 347, 1093, 1093, 520]
+
+  // There's too little for both to grow by a fifth, and enough for one.
+  expect heights_in_tall_room(both, 1650) == [232, 1093, 1093, 441, 441]
+}
+
+test "a second line is taken at exactly a fifth larger, and not under that" {
+  room = Area { half_width: 1650, half_height: 2850 }
+  usual: List<Line> = [Line { run: Run(clams), top: 0, height: 230 }]
+  expect enlarged(clams, usual, room, 552).map(line => line.height) == [276, 276]
+  expect enlarged(clams, usual, room, 551) == usual
+}
+
+// Up to five words, of up to seven letters each.
+fn any_phrase(edit rng: random.Rng, letter: Str) -> Text {
+  List.filled_by(rng.below(6), _ => letter.repeat(rng.between(1, 7))).join(" ")
+}
+
+// The tallest that two lines of these words could be, by the ticket, with `total` height for both.
+fn model_two_lines(text: Str, room: Area, total: Int) -> Int {
+  words = text.words().list()
+  var best = 0
+  for split in 1..words.size {
+    width = max(Run(words[..split].join(" ")).width, Run(words[split..].join(" ")).width)
+    best = max(best, 2 * room.half_width * 176 / width)
+  }
+
+  min(best, min(total / 2, 2 * room.half_width * 520 / 3300))
+}
+
+test "on a tall board, small words grow by a fifth whenever they can, and the name stays" (
+  seed: u32,
+) {
+  var rng = random.new(seed)
+  room = Board(boards.in_mm(900, rng.between(901, 1300)), Border.all[rng.below(3)]).room_for_words()
+  words = Words {
+    above: any_phrase(edit rng, "A"),
+    name: any_phrase(edit rng, "N"),
+    below: any_phrase(edit rng, "B"),
+  }
+
+  (usual, lines) = (words.set_in(room), words.set_in(room, is_tall: true))
+  spare = 2 * room.half_height - lines.sum(line => line.height)
+  for (letter, text) in [("A", words.above), ("N", words.name), ("B", words.below)] {
+    (before, after) = (lines_of(letter, usual), lines_of(letter, lines))
+    best = model_two_lines(text, room, spare + after.sum(line => line.height))
+    if letter == "N" or before.is_empty() or 5 * best < 6 * before[0].height {
+      expect after == before
+    } else {
+      expect after.map(line => line.height) == [best, best]
+      expect after.map(line => line.run.text).join(" ") == text
+    }
+  }
+}
+
+fn lines_of(letter: Str, lines: [Line]) -> List<Line> {
+  lines.filter(line => line.run.text.starts_with(letter)).map(line => Line { ..line, top: 0 })
+}
+
+test "a second line runs the same way as the first" {
+  words = Words { above: "", name: "", below: "שלום שלום שלום fish & chips" }
+  lines = words.set_in(boards.tall.room_for_words(), is_tall: true)
+  expect lines.map(line => line.runs_leftward) == [true, true]
 }
 
 expect texts(named("  "), boards.square).is_empty()
 expect texts(named("a\u{1}b"), boards.plank) == ["a b"]
 
-test "no word is lost" (shape: u16, words: Words) {
+test "no word is lost" (shape: u16, words: Words, is_tall: Bool) {
   written = words_of("{words.above} {words.name} {words.below}")
-  expect texts(words, boards.any_board(shape)).join(" ") == written.join(" ")
+  lines = words.set_in(boards.any_board(shape).room_for_words(), is_tall: is_tall)
+  expect lines.map(line => line.run.text).join(" ") == written.join(" ")
 }
 
 const readme: [u8] = embed "../../README.md"

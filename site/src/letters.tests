@@ -60,7 +60,8 @@ test "on the sign, the words are painted inside their boxes, and the clip is the
   board = Board(size, border)
   design = fitted(size, border)
   tab = open_finished(design)
-  expect_letters_fill_their_boxes(saved_file(tab), design.words.set_in(board.room_for_words()))
+  lines = design.words.set_in(board.room_for_words(), is_tall: size.is_tall())
+  expect_letters_fill_their_boxes(saved_file(tab), lines)
   (x, y) = (board.across.half_length + 450, board.down.half_length + 450)
   for (name, value) in [("x", -x), ("y", -y), ("width", 2 * x), ("height", 2 * y)] {
     expect tab.attribute(css("#room rect"), name) == "{value}"
@@ -130,6 +131,7 @@ test "prices and European names are painted inside their boxes, and saved withou
     tab.click(preset.label)
     file = saved_file(tab)
     expect not tab.is_visible(css("#font-note")) and not file.contains("<text")
-    expect_letters_fill_their_boxes(file, words.set_in(board.room_for_words()))
+    lines = words.set_in(board.room_for_words(), is_tall: preset.size().is_tall())
+    expect_letters_fill_their_boxes(file, lines)
   }
 }

@@ -262,3 +262,34 @@ test "no height is shown if the name is empty, or any of it is in a font" {
   fill(tab, "Above", "豚")
   expect tab.is_visible(css("#capitals"))
 }
+
+// How much each line's letters are scaled up.
+fn letter_sizes(tab: BrowserTab) -> Text {
+  List
+    .filled_by(lettered(tab).size, index => {
+      place = tab.attribute(css("#words > g:nth-child({index + 1})"), "transform") else ""
+      "{(place.cut_text("scale(").1 else "").cut(')').0}"
+    })
+    .join(" ")
+}
+
+// The sizes on the other boards are from before there were second lines. Tall's Below was 1.318.
+test "Below takes a second line on a board that's taller than it's wide, and on no other" {
+  set_time_limit(120s)
+  tab = open_tab("/")
+  tab.click("Tall")
+  expect lettered(tab) == ["Mālō e lelei", "Salty", "Snout", "Fresh clams &", "cold coconuts"]
+  expect letter_sizes(tab) == "2.955 6.210 6.210 2.574 2.574"
+  expect tab.texts(css("#capitals")) == ["The Name’s capitals are 7.96 cm tall."]
+  for (board, sizes) in [
+    ("Shopfront", "2.955 7.892 2.955"),
+    ("Plank", "2.955 12.568 2.955"),
+    ("Square", "2.955 6.210 6.210 1.318"),
+  ] {
+    tab.click(board)
+    expect letter_sizes(tab) == sizes and lettered(tab).last() == "Fresh clams & cold coconuts"
+  }
+
+  fill(tab, "Height", "90.01")
+  expect lettered(tab).last() == "cold coconuts"
+}

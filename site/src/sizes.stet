@@ -16,6 +16,8 @@ pub BoardSize is Json
 
 pub fn BoardSize.shorter(self) -> Length { min(@width, @height) }
 
+pub fn BoardSize.is_tall(self) -> Bool { @height > @width }
+
 // The sizes that have a button, in centimeters.
 pub table Preset | label: Str  | width: Int | height: Int {
   shopfront      | "Shopfront" | 140        | 90

@@ -39,7 +39,7 @@ pub live can_redo = @history.can_redo()
 pub live can_restore_mine = @saved.value.mine() is some(mine) and mine != @saved.value.reef
 
 pub live board = Board(@size, @border)
-pub live lines = @words.set_in(@board.room_for_words())
+pub live lines = @words.set_in(@board.room_for_words(), is_tall: @size.is_tall())
 pub live chart = Chart(@reef, @tide, @board)
 
 pub live trails = Pig.all.map(pig => {
