@@ -16,6 +16,7 @@ from support.page import TYPE_SIZE
 from support.server import serve_site
 
 # These take in every board button, border and set of paints, each layout, and lines in a font.
+# A number is a tide to slide to.
 CASES = [
     ((1280, 800), "light", "Salty Snout", ["Shopfront", "Lagoon"]),
     ((1920, 1080), "dark", 'Pā & "Sons"', ["Plank", "Barkcloth", "Spit"]),
@@ -24,18 +25,22 @@ CASES = [
     ((1440, 900), "light", "The Reef", ["Bold", "Lagoon"], ("300", "60")),
     ((1440, 900), "light", "The Reef", ["Medium", "Barkcloth"], ("121.92", "60.33")),
     ((1440, 900), "light", "W" * 40, ["Fine", "Lagoon"], ("10", "100")),
+    ((1280, 800), "light", "Salty Snout", ["Tall", "Bold", 26, "Hold Siʻi", 5, "Hold Lupe", 12]),
 ]
 
-MAKE_SIGN = """async (name, labels) => {
+MAKE_SIGN = """async (name, choices) => {
   const nextFrame = () => new Promise(requestAnimationFrame)
   while (!document.querySelector("#sign")) await nextFrame()
-  const field = document.querySelectorAll(".words input")[1]
-  field.value = name
-  field.dispatchEvent(new Event("input", { bubbles: true }))
-  for (const label of labels) {
+  const enter = (field, value) => {
+    field.value = value
+    field.dispatchEvent(new Event("input", { bubbles: true }))
+  }
+  enter(document.querySelectorAll(".words input")[1], name)
+  for (const choice of choices) {
     await nextFrame()
     const buttons = [...document.querySelectorAll("button")]
-    buttons.find(button => button.textContent.trim() == label).click()
+    if (typeof choice == "number") enter(document.querySelector("#tide"), choice)
+    else buttons.find(button => (button.ariaLabel ?? button.textContent.trim()) == choice).click()
   }
 }"""
 

@@ -26,6 +26,13 @@ MOVE_TIDE = """async tide => {
 }"""
 
 
+# The median leaves out a moment when the computer is busy with something else.
+def check(tab, tides, where):
+    time = statistics.median(tab.run(MOVE_TIDE, tide) for tide in tides)
+    print(f"{time:.0f} ms {where}")
+    assert time < 500, f"the tide took {time:.0f} ms {where}"
+
+
 def main():
     signal.signal(signal.SIGALRM, lambda *_: sys.exit("It took over three minutes."))
     signal.alarm(180)
@@ -41,11 +48,15 @@ def main():
                 tab.run(CHOOSE, "Fine")
                 for reef in ["Sandbar", "Spit", "Islets", "Slope"]:
                     tab.run(CHOOSE, reef)
+                    check(tab, [0, 19, 8, 26, 45], f"on {reef}, at {size}")
 
-                    # The median leaves out a moment when the computer is busy with something else.
-                    tides = [0, 19, 8, 26, 45]
-                    time = statistics.median(tab.run(MOVE_TIDE, tide) for tide in tides)
-                    assert time < 500, f"the tide took {time:.0f} ms on {reef}, at {size}"
+            # Held pigs that are driven back are the most work, since each walks twice.
+            tab.run(MOVE_TIDE, 0)
+            for pig in ["Mele", "Sione", "Lupe", "Siʻi"]:
+                tab.run(CHOOSE, f"Hold {pig}")
+            for reef in ["Sandbar", "Spit", "Islets", "Slope"]:
+                tab.run(CHOOSE, reef)
+                check(tab, [33, 19, 8, 26, 45], f"on {reef}, with every pig held")
 
 
 main()

@@ -2,7 +2,7 @@
 
 CHOOSE = """async label => {
   const buttons = [...document.querySelectorAll("button")]
-  buttons.find(button => button.textContent.trim() == label).click()
+  buttons.find(button => (button.ariaLabel ?? button.textContent.trim()) == label).click()
   await new Promise(requestAnimationFrame)
 }"""
 
