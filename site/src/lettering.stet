@@ -46,25 +46,57 @@ pub spec fn are_apart(lines: [Line]) -> Bool {
   every at in 1..lines.size { lines[at - 1].top + lines[at - 1].height <= lines[at].top }
 }
 
+spec fn name_sizes(lines: [Line]) -> [(Run, Int)] {
+  lines.filter(line => line.is_name).map(line => (line.run, line.height))
+}
+
+// Lines that are all one height, and aren't marked as the name.
+spec fn are_plain(lines: [Line]) -> Bool {
+  every line in lines { line.height == lines[0].height and not line.is_name }
+}
+
 // `is_tall` is whether the board is taller than it's wide. The room is rounded, so it can't tell.
 pub fn Words.set_in(self, room: Area, is_tall: Bool = false) -> List<Line> {
   require room.shorter_half() >= 0
   claim every line in result { is_inside(line, room) }
   claim are_apart(result)
 
+  // Tall or not, the name has the same lines at the same size.
+  claim name_sizes(result) == @name_lines(room).map(line => (line.run, line.height))
+
+  name = @name_lines(room)
   var above = small_lines(@above, room), below = small_lines(@below, room)
-  left_over = 2 * room.half_height - height_of(above) - height_of(below)
-  name = largest_lines(@name, room, left_over, most_lines: 3)
   if is_tall {
     // Above is offered half of the spare height, Below the rest, and Above what Below leaves.
     available = 2 * room.half_height - height_of(name)
-    spare = left_over - height_of(name)
+    spare = available - height_of(above) - height_of(below)
     set_aside = height_of(enlarged(@above, above, room, height_of(above) + spare / 2))
     below = enlarged(@below, below, room, available - set_aside)
     above = enlarged(@above, above, room, available - height_of(below))
   }
 
+  proof only_the_name_is_marked(above, name, below)
   stacked(above + name.map(line => Line { ..line, is_name: true }) + below, room)
+}
+
+proof fn only_the_name_is_marked(above: [Line], name: [Line], below: [Line]) {
+  require are_plain(above) and are_plain(below)
+  claim name_sizes(above + name.map(line => Line { ..line, is_name: true }) + below)
+    == name.map(line => (line.run, line.height))
+
+  marked = name.map(line => Line { ..line, is_name: true })
+  prove above.filter(line => line.is_name).is_empty()
+  prove below.filter(line => line.is_name).is_empty()
+  prove marked.filter(line => line.is_name) == marked
+  prove (above + marked + below).filter(line => line.is_name) == marked
+}
+
+// The name gets the height that the small words leave, before any of them is enlarged.
+fn Words.name_lines(self, room: Area) -> List<Line> {
+  proved require room.shorter_half() >= 0
+
+  taken = height_of(small_lines(@above, room)) + height_of(small_lines(@below, room))
+  largest_lines(@name, room, 2 * room.half_height - taken, most_lines: 3)
 }
 
 // How tall the name's capitals are painted, in the board's units. The brush reaches half its width
@@ -90,16 +122,33 @@ fn small_lines(text: Str, room: Area) -> List<Line> {
 // Sets small words on two lines that each get a whole share, if that makes them a fifth larger.
 fn enlarged(text: Str, usual: [Line], room: Area, total_height: Int) -> List<Line> {
   proved require every line in usual { fits_across(line, room) }
-  proved require height_of(usual) <= total_height
-  claim every line in result { fits_across(line, room) }
-  claim height_of(result) <= total_height
+  proved require usual.size <= 2 and are_plain(usual)
+  proved require usual.sum(line => line.height) <= total_height
+  claim are_plain(result) and every line in result { fits_across(line, room) }
+  claim usual.sum(line => line.height) <= result.sum(line => line.height) <= total_height
+
+  // They stay as they were, or each line is a fifth larger and within 16% of the shorter side.
+  claim result == usual
+    or (result.size == 2 and every line in result {
+      5 * line.height >= 6 * usual[0].height and 100 * line.height <= 16 * 2 * room.shorter_half()
+    })
 
   words = words_of(text)
   if words.size < 2 or usual.is_empty() { return usual }
   runs = balanced(words, 2)
   height = min(min(small_height(room), total_height / 2), tallest_fit(widest(runs), room))
   if 5 * height < 6 * usual[0].height { return usual }
-  runs.map(run => Line { ..usual[0], run, height })
+  lines = runs.map(run => Line { ..usual[0], run, height })
+  proof heights_add_up(usual)
+  proof heights_add_up(lines)
+  lines
+}
+
+proof fn heights_add_up(lines: [Line]) {
+  claim if lines.size == 1 { lines.sum(line => line.height) == lines[0].height }
+  claim if lines.size == 2 {
+    lines.sum(line => line.height) == lines[0].height + lines[1].height
+  }
 }
 
 // Takes another line only if that makes the letters a fifth larger.
@@ -107,12 +156,14 @@ fn largest_lines(text: Str, room: Area, total_height: Int, most_lines: Int = 1) 
   proved require total_height >= 0
   claim every line in result { fits_across(line, room) }
   claim result.sum(line => line.height) <= total_height
+  claim result.size <= max(most_lines, 0) and are_plain(result)
 
   words = words_of(text)
   var best = List<Line>(), best_height = 0
   for count in 1..=min(most_lines, words.size) {
     invariant best_height >= 0 and best.sum(line => line.height) <= total_height
     invariant every line in best { fits_across(line, room) }
+    invariant best.size <= max(most_lines, 0) and are_plain(best)
 
     runs = balanced(words, count)
     height = min(total_height / count, tallest_fit(widest(runs), room))
@@ -162,6 +213,7 @@ fn stacked(lines: [Line], room: Area) -> List<Line> {
   proved require every line in lines { fits_across(line, room) }
   proved require lines.sum(line => line.height) <= 2 * room.half_height
   claim result.size == lines.size
+  claim name_sizes(result) == name_sizes(lines)
   claim every line in result { is_inside(line, room) }
   claim are_apart(result)
 
@@ -169,6 +221,7 @@ fn stacked(lines: [Line], room: Area) -> List<Line> {
   var placed = List<Line>(), top = first_top
   for at, line in lines {
     invariant top == first_top + lines[..at].sum(earlier => earlier.height)
+    invariant name_sizes(placed) == name_sizes(lines[..at])
     invariant every earlier in placed { earlier.top + earlier.height <= top }
 
     placed.push(Line { ..line, top })

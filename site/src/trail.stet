@@ -36,6 +36,11 @@ pub fn Trail.held_at(hold: Tide?, wader: Wader) -> Trail {
   claim if hold is none { result == Trail(wader) }
   claim if hold is some(tide) and tide >= wader.tide { result == Trail(Wader { ..wader, tide }) }
 
+  // As the tide rises, it has that same trail or the slider's, and never some other.
+  claim if hold is some(tide) {
+    result == Trail(Wader { ..wader, tide }) or result == Trail(wader)
+  }
+
   // Whatever the hold, it's never over its chin in the water that's shown.
   claim every at in 1..result.spots.size {
     every spot: Spot {
