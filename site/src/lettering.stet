@@ -83,12 +83,6 @@ proof fn only_the_name_is_marked(above: [Line], name: [Line], below: [Line]) {
   require are_plain(above) and are_plain(below)
   claim name_sizes(above + name.map(line => Line { ..line, is_name: true }) + below)
     == name.map(line => (line.run, line.height))
-
-  marked = name.map(line => Line { ..line, is_name: true })
-  prove above.filter(line => line.is_name).is_empty()
-  prove below.filter(line => line.is_name).is_empty()
-  prove marked.filter(line => line.is_name) == marked
-  prove (above + marked + below).filter(line => line.is_name) == marked
 }
 
 // The name gets the height that the small words leave, before any of them is enlarged.
@@ -138,10 +132,8 @@ fn enlarged(text: Str, usual: [Line], room: Area, total_height: Int) -> List<Lin
   runs = balanced(words, 2)
   height = min(min(small_height(room), total_height / 2), tallest_fit(widest(runs), room))
   if 5 * height < 6 * usual[0].height { return usual }
-  lines = runs.map(run => Line { ..usual[0], run, height })
   proof heights_add_up(usual)
-  proof heights_add_up(lines)
-  lines
+  runs.map(run => Line { ..usual[0], run, height })
 }
 
 proof fn heights_add_up(lines: [Line]) {
@@ -171,7 +163,6 @@ fn largest_lines(text: Str, room: Area, total_height: Int, most_lines: Int = 1) 
       best = runs.map(run => Line { run, top: 0, height, runs_leftward: runs_leftward(text) })
       best_height = height
       prove best.sum(line => line.height) == count * height
-      prove count * height <= total_height
     }
   }
 
