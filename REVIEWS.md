@@ -61,7 +61,7 @@ has only digits, punctuation or Latin letters.
   points along the four sides, the sand and each shade matched the stored reef. Sampled points of
   each stripe, corners included, were inside its chin line, and the number of stretches matched a
   separate model. Also reefs that are all dug, all heaped, a barrier and a lagoon, at tides 0 and 60.
-- Words: 62 odd names, with the room's clip taken off. Among them were Greek, Armenian, Georgian,
+- Words: 63 odd names, with the room's clip taken off. Among them were Greek, Armenian, Georgian,
   Lao, Tifinagh, mathematical letters, flags and unseen characters. Only a pile of stacked accents
   left the room. Fourteen awkward names each saved as well-formed XML, under a sound file name.
 - Controls: sizes of up to 400 digits, Ctrl+Z inside and outside a field, Escape during a drag, two
