@@ -146,6 +146,64 @@ test "a drag that was undone isn't in the reef that Mine brings back" {
   expect stored_reef(tab) == Coast.islets.reef()
 }
 
+test "undoing a stray stroke on another reef gives Mine back, even after a reload" {
+  set_time_limit(120s)
+  tab = open_still_tab()
+  drag(tab, 600.0)
+  heaped = stored_reef(tab)
+  tab.click("Spit")
+  if each("drag", "space") == "drag" { drag(tab, 1800.0) } else { perform(tab, :heap) }
+  expect stored_reef(tab) != Coast.spit.reef()
+  tab.click("Undo")
+  if each(false, true) { tab.reload() }
+  expect stored_reef(tab) == Coast.spit.reef()
+  tab.click("Mine")
+  expect stored_reef(tab) == heaped
+}
+
+test "a stroke that's undone and then redone is Mine again" {
+  set_time_limit(120s)
+  tab = open_still_tab()
+  drag(tab, 600.0)
+  tab.click("Spit")
+  drag(tab, 1800.0)
+  dragged = stored_reef(tab)
+  for choice in ["Undo", "Redo"] { tab.click(choice) }
+  expect stored_reef(tab) == dragged and tab.is_disabled("Mine")
+  tab.click("Slope")
+  tab.reload()
+  tab.click("Mine")
+  expect stored_reef(tab) == dragged
+}
+
+test "Mine comes back once both strokes on a surprise are undone" {
+  set_time_limit(120s)
+  tab = open_still_tab()
+  drag(tab, 600.0)
+  heaped = stored_reef(tab)
+  tab.click("Surprise")
+  surprise = stored_reef(tab)
+  for along in [1200.0, 1800.0] { drag(tab, along) }
+  tab.click("Undo")
+  expect stored_reef(tab) != surprise and tab.is_disabled("Mine")
+  tab.click("Undo")
+  expect stored_reef(tab) == surprise
+  tab.click("Mine")
+  expect stored_reef(tab) == heaped
+}
+
+test "an undone stroke stays Mine if there was none before it" {
+  set_time_limit(120s)
+  tab = open_still_tab()
+  drag(tab, 600.0)
+  heaped = stored_reef(tab)
+  tab.click("Undo")
+  tab.reload()
+  expect stored_reef(tab) == Coast.sandbar.reef()
+  tab.click("Mine")
+  expect stored_reef(tab) == heaped
+}
+
 // This is all that the page stored before it had Mine.
 fn open_older_design(reef: Reef) -> BrowserTab {
   tab = open_blank_tab()
