@@ -66,37 +66,63 @@ fn perform(tab: BrowserTab, step: Step) {
   }
 }
 
-// The model lists the reefs that Undo and Redo can get to, and whether each was molded.
+// A reef that Undo and Redo can get to, and what Mine was just before it was made.
+data Visit { reef: Reef, is_molded: Bool = false, mine_before: Reef? = none }
+
 fn expect_mine_to_follow(steps: [Step]) {
   tab = open_tab("/")
-  var timeline: List<(Reef, Bool)> = [(stored_reef(tab), false)]
+  var timeline: List<Visit> = [Visit { reef: stored_reef(tab) }]
   var now = 0, mine: Reef? = none
   for step in steps + [Step.spit, :reload, :mine] {
     perform(tab, step)
     reef = stored_reef(tab)
     match step {
-      :undo => now = max(now - 1, 0)
+      :undo => if now > 0 {
+        if timeline[now].is_molded { mine = timeline[now].mine_before else timeline[now].reef }
+        now -= 1
+      }
       :redo => now = min(now + 1, timeline.size - 1)
       :reload => (timeline, now) = ([timeline[now]], 0)
-      else => if reef != timeline[now].0 {
+      else => if reef != timeline[now].reef {
         now += 1
         timeline.truncate(now)
-        timeline.push((reef, step is :heap | :dig | :hold_key | :mine))
+        is_molded = step is :heap | :dig | :hold_key | :mine
+        timeline.push(Visit { reef, is_molded, mine_before: mine })
       }
     }
 
     if step == :mine and mine is not none { expect reef == mine }
-    if timeline[now].1 { mine = reef }
-    expect reef == timeline[now].0
+    if timeline[now].is_molded { mine = reef }
+    expect reef == timeline[now].reef
     expect tab.is_disabled("Mine") == (mine is none or mine == reef)
+    expect stored_design(tab).mine() == mine
   }
 }
 
 // Each step sends the pigs out again, so there's only time for a few sessions.
-test "after any steps, Mine has the molded reef that was last on the sign" {
+test "after any steps, Mine has the molded reef that the model gives" {
   set_time_limit(240s)
   var rng = random.new(each(1..=3))
   expect_mine_to_follow(List.filled_by(20, _ => Step.all[rng.below(Step.all.size)]))
+}
+
+test "no look at other reefs loses the molded one, if each stroke there is undone" {
+  set_time_limit(240s)
+  var rng = random.new(each(1..=3))
+  tab = open_tab("/")
+  perform(tab, :heap)
+  heaped = stored_reef(tab)
+  for _ in 0..3 {
+    perform(tab, [Step.spit, :sandbar, :surprise][rng.below(3)])
+    strokes = List.filled_by(rng.between(1, 2), _ => [Step.dig, :hold_key][rng.below(2)])
+    for stroke in strokes { perform(tab, stroke) }
+    wavering: List<Step> = if rng.below(2) == 0 { [:undo, :redo] } else { [] }
+    for step in wavering + strokes.map(_ => Step.undo) { perform(tab, step) }
+    if rng.below(2) == 0 { tab.reload() }
+  }
+
+  tab.click("Mine")
+  expect stored_reef(tab) == heaped
 }
 
 test "Undo and Redo bring back whether a reef was molded" {
@@ -107,6 +133,8 @@ test "Undo and Redo bring back whether a reef was molded" {
     [:heap, :heap, :undo, :undo, :redo, :redo],
     [:heap, :surprise, :reload, :spit, :undo],
     [:heap, :dig, :spit, :sandbar],
+    [:heap, :undo, :dig, :undo],
+    [:heap, :spit, :dig, :sandbar, :undo, :undo],
   )
 
   expect_mine_to_follow(steps)
