@@ -17,7 +17,7 @@ pub data Design {
   tide: Tide,
   // Whether a stroke made the reef. Older designs don't say.
   is_molded: Bool? = none,
-  // The last molded reef, while one that isn't molded is on the sign.
+  // The reef that Mine brings back, while one that isn't molded is on the sign.
   set_aside: Reef? = none,
   chosen_size: BoardSize? = none,
   unit: Unit = :cm,
@@ -30,6 +30,9 @@ pub Design is Json
 
 // A reef, and whether a stroke made it. The heights can't tell that, since a surprise is random.
 pub data Seabed { reef: Reef, is_molded: Bool }
+
+// What Undo keeps from just before a change to the reef.
+pub data Checkpoint { seabed: Seabed, mine: Reef? }
 
 // The tide is just too high for the piglet, so a small slide down wins her the sandbar.
 pub fn Design.example() -> Design {
@@ -65,7 +68,7 @@ pub fn Design.seabed(self) -> Seabed {
 
 fn is_ready_made(reef: Reef) -> Bool { Coast.all.any(coast => coast.reef() == reef) }
 
-// The molded reef that was most recently on the sign, which may be there now.
+// The one molded reef that's kept, which may be on the sign now.
 pub fn Design.mine(self) -> Reef? {
   if @seabed().is_molded { @reef } else { @set_aside }
 }
@@ -82,4 +85,30 @@ pub fn Design.show(edit self, seabed: Seabed) {
   @set_aside = if seabed.is_molded { none } else { @mine() }
   @reef = seabed.reef
   @is_molded = seabed.is_molded
+}
+
+pub fn Design.checkpoint(self) -> Checkpoint { Checkpoint { seabed: @seabed(), mine: @mine() } }
+
+// Takes back one change. If that was a stroke, the reef that it pushed out is Mine again.
+pub fn Design.go_back(edit self, before: Checkpoint) {
+  claim @seabed() == before.seabed
+  claim (@words, @board, @paints, @tide) == old (@words, @board, @paints, @tide)
+  claim (@chosen_size, @unit, @border, @holds) == old (@chosen_size, @unit, @border, @holds)
+
+  was_first_stroke = @seabed().is_molded and not before.seabed.is_molded
+  @show(before.seabed)
+  if was_first_stroke and before.mine is not none { @set_aside = before.mine }
+}
+
+// Undoing a change never loses the reef that was Mine before it. If there was none, a stroke stays.
+pub proof fn undo_gives_mine_back(design: Design, change: Seabed) {
+  claim if design.mine() is not none { undone(design, change).mine() == design.mine() }
+  claim if design.mine() is none and change.is_molded { undone(design, change).mine() == change.reef }
+}
+
+spec fn undone(design: Design, change: Seabed) -> Design {
+  var later = design
+  later.show(change)
+  later.go_back(design.checkpoint())
+  later
 }

@@ -3,7 +3,7 @@ import storage
 import extra/undo
 import ./board { Board }
 import ./chart { Chart }
-import ./design { Design, Seabed }
+import ./design { Checkpoint, Design, Seabed }
 import ./entry { Entry, Field }
 import ./lettering { Words }
 import ./molding { Stroke, Tool }
@@ -16,7 +16,7 @@ import ./trail { Trail }
 import ./wading { Tide, Wader }
 
 live saved = storage.slot("design", Design.example(), on.outside_change: follow_other_tab())
-var history = undo.History<Seabed>.new(max_steps: 200)
+var history = undo.History<Checkpoint>.new(max_steps: 200)
 var stroke: Stroke? = none
 pub var entry = Entry(@saved.value.size(), @saved.value.unit)
 
@@ -96,7 +96,7 @@ pub fn restore_mine() {
 fn change_seabed(seabed: Seabed) {
   cancel_stroke()
   if seabed.reef == @saved.value.reef { return }
-  @history.record(@saved.value.seabed())
+  @history.record(@saved.value.checkpoint())
   store_seabed(seabed)
 }
 
@@ -107,14 +107,16 @@ fn store_seabed(seabed: Seabed) {
 
 pub fn undo_reef() {
   if @is_molding { return cancel_stroke() }
-  var restored = @saved.value.seabed()
-  if @history.undo(edit restored) { store_seabed(restored) }
+  var restored = @saved.value.checkpoint()
+  if not @history.undo(edit restored) { return }
+  @known_reef = restored.seabed.reef
+  @saved.change(it => it.go_back(restored))
 }
 
 pub fn redo_reef() {
   if @is_molding { return }
-  var restored = @saved.value.seabed()
-  if @history.redo(edit restored) { store_seabed(restored) }
+  var restored = @saved.value.checkpoint()
+  if @history.redo(edit restored) { store_seabed(restored.seabed) }
 }
 
 // Edits that were made from an older size or reef would erase the other tab's.
