@@ -10,17 +10,8 @@ import unicodedata
 
 sys.dont_write_bytecode = True
 from support import chromium
-from support.page import CHOOSE, TYPE_SIZE
+from support.page import BOARDS, CHOOSE, TYPE_SIZE, TYPE_WORDS
 from support.server import serve_site
-
-TYPE_NAME = """async name => {
-  while (!document.querySelector("#sign")) await new Promise(requestAnimationFrame)
-  for (const [at, field] of document.querySelectorAll(".words input").entries()) {
-    field.value = ["", name, ""][at]
-    field.dispatchEvent(new Event("input", { bubbles: true }))
-    await new Promise(requestAnimationFrame)
-  }
-}"""
 
 FROM_THE_LEFT = """() => {
   const line = document.querySelector("#words text")
@@ -80,7 +71,9 @@ MARGINS = """async () => {
     painted => [Math.min(...painted) / size - 0.5, 1.5 - (Math.max(...painted) + 1) / size])
 }"""
 
-BOARDS = ["Shopfront", "Plank", "Square", "Tall"]
+
+def type_name(tab, name):
+    tab.run(TYPE_WORDS, "", name, "")
 
 
 def letters_by_script():
@@ -92,7 +85,7 @@ def letters_by_script():
 
 
 def check_a_hebrew_name(tab):
-    tab.run(TYPE_NAME, "\u05d0 J \u05d1!")
+    type_name(tab, "\u05d0 J \u05d1!")
     letters = tab.run(FROM_THE_LEFT)
     assert letters == list("!\u05d1 J \u05d0"), f"from the left, the sign has {ascii(letters)}"
 
@@ -101,18 +94,18 @@ def check_every_line_runs_as_its_name_does(tab):
     for script, letters in letters_by_script().items():
         # This takes two lines, both in a font, and the second has only Latin letters.
         name = f"24 {letters[0]} Þingvellir Seyðisfjörður Þorramatur!"
-        tab.run(TYPE_NAME, name)
+        type_name(tab, name)
         expected, drawn = tab.run(DIRECTIONS, name)
         assert len(drawn) > 5 and set(drawn) == {expected}, f"{script} should run {expected}"
 
 
 def check_a_low_letter(tab):
-    tab.run(TYPE_NAME, "\u06d0")
+    type_name(tab, "\u06d0")
     assert not tab.run(CUT_OFF, ["\u06d0"]), "its dots are cut off"
 
 
 def check_every_letter_is_whole(tab):
-    tab.run(TYPE_NAME, "Þ")  # A line this short is as high as the room.
+    type_name(tab, "Þ")  # A line this short is as high as the room.
     scripts = letters_by_script()
     for script in ["LATIN", "GREEK", "CYRILLIC", "HEBREW", "ARABIC"]:
         # Later code points are ligatures and other forms that nobody types.
@@ -121,7 +114,7 @@ def check_every_letter_is_whole(tab):
 
 
 def check_a_name_is_whole(tab, name):
-    tab.run(TYPE_NAME, name)
+    type_name(tab, name)
     for board in BOARDS:
         tab.run(CHOOSE, board)
         margins = tab.run(MARGINS)
@@ -129,7 +122,7 @@ def check_a_name_is_whole(tab, name):
 
 
 def check_a_name_is_whole_on_long_boards(tab, name):
-    tab.run(TYPE_NAME, name)
+    type_name(tab, name)
     tab.run(CHOOSE, "Fine")
     for size in [("1000", "100"), ("10", "100")]:
         tab.run(TYPE_SIZE, *size)
@@ -140,7 +133,7 @@ def check_a_name_is_whole_on_long_boards(tab, name):
 def check_long_lines_fill_the_room(tab, wide_letter, narrow_letter):
     """No font makes both of these lines as wide as the room, unless it's fitted to them."""
     for letter in [wide_letter, narrow_letter]:
-        tab.run(TYPE_NAME, letter * 40)
+        type_name(tab, letter * 40)
         ends = tab.run(MARGINS)[:2]
         assert all(0 <= end < 0.04 for end in ends), f"a line of {ascii(letter)} has ends at {ends}"
 

@@ -15,3 +15,15 @@ TYPE_SIZE = """async (...sides) => {
   }
   if (document.querySelector("#size-note")) throw Error("the size was refused")
 }"""
+
+TYPE_WORDS = """async (...phrases) => {
+  while (!document.querySelector("#sign")) await new Promise(requestAnimationFrame)
+  for (const [at, field] of document.querySelectorAll(".words input").entries()) {
+    if (field.value == phrases[at]) continue
+    field.value = phrases[at]
+    field.dispatchEvent(new Event("input", { bubbles: true }))
+    await new Promise(requestAnimationFrame)
+  }
+}"""
+
+BOARDS = ["Shopfront", "Plank", "Square", "Tall"]
