@@ -3,6 +3,7 @@
 
 This is a script because a page test can't tell where a character is.
 """
+import random
 import signal
 import sys
 import tempfile
@@ -12,22 +13,40 @@ from support import chromium
 from support.page import BOARDS, CHOOSE, TYPE_WORDS
 from support.server import serve_site
 
-# Each line's words, and whether they're in a font. Then, for each character but a space or an unseen
-# mark, where it is and whether it faces left. The brush always goes from the left.
-LINES = """() => [...document.querySelectorAll("#words > g")].map(line => {
-  const coat = line.querySelector("text"), text = coat?.textContent ?? line.ariaLabel
-  const characters = text.split("").flatMap((character, at) => {
-    if (/[ \\p{Cf}]/u.test(character)) return []
-    if (!coat) return [{ character, x: at, faces_left: false }]
-    const [start, end] = [coat.getStartPositionOfChar(at).x, coat.getEndPositionOfChar(at).x]
-    return [{ character, x: (start + end) / 2, faces_left: start > end }]
-  })
-  return { words: line.ariaLabel, is_in_a_font: !!coat, characters }
+# Where each character of a <text> is, and whether it faces left, but for spaces and unseen marks.
+PLACES = """text => text.textContent.split("").flatMap((character, at) => {
+  if (/[ \\p{Cf}]/u.test(character)) return []
+  const [start, end] = [text.getStartPositionOfChar(at).x, text.getEndPositionOfChar(at).x]
+  return [{ character, x: (start + end) / 2, faces_left: start > end }]
 })"""
+
+# The brush always goes from the left.
+LINES = """() => [...document.querySelectorAll("#words > g")].map(line => {
+  const coat = line.querySelector("text"), words = line.ariaLabel
+  const characters = coat ? (""" + PLACES + """)(coat)
+    : words.replaceAll(" ", "").split("").map((character, x) => ({ character, x, faces_left: false }))
+  return { words, is_in_a_font: !!coat, characters }
+})"""
+
+# Chromium's own answer for a whole phrase on one line, as its field shows it.
+UNBROKEN = """phrase => {
+  const model = Object.assign(document.createElement("p"), { dir: "auto", textContent: phrase })
+  const picture = document.body.appendChild(document.querySelector("#sign").cloneNode())
+  picture.removeAttribute("viewBox")
+  const text = picture.appendChild(document.createElementNS(picture.namespaceURI, "text"))
+  text.setAttribute("direction", model.matches(":dir(rtl)") ? "rtl" : "ltr")
+  text.textContent = phrase
+  const characters = (""" + PLACES + """)(text)
+  picture.remove()
+  return characters
+}"""
 
 ABOVE, NAME, BELOW = "Mālō e lelei", "Salty Snout", "Fresh clams & cold coconuts"
 HOURS = ["פתוח כל יום 9:00 - 17:00", "مفتوح كل يوم 9:00 - 17:00"]
 PIZZAS = ["פיצה (מאז 1985)", "بيتزا (منذ 1985)"]
+
+WORDS = ["פתוח", "יום", "مفتوح", "يوم", "Pizza", "Bar", "Кафе", "9:00", "17:00", "9:00-17:00", "1985",
+         "١٩٨٥", "50%", "$5", "+1", "-", "&", "♥", "!", "24/7", "Bar,", "יום."]
 
 
 def lines_of(tab, phrase):
@@ -66,6 +85,33 @@ def check_brackets(tab, name):
         assert not any(line["is_in_a_font"] for line in lines_of(tab, ABOVE) + lines_of(tab, BELOW))
 
 
+def any_phrase(rng):
+    while True:
+        words = rng.choices(WORDS, k=rng.randint(2, 7))
+        for opening, closing in rng.sample(["()", "()", "[]"], k=rng.randint(0, 2)):
+            first, last = sorted(rng.choices(range(len(words)), k=2))
+            words[first] = opening + words[first]
+            words[last] += closing
+        if len(phrase := " ".join(words)) <= 40:
+            return phrase
+
+
+def as_seen(characters):
+    ordered = sorted(enumerate(characters), key=lambda pair: pair[1]["x"])
+    return [(at, each["character"], each["faces_left"]) for at, each in ordered]
+
+
+def check_wrapping_turns_nothing_round(tab, phrase, field):
+    tab.run(TYPE_WORDS, *[phrase if at == field else "" for at in range(3)])
+    unbroken = tab.run(UNBROKEN, phrase)
+    for line in lines_of(tab, phrase):
+        count = len(line["characters"])
+        assert as_seen(line["characters"]) == as_seen(unbroken[:count]), \
+            f"{ascii(line['words'])} doesn't run as it does in {ascii(phrase)}"
+        del unbroken[:count]
+    assert not unbroken, f"some of {ascii(phrase)} isn't drawn"
+
+
 def main():
     signal.signal(signal.SIGALRM, lambda *_: sys.exit("It took over three minutes."))
     signal.alarm(180)
@@ -79,6 +125,11 @@ def main():
                 check_opening_hours(tab, phrase, [ABOVE, phrase, BELOW])
             for name in PIZZAS:
                 check_brackets(tab, name)
+
+            rng = random.Random(1)
+            tab.run(CHOOSE, "Tall")
+            for _ in range(400):
+                check_wrapping_turns_nothing_round(tab, any_phrase(rng), rng.choice([0, 1, 1, 2]))
 
 
 main()
