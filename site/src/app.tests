@@ -1,8 +1,8 @@
-import test_tabs { css, open_tab }
+import test_tabs { BrowserTab, css, open_tab }
 import ./boards
 import ./chart { Chart }
 import ./coasts { Coast }
-import ./drawn { drawn_reach, lettered, stripe_points }
+import ./drawn { drawn_reach, lettered, open_still_tab, saved_file, stripe_points }
 import ./pigs { Pig }
 import ./reef { Cell }
 import ./sizes { Preset }
@@ -56,6 +56,28 @@ test "the page says when it has to use a font" {
   expect not tab.is_visible(css("#font-note"))
   tab.type("Name", "豚の店")
   expect tab.is_visible(css("#font-note"))
+}
+
+fn words_in_a_font(tab: BrowserTab) -> Text {
+  lettered(tab).filter(line => tab.count(css("#words > [aria-label='{line}'] text")) > 0).join(" ")
+}
+
+test "one character that the brush lacks puts all of its phrase in a font, and no other phrase" {
+  set_time_limit(120s)
+  tab = open_still_tab()
+  tab.click("Tall")
+  opening = saved_file(tab)
+  tab.type("Below", "Fresh clams ♥ cold coconuts")
+  expect words_in_a_font(tab) == "Fresh clams ♥ cold coconuts"
+  expect tab.texts(css("#font-note bdi")) == ["♥"] and tab.is_visible(css("#capitals"))
+  tab.type("Below", "Fresh clams & cold coconuts")
+  expect saved_file(tab) == opening and not tab.is_visible(css("#font-note"))
+
+  tab.type("Name", "Li’l Bill ♥")
+  for board in Preset.all {
+    tab.click(board.label)
+    expect words_in_a_font(tab) == "Li’l Bill ♥" and not tab.is_visible(css("#capitals"))
+  }
 }
 
 fn named_in_note(above: Str, name: Str, below: Str) -> Text {
@@ -129,7 +151,7 @@ test "every board fits a phone" {
 
 test "nothing that's clicked or typed makes the page panic" {
   set_time_limit(480s)
-  drawn.open_still_tab().run_random_steps(80)
+  open_still_tab().run_random_steps(80)
 }
 
 test "the sea is drawn for the chosen reef, tide and board" {
