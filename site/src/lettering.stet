@@ -55,6 +55,10 @@ spec fn are_plain(lines: [Line]) -> Bool {
   every line in lines { line.height == lines[0].height and not line.is_name }
 }
 
+spec fn are_in_one_hand(lines: [Line]) -> Bool {
+  every line in lines { (line.run.marks is none) == (lines[0].run.marks is none) }
+}
+
 // `is_tall` is whether the board is taller than it's wide. The room is rounded, so it can't tell.
 pub fn Words.set_in(self, room: Area, is_tall: Bool = false) -> List<Line> {
   require room.shorter_half() >= 0
@@ -118,6 +122,7 @@ fn enlarged(text: Str, usual: [Line], room: Area, total_height: Int) -> List<Lin
   proved require every line in usual { fits_across(line, room) }
   proved require usual.size <= 2 and are_plain(usual)
   proved require usual.sum(line => line.height) <= total_height
+  claim result == usual or are_in_one_hand(result)
   claim are_plain(result) and every line in result { fits_across(line, room) }
   claim usual.sum(line => line.height) <= result.sum(line => line.height) <= total_height
 
@@ -149,6 +154,7 @@ fn largest_lines(text: Str, room: Area, total_height: Int, most_lines: Int = 1) 
   claim every line in result { fits_across(line, room) }
   claim result.sum(line => line.height) <= total_height
   claim result.size <= max(most_lines, 0) and are_plain(result)
+  claim are_in_one_hand(result)
 
   words = words_of(text)
   var best = List<Line>(), best_height = 0

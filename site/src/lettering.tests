@@ -241,11 +241,30 @@ const pieces: List<Text> = [
   "\u{200d}",
 ]
 
-test "a line is in a font just when a character of it is named" (shape: u16, picks: List<u8>) {
+test "a line is in a font just when a character of its phrase is named" (
+  shape: u16,
+  picks: List<u8>,
+) {
   name = picks.first_items(30).map(pick => pieces[pick % pieces.size]).join("")
-  for line in named(name).set_in(boards.any_board(shape).room_for_words()) {
-    unknown = unknown_characters([line])
-    expect unknown.is_empty() == (line.run.marks is not none)
-    expect unknown.all(character => visible_part(name).contains(visible_part(character).trim()))
+  lines = named(name).set_in(boards.any_board(shape).room_for_words())
+  unknown = unknown_characters(lines)
+  expect lines.all(line => unknown.is_empty() == (line.run.marks is not none))
+  expect unknown.all(character => visible_part(name).contains(visible_part(character).trim()))
+}
+
+test "each phrase is all in the brush or all in a font, whatever the other two are in" (seed: u32) {
+  var rng = random.new(seed)
+  (size, border) = boards.of_any_kind(seed)
+  [above, name, below] = ["A", "N", "B"].map(letter => {
+    endings = List.filled_by(rng.below(6), _ => if rng.below(6) == 0 { "♥" } else { "" })
+    endings.map(ending => letter.repeat(rng.between(1, 7)) + ending).join(" ")
+  }) else panic("there are three phrases")
+
+  lines = Words { above, name, below }.set_in(
+    Board(size, border).room_for_words(),
+    is_tall: size.is_tall(),
+  )
+  for (letter, text) in [("A", above), ("N", name), ("B", below)] {
+    expect lines_of(letter, lines).all(line => (line.run.marks is none) == text.contains("♥"))
   }
 }
