@@ -20,8 +20,32 @@ pub Words is Json
 
 pub data Mark { x: Int, strokes: Literal, is_accent: Bool = false }
 
-// A line's letters. `marks` is none if the alphabet lacks one of them, and a font has to stand in.
+// A line's letters. `marks` is none if a font has to stand in for the brush.
 pub data Run { text: Text, marks: List<Mark>?, width: Int } where width > 0
+
+// Above, Name or Below. `runs` has every line that it could be broken into, by the range of its
+// words.
+type Phrase { word_count: Int, runs: Map<(Int, Int), Run>, is_in_a_font: Bool, runs_leftward: Bool }
+  claim every _, run in @runs { (run.marks is none) == @is_in_a_font }
+
+// If the brush lacks any character, the whole phrase is in a font.
+fn Phrase.new(text: Str) -> Phrase {
+  words = words_of(text)
+  is_in_a_font = not brush_knows(words.join(" "))
+  var runs = Map<(Int, Int), Run>()
+  for first in 0..words.size {
+    for end in first + 1..=words.size {
+      line = words[first..end].join(" ")
+      runs[(first, end)] = if is_in_a_font { Run.in_a_font(line) } else { Run(line) }
+    }
+  }
+
+  Phrase { word_count: words.size, runs, is_in_a_font, runs_leftward: runs_leftward(text) }
+}
+
+fn Phrase.run(self, first: Int, end: Int) -> Run {
+  @runs.get((first, end)) else panic("it has no such words")
+}
 
 // A run that's centered on the board, and scaled so that its line is `height` high.
 pub data Line {
@@ -69,14 +93,14 @@ pub fn Words.set_in(self, room: Area, is_tall: Bool = false) -> List<Line> {
   claim name_sizes(result) == @name_lines(room).map(line => (line.run, line.height))
 
   name = @name_lines(room)
-  var above = small_lines(@above, room), below = small_lines(@below, room)
+  var above = small_lines(Phrase(@above), room), below = small_lines(Phrase(@below), room)
   if is_tall {
     // Above is offered half of the spare height, Below the rest, and Above what Below leaves.
     available = 2 * room.half_height - height_of(name)
     spare = available - height_of(above) - height_of(below)
-    set_aside = height_of(enlarged(@above, above, room, height_of(above) + spare / 2))
-    below = enlarged(@below, below, room, available - set_aside)
-    above = enlarged(@above, above, room, available - height_of(below))
+    set_aside = height_of(enlarged(Phrase(@above), above, room, height_of(above) + spare / 2))
+    below = enlarged(Phrase(@below), below, room, available - set_aside)
+    above = enlarged(Phrase(@above), above, room, available - height_of(below))
   }
 
   proof only_the_name_is_marked(above, name, below)
@@ -93,8 +117,9 @@ proof fn only_the_name_is_marked(above: [Line], name: [Line], below: [Line]) {
 fn Words.name_lines(self, room: Area) -> List<Line> {
   proved require room.shorter_half() >= 0
 
-  taken = height_of(small_lines(@above, room)) + height_of(small_lines(@below, room))
-  largest_lines(@name, room, 2 * room.half_height - taken, most_lines: 3)
+  taken =
+    height_of(small_lines(Phrase(@above), room)) + height_of(small_lines(Phrase(@below), room))
+  largest_lines(Phrase(@name), room, 2 * room.half_height - taken, most_lines: 3)
 }
 
 // How tall the name's capitals are painted, in the board's units. The brush reaches half its width
@@ -111,14 +136,14 @@ fn height_of(lines: [Line]) -> Int { lines.sum(line => line.height) }
 fn small_height(room: Area) -> Int { 520 * room.shorter_half() / 1650 }
 
 // They take a second line only if they'd shrink a lot on one.
-fn small_lines(text: Str, room: Area) -> List<Line> {
+fn small_lines(phrase: Phrase, room: Area) -> List<Line> {
   proved require room.shorter_half() >= 0
 
-  largest_lines(text, room, small_height(room), most_lines: 2)
+  largest_lines(phrase, room, small_height(room), most_lines: 2)
 }
 
 // Sets small words on two lines that each get a whole share, if that makes them a fifth larger.
-fn enlarged(text: Str, usual: [Line], room: Area, total_height: Int) -> List<Line> {
+fn enlarged(phrase: Phrase, usual: [Line], room: Area, total_height: Int) -> List<Line> {
   proved require every line in usual { fits_across(line, room) }
   proved require usual.size <= 2 and are_plain(usual)
   proved require usual.sum(line => line.height) <= total_height
@@ -132,9 +157,8 @@ fn enlarged(text: Str, usual: [Line], room: Area, total_height: Int) -> List<Lin
       5 * line.height >= 6 * usual[0].height and 100 * line.height <= 16 * 2 * room.shorter_half()
     })
 
-  words = words_of(text)
-  if words.size < 2 or usual.is_empty() { return usual }
-  runs = balanced(words, 2)
+  if phrase.word_count < 2 or usual.is_empty() { return usual }
+  runs = balanced(phrase, 2)
   height = min(min(small_height(room), total_height / 2), tallest_fit(widest(runs), room))
   if 5 * height < 6 * usual[0].height { return usual }
   proof heights_add_up(usual)
@@ -149,24 +173,23 @@ proof fn heights_add_up(lines: [Line]) {
 }
 
 // Takes another line only if that makes the letters a fifth larger.
-fn largest_lines(text: Str, room: Area, total_height: Int, most_lines: Int = 1) -> List<Line> {
+fn largest_lines(phrase: Phrase, room: Area, total_height: Int, most_lines: Int = 1) -> List<Line> {
   proved require total_height >= 0
   claim every line in result { fits_across(line, room) }
   claim result.sum(line => line.height) <= total_height
   claim result.size <= max(most_lines, 0) and are_plain(result)
   claim are_in_one_hand(result)
 
-  words = words_of(text)
   var best = List<Line>(), best_height = 0
-  for count in 1..=min(most_lines, words.size) {
+  for count in 1..=min(most_lines, phrase.word_count) {
     invariant best_height >= 0 and best.sum(line => line.height) <= total_height
     invariant every line in best { fits_across(line, room) }
-    invariant best.size <= max(most_lines, 0) and are_plain(best)
+    invariant best.size <= max(most_lines, 0) and are_plain(best) and are_in_one_hand(best)
 
-    runs = balanced(words, count)
+    runs = balanced(phrase, count)
     height = min(total_height / count, tallest_fit(widest(runs), room))
     if height > best_height * 6 / 5 {
-      best = runs.map(run => Line { run, top: 0, height, runs_leftward: runs_leftward(text) })
+      best = runs.map(run => Line { run, top: 0, height, runs_leftward: phrase.runs_leftward })
       best_height = height
       prove best.sum(line => line.height) == count * height
     }
@@ -194,13 +217,16 @@ fn widest(runs: [Run]) -> Int {
   runs.map(run => run.width).max() else panic("there's no run")
 }
 
-// Shares the words among `count` lines, so that the widest is as narrow as it can be.
-fn balanced(words: [Text], count: Int) -> List<Run> {
+// Shares the words from `first` on among `count` lines, so that the widest is as narrow as it can
+// be.
+fn balanced(phrase: Phrase, count: Int, first: Int = 0) -> List<Run> {
   claim result.size == count
+  claim every run in result { (run.marks is none) == phrase.is_in_a_font }
 
-  if count == 1 { return [Run(words.join(" "))] }
-  choices = List.filled_by(words.size - count + 1, last => {
-    [Run(words[..last + 1].join(" "))] + balanced(words[last + 1..], count - 1)
+  if count == 1 { return [phrase.run(first, phrase.word_count)] }
+  choices = List.filled_by(phrase.word_count - first - count + 1, extra => {
+    end = first + extra + 1
+    [phrase.run(first, end)] + balanced(phrase, count - 1, first: end)
   })
 
   choices.min_by(runs => widest(runs)) else panic("there are fewer words than lines")
@@ -244,14 +270,18 @@ fn visible_part(text: Str) -> Text {
   unicode.split_where(text, letter => unicode.is_default_ignorable(letter)).join("")
 }
 
-pub fn Run.new(text: Str) -> Run {
+pub fn brush_knows(text: Str) -> Bool { Run.by_brush(text) is not none }
+
+pub fn Run.new(text: Str) -> Run { Run.by_brush(text) else panic("the brush lacks a character") }
+
+fn Run.by_brush(text: Str) -> Run? {
   var marks = List<Mark>(), x = side_margin, middle = side_margin
   var base = ' ', accents = List<Char>()
   for letter in unicode.nfd(unicode.upper(visible_part(text))).chars {
     if (alphabet.accent(letter) else alphabet.special_mark(base, letter)) is some(strokes) {
       // The brush can't stack two accents on the same side of a letter.
       if accents.any(other => alphabet.hangs_below(other) == alphabet.hangs_below(letter)) {
-        return Run.in_a_font(text)
+        return none
       }
 
       accents.push(letter)
@@ -259,7 +289,7 @@ pub fn Run.new(text: Str) -> Run {
       continue
     }
 
-    glyph = alphabet.glyph(letter) else return Run.in_a_font(text)
+    glyph = try alphabet.glyph(letter)
     x -= alphabet.kerning(base, not accents.is_empty(), letter)
     marks.push(Mark { x, strokes: glyph.strokes })
     base = letter
@@ -282,7 +312,7 @@ pub fn unknown_characters(lines: [Line]) -> List<Text> {
   for line in lines {
     if line.run.marks is not none { continue }
     for character in characters_of(line.run.text) {
-      if Run(character).marks is not none { continue }
+      if brush_knows(character) { continue }
       _ = found.get_or_insert(unicode.nfd(visible_part(character)), character)
     }
   }

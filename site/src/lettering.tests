@@ -16,12 +16,12 @@ test "letters are spaced by their widths" {
 }
 
 test "Tongan is lettered by hand, with each accent over its letter" {
-  expect Run("Nukuʻalofa").marks is not none
+  expect brush_knows("Nukuʻalofa")
   expect (Run("ā").marks else []).map(mark => (mark.x, mark.is_accent)) == [(36, false), (69, true)]
 }
 
 test "another script falls back on a font" {
-  expect Run("豚 Bar") == Run { text: "豚 Bar", marks: none, width: 450 }
+  expect Phrase("豚 Bar").run(0, 2) == Run { text: "豚 Bar", marks: none, width: 450 }
 }
 
 test "a name breaks to suit the board" {
@@ -80,8 +80,8 @@ test "Above and Below share the spare height, and either can have what the other
 test "a second line is taken at exactly a fifth larger, and not under that" {
   room = Area { half_width: 1650, half_height: 2850 }
   usual: List<Line> = [Line { run: Run(clams), top: 0, height: 230 }]
-  expect enlarged(clams, usual, room, 552).map(line => line.height) == [276, 276]
-  expect enlarged(clams, usual, room, 551) == usual
+  expect enlarged(Phrase(clams), usual, room, 552).map(line => line.height) == [276, 276]
+  expect enlarged(Phrase(clams), usual, room, 551) == usual
 }
 
 // Up to five words, of up to seven letters each.
@@ -171,11 +171,11 @@ test "what README.md lists is painted by hand, in either case, and the rest is s
       + listed("Accents")
       + listed("Special letters")
       + listed("Punctuation") {
-    expect Run("{known} {unicode.lower(known)}").marks is not none
+    expect brush_knows("{known} {unicode.lower(known)}")
   }
 
   for unknown in listed("In a font") {
-    expect Run("Bar {unknown}").marks is none and Run(unicode.lower(unknown)).marks is none
+    expect not brush_knows("Bar {unknown}") and not brush_knows(unicode.lower(unknown))
   }
 }
 
@@ -186,14 +186,14 @@ test "no mark but an accent is painted on a letter, unless README.md lists the p
     mark = "{Char(code)}"
     for letter in listed("Letters") + listed("Punctuation") + [""] {
       is_listed = accents.has(mark) or specials.has(letter + mark)
-      expect (Run(letter + mark).marks is not none) == is_listed
+      expect brush_knows(letter + mark) == is_listed
     }
   }
 }
 
 test "two accents aren't painted on top of each other" {
-  expect Run(each("Huế", "ǖ", "é\u{327}\u{300}", "ç\u{327}")).marks is none
-  expect Run("ḉéé").marks is not none
+  expect not brush_knows(each("Huế", "ǖ", "é\u{327}\u{300}", "ç\u{327}"))
+  expect brush_knows("ḉéé")
 }
 
 test "a pasted name with a no-break space is painted by hand" {
@@ -222,7 +222,7 @@ test "a line in a font keeps the unseen characters that shape its letters" {
 }
 
 test "a price and a Danish name are painted by hand" {
-  expect Run(each("Chips £3 · 10% off", "Bjørn’s Fish")).marks is not none
+  expect brush_knows(each("Chips £3 · 10% off", "Bjørn’s Fish"))
 }
 
 // Letters, marks and unseen characters, which can combine in awkward ways.

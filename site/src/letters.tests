@@ -5,7 +5,7 @@ import ./boards
 import ./design { Design }
 import ./drawn { fitted, open_finished, saved_file }
 import ./ink
-import ./lettering { Words }
+import ./lettering { Words, brush_knows }
 import ./paints { trim }
 import ./sizes { Preset }
 
@@ -100,7 +100,7 @@ test "no pair that's set closer touches, whatever accents it has" {
   for left in letters {
     for right in letters.filter(letter => alphabet.kerning(left, false, letter) > 0) {
       (first, second) = ("{left}{first_mark}", "{right}{second_mark}")
-      expect Run(first + second).marks is none or gap_between(first, second) > 0.0
+      expect not brush_knows(first + second) or gap_between(first, second) > 0.0
     }
   }
 }
