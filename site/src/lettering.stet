@@ -3,6 +3,7 @@ import json { Json }
 import unicode
 import ./alphabet
 import ./board { Area }
+import ./direction { pinned_line, runs_leftward }
 
 // These are in the alphabet's units. A line has room for accents, the brush and the shadow.
 pub const line_height = 176
@@ -21,7 +22,8 @@ pub Words is Json
 pub data Mark { x: Int, strokes: Literal, is_accent: Bool = false }
 
 // A line's letters. `marks` is none if a font has to stand in for the brush.
-pub data Run { text: Text, marks: List<Mark>?, width: Int } where width > 0
+// `pinned` is what the font is given, if the text alone wouldn't run as it does in its phrase.
+pub data Run { text: Text, marks: List<Mark>?, width: Int, pinned: Text? = none } where width > 0
 
 // Above, Name or Below. `runs` has every line that it could be broken into, by the range of its
 // words.
@@ -36,7 +38,11 @@ fn Phrase.new(text: Str) -> Phrase {
   for first in 0..words.size {
     for end in first + 1..=words.size {
       line = words[first..end].join(" ")
-      runs[(first, end)] = if is_in_a_font { Run.in_a_font(line) } else { Run(line) }
+      runs[(first, end)] = if is_in_a_font {
+        Run { ..Run.in_a_font(line), pinned: pinned_line(words, first, end) }
+      } else {
+        Run(line)
+      }
     }
   }
 
@@ -196,17 +202,6 @@ fn largest_lines(phrase: Phrase, room: Area, total_height: Int, most_lines: Int 
   }
 
   best
-}
-
-// The first letter decides. Unicode keeps these ranges for scripts such as Hebrew and Arabic.
-fn runs_leftward(text: Str) -> Bool {
-  for letter in text.chars {
-    if not unicode.is_letter(letter) { continue }
-    return letter is '\u{590}'..='\u{8ff}' | '\u{fb1d}'..='\u{fdff}' | '\u{fe70}'..='\u{fefe}'
-      or letter is '\u{10800}'..='\u{10fff}' | '\u{1e800}'..='\u{1efff}'
-  }
-
-  false
 }
 
 fn tallest_fit(width: Int, room: Area) -> Int { 2 * room.half_width * line_height / width }

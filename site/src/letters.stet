@@ -88,7 +88,7 @@ view Strokes(run: Run) {
       fill="currentColor"
       stroke="none"
     >
-      {run.text}
+      {run.pinned else run.text}
     </text>
   }
 }

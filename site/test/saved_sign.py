@@ -22,6 +22,7 @@ CASES = [
     ((1920, 1080), "dark", 'Pā & "Sons"', ["Plank", "Barkcloth", "Spit"]),
     ((1000, 900), "light", "Þorn; 100% fine <fish>", ["Square", "Gold leaf", "Islets"]),
     ((390, 900), "dark", "(Þ) שלום 12!", ["Tall", "Ice cream", "Slope"]),
+    ((1280, 800), "light", "مفتوح كل يوم 9:00-17:00", ["Tall", "Lagoon"]),
     ((1440, 900), "light", "The Reef", ["Bold", "Lagoon"], ("300", "60")),
     ((1440, 900), "light", "The Reef", ["Medium", "Barkcloth"], ("121.92", "60.33")),
     ((1440, 900), "light", "W" * 40, ["Fine", "Lagoon"], ("10", "100")),

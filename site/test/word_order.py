@@ -42,7 +42,7 @@ UNBROKEN = """phrase => {
 }"""
 
 ABOVE, NAME, BELOW = "Mālō e lelei", "Salty Snout", "Fresh clams & cold coconuts"
-HOURS = ["פתוח כל יום 9:00 - 17:00", "مفتوح كل يوم 9:00 - 17:00"]
+HOURS = ["פתוח כל יום 9:00 - 17:00", "مفتوح كل يوم 9:00 - 17:00", "مفتوح كل يوم 9:00-17:00"]
 PIZZAS = ["פיצה (מאז 1985)", "بيتزا (منذ 1985)"]
 
 WORDS = ["פתוח", "יום", "مفتوح", "يوم", "Pizza", "Bar", "Кафе", "9:00", "17:00", "9:00-17:00", "1985",
