@@ -71,6 +71,27 @@ MARGINS = """async () => {
     painted => [Math.min(...painted) / size - 0.5, 1.5 - (Math.max(...painted) + 1) / size])
 }"""
 
+# Each coat of each line that's in a font, and its width as a share of the font's own. The font's own
+# is that of a copy which is left to itself, in a picture that isn't scaled.
+WIDTHS = """async () => {
+  while (!document.querySelector("#sign")) await new Promise(requestAnimationFrame)
+  const span = text => {
+    const boxes = Array.from({ length: text.getNumberOfChars() }, (_, at) => text.getExtentOfChar(at))
+    return Math.max(...boxes.map(box => box.x + box.width)) - Math.min(...boxes.map(box => box.x))
+  }
+  const picture = document.body.appendChild(document.querySelector("#sign").cloneNode())
+  picture.removeAttribute("viewBox")
+  const widths = [...document.querySelectorAll("#words text")].map(coat => {
+    const own = picture.appendChild(coat.cloneNode(true)), { a, d } = coat.getCTM()
+    own.removeAttribute("textLength")
+    return [coat.textContent, span(coat) * a / d / span(own)]
+  })
+  picture.remove()
+  return widths
+}"""
+
+NAMES = ["ШАШЛЫЧНАЯ", "Li’l Bill ♥", "Brutărie", "مخبز النيل", "Ш" * 40, "і" * 40]
+
 
 def type_name(tab, name):
     tab.run(TYPE_WORDS, "", name, "")
@@ -113,21 +134,31 @@ def check_every_letter_is_whole(tab):
         assert not cut, f"{len(cut)} {script} letters are cut off, such as {ascii(cut[0])}"
 
 
-def check_a_name_is_whole(tab, name):
-    type_name(tab, name)
+def check_widths(tab, where):
+    widths = tab.run(WIDTHS)
+    assert widths, f"no line is in a font {where}"
+    for line, share in widths:
+        assert 0.95 <= share <= 1.05, f"{ascii(line)} is {share:.0%} of its own width {where}"
+
+
+def check_names_are_whole_and_in_shape(tab, where):
+    for name in NAMES + ["מסעדת הדגים"]:
+        type_name(tab, name)
+        check_widths(tab, where)
+        margins = tab.run(MARGINS)
+        assert min(margins) >= 0, f"{ascii(name)} is cut off {where}, with margins of {margins}"
+
+
+def check_names_on_every_board(tab):
     for board in BOARDS:
         tab.run(CHOOSE, board)
-        margins = tab.run(MARGINS)
-        assert min(margins) >= 0, f"{ascii(name)} is cut off on {board}, with margins of {margins}"
-
-
-def check_a_name_is_whole_on_long_boards(tab, name):
-    type_name(tab, name)
+        check_names_are_whole_and_in_shape(tab, f"on {board}")
     tab.run(CHOOSE, "Fine")
     for size in [("1000", "100"), ("10", "100")]:
         tab.run(TYPE_SIZE, *size)
-        margins = tab.run(MARGINS)
-        assert min(margins) >= 0, f"{ascii(name)} is cut off at {size}, with margins of {margins}"
+        check_names_are_whole_and_in_shape(tab, f"at {size}")
+    for choice in ["Tall", "Bold"]:
+        tab.run(CHOOSE, choice)
 
 
 def check_long_lines_fill_the_room(tab, wide_letter, narrow_letter):
@@ -150,11 +181,9 @@ def main():
             check_every_line_runs_as_its_name_does(tab)
             check_a_low_letter(tab)
             check_every_letter_is_whole(tab)
-            check_a_name_is_whole(tab, "ШАШЛЫЧНАЯ")
-            check_a_name_is_whole(tab, "מסעדת הדגים")
+            check_names_on_every_board(tab)
             check_long_lines_fill_the_room(tab, "Ш", "і")
             check_long_lines_fill_the_room(tab, "ש", "ו")
-            check_a_name_is_whole_on_long_boards(tab, "ШАШЛЫЧНАЯ")
 
 
 main()
