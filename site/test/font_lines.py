@@ -3,9 +3,12 @@
 
 This is a script because a page test can't measure letters.
 """
+import pathlib
+import random
 import signal
 import sys
 import tempfile
+import time
 import unicodedata
 
 sys.dont_write_bytecode = True
@@ -90,6 +93,23 @@ WIDTHS = """async () => {
   return widths
 }"""
 
+# No frame is drawn between the two.
+TYPE_AND_SAVE = """name => {
+  const field = document.querySelectorAll(".words input")[1]
+  field.value = name
+  field.dispatchEvent(new Event("input", { bubbles: true }))
+  document.querySelector("header .primary").click()
+}"""
+
+# A frame of the same site stands in for another tab.
+STORE_NAME = """async name => {
+  const storage = document.body.appendChild(document.createElement("iframe")).contentWindow.localStorage
+  const key = Object.keys(storage).find(key => key.endsWith("design"))
+  const design = JSON.parse(storage[key])
+  storage[key] = JSON.stringify({ ...design, words: { ...design.words, name } })
+  while (!document.querySelector("#sign").ariaLabel.endsWith(name)) await new Promise(requestAnimationFrame)
+}"""
+
 NAMES = ["ШАШЛЫЧНАЯ", "Li’l Bill ♥", "Brutărie", "مخبز النيل", "Ш" * 40, "і" * 40]
 
 
@@ -161,6 +181,44 @@ def check_names_on_every_board(tab):
         tab.run(CHOOSE, choice)
 
 
+def any_phrase(rng):
+    letters = rng.choice(["ШЩЖЮЫ", "іїјг", "ăilj.,'", "ĂWM@%", "ΑΥΤΛά", "שמאון", "مخبزسلا", "♥★¼=1"])
+    words = ["".join(rng.choices(letters, k=rng.randint(1, 7))) for _ in range(rng.randint(0, 4))]
+    words.insert(rng.randint(0, len(words)), letters[0])
+    return " ".join(words)
+
+
+def check_any_words_are_whole_and_in_shape(tab):
+    rng = random.Random(1)
+    for board in BOARDS:
+        tab.run(CHOOSE, board)
+        for _ in range(15):
+            phrases = [any_phrase(rng) for _ in range(3)]
+            tab.run(TYPE_WORDS, *phrases)
+            check_widths(tab, f"on {board}")
+            assert min(tab.run(MARGINS)) >= 0, f"{ascii(phrases)} is cut off on {board}"
+
+
+def check_words_are_in_shape_however_they_arrive(tab, url, downloads):
+    for number, name in enumerate(NAMES):
+        type_name(tab, "Oink")
+        folder = downloads / str(number)
+        folder.mkdir(parents=True)
+        tab.call("Browser.setDownloadBehavior", behavior="allow", downloadPath=str(folder))
+        tab.run(TYPE_AND_SAVE, name)
+        while not (files := list(folder.glob("*.svg"))):
+            time.sleep(0.05)
+        source = files[0].read_text(encoding="utf-8")
+        assert f'pigs. {name}"' in source, f"the file doesn't have {ascii(name)}"
+        tab.visit("about:blank")
+        tab.run("source => { document.body.innerHTML = source }", source)
+        check_widths(tab, "in the file")
+        tab.visit(url)
+        check_widths(tab, "after a reload")
+        tab.run(STORE_NAME, NAMES[number - 1])
+        check_widths(tab, "from another tab")
+
+
 def check_long_lines_fill_the_room(tab, wide_letter, narrow_letter):
     """No font makes both of these lines as wide as the room, unless it's fitted to them."""
     for letter in [wide_letter, narrow_letter]:
@@ -176,7 +234,8 @@ def main():
         with chromium.open_tab(profile) as tab:
             tab.call("Emulation.setEmulatedMedia",
                      features=[{"name": "prefers-reduced-motion", "value": "reduce"}])
-            tab.visit(serve_site())
+            url = serve_site()
+            tab.visit(url)
             check_a_hebrew_name(tab)
             check_every_line_runs_as_its_name_does(tab)
             check_a_low_letter(tab)
@@ -184,6 +243,8 @@ def main():
             check_names_on_every_board(tab)
             check_long_lines_fill_the_room(tab, "Ш", "і")
             check_long_lines_fill_the_room(tab, "ש", "ו")
+            check_any_words_are_whole_and_in_shape(tab)
+            check_words_are_in_shape_however_they_arrive(tab, url, pathlib.Path(profile, "saved"))
 
 
 main()
