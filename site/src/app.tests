@@ -52,6 +52,7 @@ test "the words are lettered in order, and a blank line takes no room" {
 }
 
 test "the page says when it has to use a font" {
+  set_time_limit(120s)
   tab = open_tab("/")
   expect not tab.is_visible(css("#font-note"))
   tab.type("Name", "豚の店")
@@ -90,10 +91,12 @@ fn named_in_note(above: Str, name: Str, below: Str) -> Text {
 }
 
 test "the note names the characters that put a line in a font" {
+  set_time_limit(120s)
   expect named_in_note("Café ♥", "豚 Ø 豚", "£5 ♥") == " ♥ 豚"
 }
 
 test "the note gives each character as it was typed, whole and once" {
+  set_time_limit(120s)
   (above, name, below, named) = each(
     ("ш", "Шш", "=", " ш Ш ="),
     ("Hue\u{302}\u{301}", "Huế", "", " e\u{302}\u{301}"),

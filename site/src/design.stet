@@ -103,7 +103,9 @@ pub fn Design.go_back(edit self, before: Checkpoint) {
 // Undoing a change never loses the reef that was Mine before it. If there was none, a stroke stays.
 pub proof fn undo_gives_mine_back(design: Design, change: Seabed) {
   claim if design.mine() is not none { undone(design, change).mine() == design.mine() }
-  claim if design.mine() is none and change.is_molded { undone(design, change).mine() == change.reef }
+  claim if design.mine() is none and change.is_molded {
+    undone(design, change).mine() == change.reef
+  }
 }
 
 spec fn undone(design: Design, change: Seabed) -> Design {

@@ -31,7 +31,7 @@ type Phrase { word_count: Int, runs: Map<(Int, Int), Run>, is_in_a_font: Bool, r
   claim every _, run in @runs { (run.marks is none) == @is_in_a_font }
 
 // If the brush lacks any character, the whole phrase is in a font.
-fn Phrase.new(text: Str) -> Phrase {
+fn Phrase.new(text: Str, font_width: fn(Str) -> Size) -> Phrase {
   words = words_of(text)
   is_in_a_font = not brush_knows(words.join(" "))
   var runs = Map<(Int, Int), Run>()
@@ -39,7 +39,8 @@ fn Phrase.new(text: Str) -> Phrase {
     for end in first + 1..=words.size {
       line = words[first..end].join(" ")
       runs[(first, end)] = if is_in_a_font {
-        Run { ..Run.in_a_font(line), pinned: pinned_line(words, first, end) }
+        width = font_width(line) + 2 * side_margin
+        Run { text: line, marks: none, width, pinned: pinned_line(words, first, end) }
       } else {
         Run(line)
       }
@@ -51,6 +52,18 @@ fn Phrase.new(text: Str) -> Phrase {
 
 fn Phrase.run(self, first: Int, end: Int) -> Run {
   @runs.get((first, end)) else panic("it has no such words")
+}
+
+// The words, ready to be set in any room.
+pub type Phrases { above: Phrase, name: Phrase, below: Phrase }
+
+// `font_width` is only asked about lines that are in a font.
+pub fn Words.measured(self, font_width: fn(Str) -> Size) -> Phrases {
+  Phrases {
+    above: Phrase(@above, font_width),
+    name: Phrase(@name, font_width),
+    below: Phrase(@below, font_width),
+  }
 }
 
 // A run that's centered on the board, and scaled so that its line is `height` high.
@@ -90,7 +103,7 @@ spec fn are_in_one_hand(lines: [Line]) -> Bool {
 }
 
 // `is_tall` is whether the board is taller than it's wide. The room is rounded, so it can't tell.
-pub fn Words.set_in(self, room: Area, is_tall: Bool = false) -> List<Line> {
+pub fn Phrases.set_in(self, room: Area, is_tall: Bool = false) -> List<Line> {
   require room.shorter_half() >= 0
   claim every line in result { is_inside(line, room) }
   claim are_apart(result)
@@ -99,14 +112,14 @@ pub fn Words.set_in(self, room: Area, is_tall: Bool = false) -> List<Line> {
   claim name_sizes(result) == @name_lines(room).map(line => (line.run, line.height))
 
   name = @name_lines(room)
-  var above = small_lines(Phrase(@above), room), below = small_lines(Phrase(@below), room)
+  var above = small_lines(@above, room), below = small_lines(@below, room)
   if is_tall {
     // Above is offered half of the spare height, Below the rest, and Above what Below leaves.
     available = 2 * room.half_height - height_of(name)
     spare = available - height_of(above) - height_of(below)
-    set_aside = height_of(enlarged(Phrase(@above), above, room, height_of(above) + spare / 2))
-    below = enlarged(Phrase(@below), below, room, available - set_aside)
-    above = enlarged(Phrase(@above), above, room, available - height_of(below))
+    set_aside = height_of(enlarged(@above, above, room, height_of(above) + spare / 2))
+    below = enlarged(@below, below, room, available - set_aside)
+    above = enlarged(@above, above, room, available - height_of(below))
   }
 
   proof only_the_name_is_marked(above, name, below)
@@ -120,12 +133,11 @@ proof fn only_the_name_is_marked(above: [Line], name: [Line], below: [Line]) {
 }
 
 // The name gets the height that the small words leave, before any of them is enlarged.
-fn Words.name_lines(self, room: Area) -> List<Line> {
+fn Phrases.name_lines(self, room: Area) -> List<Line> {
   proved require room.shorter_half() >= 0
 
-  taken =
-    height_of(small_lines(Phrase(@above), room)) + height_of(small_lines(Phrase(@below), room))
-  largest_lines(Phrase(@name), room, 2 * room.half_height - taken, most_lines: 3)
+  taken = height_of(small_lines(@above, room)) + height_of(small_lines(@below, room))
+  largest_lines(@name, room, 2 * room.half_height - taken, most_lines: 3)
 }
 
 // How tall the name's capitals are painted, in the board's units. The brush reaches half its width
@@ -294,11 +306,6 @@ fn Run.by_brush(text: Str) -> Run? {
   }
 
   Run { text, marks, width: max(x - letter_gap, side_margin) + side_margin }
-}
-
-// The width is a guess, and the font is squeezed or stretched to match it.
-fn Run.in_a_font(text: Str) -> Run {
-  Run { text, marks: none, width: 63 * unicode.display_width(text) + 2 * side_margin }
 }
 
 // The characters that put these lines in a font, in order, and each as it was first typed.

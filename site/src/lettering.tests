@@ -4,6 +4,13 @@ import ./boards
 import ./design
 import ./sizes { Border }
 
+// Only a browser has fonts, so these tests use one whose letters are all as wide as each other.
+fn even_width(text: Str) -> Size { 63 * unicode.display_width(text) }
+
+fn Words.set_in(self, room: Area, is_tall: Bool = false) -> List<Line> {
+  @measured(even_width).set_in(room, is_tall: is_tall)
+}
+
 fn named(name: Str) -> Words { Words { above: "", name, below: "" } }
 
 fn texts(words: Words, board: Board) -> List<Text> {
@@ -21,7 +28,20 @@ test "Tongan is lettered by hand, with each accent over its letter" {
 }
 
 test "another script falls back on a font" {
-  expect Phrase("豚 Bar").run(0, 2) == Run { text: "豚 Bar", marks: none, width: 450 }
+  expect Phrase("豚 Bar", even_width).run(0, 2) == Run { text: "豚 Bar", marks: none, width: 450 }
+}
+
+test "a line in a font grows, shrinks and wraps by the width that the font gives it" {
+  room = Area { half_width: 1760, half_height: 1650 }
+  (per_letter, lines) = each(
+    (20, [("Þ Þ Þ", 3300)]),
+    (100, [("Þ", 1650), ("Þ Þ", 1650)]),
+    (400, [("Þ", 1100), ("Þ", 1100), ("Þ", 1100)]),
+    (1000, [("Þ", 577), ("Þ", 577), ("Þ", 577)]),
+  )
+
+  phrases = named("Þ Þ Þ").measured(text => per_letter * text.char_count())
+  expect phrases.set_in(room).map(line => (line.run.text[..], line.height)) == lines
 }
 
 test "a name breaks to suit the board" {
@@ -80,8 +100,9 @@ test "Above and Below share the spare height, and either can have what the other
 test "a second line is taken at exactly a fifth larger, and not under that" {
   room = Area { half_width: 1650, half_height: 2850 }
   usual: List<Line> = [Line { run: Run(clams), top: 0, height: 230 }]
-  expect enlarged(Phrase(clams), usual, room, 552).map(line => line.height) == [276, 276]
-  expect enlarged(Phrase(clams), usual, room, 551) == usual
+  expect enlarged(Phrase(clams, even_width), usual, room, 552).map(line => line.height)
+    == [276, 276]
+  expect enlarged(Phrase(clams, even_width), usual, room, 551) == usual
 }
 
 // Up to five words, of up to seven letters each.

@@ -1,6 +1,7 @@
 // Paints the words, with a block shadow under the larger ones and a gleam on top.
 import ./alphabet { accent_scale }
 import ./board { Area }
+import ./font
 import ./lettering { Line, Run, headroom, line_height, name_brush, side_margin }
 import ./paints { Trim }
 
@@ -76,15 +77,16 @@ view Strokes(run: Run) {
       <path d={mark.strokes} transform="translate({mark.x} 0) scale({size})"/>
     }
   } else {
+    // The length is this computer's own for the line. It keeps the line whole in another's font.
     <text
       x={run.width / 2}
       y="80"
       text-anchor="middle"
       textLength={run.width - 2 * side_margin}
       lengthAdjust="spacingAndGlyphs"
-      font-family="sans-serif"
-      font-size="108"
-      font-weight="bold"
+      font-family={font.family}
+      font-size={font.size}
+      font-weight={font.weight}
       fill="currentColor"
       stroke="none"
     >

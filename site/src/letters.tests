@@ -9,6 +9,10 @@ import ./lettering { Words, brush_knows }
 import ./paints { trim }
 import ./sizes { Preset }
 
+fn Words.set_in(self, room: Area, is_tall: Bool = false) -> List<Line> {
+  @measured(_ => panic("the brush knows these words")).set_in(room, is_tall: is_tall)
+}
+
 // This measures the paint as if there were no clip, which would hide whatever spilled.
 fn expect_letters_fill_their_boxes(svg: Str, lines: [Line]) {
   strokes = ink.strokes_in(svg)

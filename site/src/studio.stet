@@ -5,6 +5,7 @@ import ./board { Board }
 import ./chart { Chart }
 import ./design { Checkpoint, Design, Seabed }
 import ./entry { Entry, Field }
+import ./font
 import ./lettering { Words }
 import ./molding { Stroke, Tool }
 import ./paints { Paints }
@@ -23,6 +24,9 @@ pub var entry = Entry(@saved.value.size(), @saved.value.unit)
 // The saved reef that the history and the stroke lead from.
 var known_reef = @saved.value.reef
 
+// A live value can't measure a font, so `measure_words` keeps this up to date.
+var phrases = font.measure(@saved.value.words)
+
 // Each part is a value of its own, so that typing a word doesn't send the pigs out again.
 pub live words = @saved.value.words
 pub live size = @saved.value.size()
@@ -39,7 +43,7 @@ pub live can_redo = @history.can_redo()
 pub live can_restore_mine = @saved.value.mine() is some(mine) and mine != @saved.value.reef
 
 pub live board = Board(@size, @border)
-pub live lines = @words.set_in(@board.room_for_words(), is_tall: @size.is_tall())
+pub live lines = @phrases.set_in(@board.room_for_words(), is_tall: @size.is_tall())
 pub live chart = Chart(@reef, @tide, @board)
 
 pub live trails = Pig.all.map(pig => {
@@ -142,6 +146,12 @@ pub fn finish_stroke() {
 }
 
 pub fn cancel_stroke() { @stroke = none }
+
+task measure_words {
+  restart on @words
+
+  @phrases = font.measure(@words)
+}
 
 task dab_while_held {
   run while @is_molding
