@@ -1,0 +1,122 @@
+#!/usr/bin/env python3
+"""Measures the page's contrast from its pixels, with dark and with light forced colors.
+
+This is a script because a page test can't force colors, or read the screen's pixels.
+"""
+import signal
+import sys
+import tempfile
+
+sys.dont_write_bytecode = True
+from support import chromium
+from support.page import CHOOSE, TYPE_WORDS
+from support.server import serve_site
+
+SET_TIDE = """tide => {
+  const slider = document.querySelector("#tide")
+  slider.value = tide
+  slider.dispatchEvent(new Event("input", { bubbles: true }))
+}"""
+
+SETTLE = """async () => {
+  await new Promise(requestAnimationFrame)
+  for (const animation of document.getAnimations()) animation.finish()
+}"""
+
+# The middle of each text in these elements. That's only letters and what's behind them, even if it's
+# a tilted badge.
+TEXTS = """selector => [...document.querySelectorAll(selector)]
+  .filter(element => element.checkVisibility() && !element.closest(":disabled, svg"))
+  .flatMap(element => [...element.childNodes])
+  .filter(node => node instanceof Text && node.data.trim())
+  .flatMap(node => {
+    const range = new Range()
+    range.selectNode(node)
+    return [...range.getClientRects()].map(({ x, y, width, height }) =>
+      [node.data, [x + 0.1 * width, y + 0.35 * height, 0.8 * width, 0.3 * height]])
+  })"""
+
+BOXES = """selector => [...document.querySelectorAll(selector)].map(element => {
+  const { x, y, width, height } = element.getBoundingClientRect()
+  return [element.ariaLabel ?? element.textContent, [x, y, width, height]]
+})"""
+
+# The least and greatest luminance in each box, as WCAG defines it.
+LUMINANCES = """async (picture, boxes) => {
+  const bytes = Uint8Array.from(atob(picture), letter => letter.charCodeAt(0))
+  const image = await createImageBitmap(new Blob([bytes]))
+  const canvas = new OffscreenCanvas(image.width, image.height).getContext("2d")
+  canvas.drawImage(image, 0, 0)
+  const linear = byte => byte <= 10 ? byte / 255 / 12.92 : ((byte / 255 + 0.055) / 1.055) ** 2.4
+  return boxes.map(box => {
+    const { data } = canvas.getImageData(...box.map(length => length * devicePixelRatio))
+    let [least, most] = [1, 0]
+    for (let at = 0; at < data.length; at += 4) {
+      if (!data[at + 3]) throw Error("a box is off the screen")
+      const light = 0.2126 * linear(data[at]) + 0.7152 * linear(data[at + 1]) + 0.0722 * linear(data[at + 2])
+      ;[least, most] = [Math.min(least, light), Math.max(most, light)]
+    }
+    return [least, most]
+  })
+}"""
+
+
+def contrast(luminances):
+    return (max(luminances) + 0.05) / (min(luminances) + 0.05)
+
+
+def set_colors(tab, forced, scheme):
+    features = {"forced-colors": forced, "prefers-color-scheme": scheme,
+                "prefers-reduced-motion": "reduce"}
+    tab.call("Emulation.setEmulatedMedia",
+             features=[{"name": name, "value": value} for name, value in features.items()])
+
+
+def luminances(tab, boxes):
+    tab.run(SETTLE)
+    return tab.run(LUMINANCES, tab.screenshot(), boxes)
+
+
+def faint(tab, parts, least):
+    """The parts that have too little contrast within their boxes."""
+    found = luminances(tab, [box for _, box in parts])
+    return [f"{ascii(name)} at {contrast(lights):.1f}"
+            for (name, _), lights in zip(parts, found) if contrast(lights) < least]
+
+
+def track_slices(tab):
+    """Thin slices across the tide's slider, from one end of it to the other."""
+    [(_, (x, y, width, height))] = tab.run(BOXES, "#tide")
+    return [("the tide's track", [x + 3 + (width - 7) * at / 50, y, 1, height]) for at in range(51)]
+
+
+def check_the_parts_that_vanished(tab, scheme):
+    badges = tab.run(TEXTS, "mark")
+    assert sorted(name for name, _ in badges) == ["Sandbar!"] + ["Too deep!"] * 3
+    labels = tab.run(TEXTS, "[aria-pressed=true]")
+    assert len(labels) == 9, "four holds, a tool, a board, a unit, a border and paints are pressed"
+    lost = faint(tab, badges + labels + tab.run(BOXES, "h1 svg"), 4.5)
+    lost += faint(tab, track_slices(tab), 3)[:1]
+    assert not lost, f"with {scheme} colors, these are hard to see: {', '.join(lost)}"
+
+
+def main():
+    signal.signal(signal.SIGALRM, lambda *_: sys.exit("It took over three minutes."))
+    signal.alarm(180)
+    url = serve_site()
+    for scheme in ["dark", "light"]:
+        with tempfile.TemporaryDirectory(ignore_cleanup_errors=True) as profile:
+            with chromium.open_tab(profile) as tab:
+                tab.call("Emulation.setDeviceMetricsOverride", width=1400, height=1200,
+                         deviceScaleFactor=2, mobile=False)
+                set_colors(tab, "active", scheme)
+                tab.visit(url)
+                tab.run(TYPE_WORDS, "Mālō e lelei", "Li’l Bill ♥", "Fresh clams")
+                for pig in ["Mele", "Sione", "Lupe", "Siʻi"]:
+                    tab.run(CHOOSE, f"Hold {pig}")
+                tab.run(SET_TIDE, 27)
+                tab.run(SETTLE)
+                check_the_parts_that_vanished(tab, scheme)
+
+
+main()
