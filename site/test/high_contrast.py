@@ -12,10 +12,10 @@ from support import chromium
 from support.page import CHOOSE, TYPE_WORDS
 from support.server import serve_site
 
-SET_TIDE = """tide => {
-  const slider = document.querySelector("#tide")
-  slider.value = tide
-  slider.dispatchEvent(new Event("input", { bubbles: true }))
+ENTER = """(selector, value) => {
+  const field = document.querySelector(selector)
+  field.value = value
+  field.dispatchEvent(new Event("input", { bubbles: true }))
 }"""
 
 SETTLE = """async () => {
@@ -100,6 +100,58 @@ def check_the_parts_that_vanished(tab, scheme):
     assert not lost, f"with {scheme} colors, these are hard to see: {', '.join(lost)}"
 
 
+def point_at(tab, box):
+    x, y, width, height = box
+    tab.call("Input.dispatchMouseEvent", type="mouseMoved", x=x + width - 8, y=y + height / 2)
+
+
+def check_everything_can_be_read(tab, where):
+    lost = faint(tab, tab.run(TEXTS, "main *"), 4.5)
+    lost += faint(tab, tab.run(BOXES, "h1 svg, button:enabled > svg, label > svg"), 3)
+    assert not lost, f"{where}, these are hard to see: {', '.join(lost)}"
+
+
+def check_pressed_buttons_stand_out(tab, where):
+    """Each is filled differently from every button that isn't pressed, just inside its right edge."""
+    buttons = tab.run(BOXES, "[aria-pressed=true]")
+    others = tab.run(BOXES, "[aria-pressed=false]")
+    spots = [[x + width - 4, y + height / 2, 1, 1] for _, (x, y, width, height) in buttons + others]
+    fills = [least for least, _ in luminances(tab, spots)]
+    for (name, _), fill in zip(buttons, fills):
+        least = min(contrast([fill, other]) for other in fills[len(buttons):])
+        assert least >= 3, f"{where}, {ascii(name)} doesn't look pressed"
+
+
+def check_the_whole_page(tab, scheme):
+    # These bring out the note about the size, a picked card and a Hold that isn't pressed.
+    tab.run(ENTER, ".sides input", "1")
+    tab.run(CHOOSE, "Hold Mele")
+    for pig in ["yearling", "piglet"]:
+        tab.run("pig => document.querySelector(`#card-${pig}`).click()", pig)
+        check_everything_can_be_read(tab, f"with {scheme} colors")
+        check_pressed_buttons_stand_out(tab, f"with {scheme} colors")
+
+    for name, box in tab.run(BOXES, ".tools > *, #card-piglet, .hold, .segmented > :first-child"):
+        point_at(tab, box)
+        check_everything_can_be_read(tab, f"with {scheme} colors and the pointer on {ascii(name)}")
+
+
+def check_the_sign_keeps_its_paints(tab, scheme):
+    """The file is this element as text, so that has to be the same too."""
+    tab.run("""() => {
+      const sign = document.body.appendChild(document.querySelector("#sign"))
+      sign.style = "position: fixed; inset: 0 auto auto 0; z-index: 9; width: 700px; height: 450px"
+    }""")
+    signs = []
+    for forced in ["active", "none"]:
+        set_colors(tab, forced, scheme)
+        tab.run(SETTLE)
+        inside = {"x": 1, "y": 1, "width": 698, "height": 448, "scale": 1}
+        signs.append([tab.call("Page.captureScreenshot", clip=inside),
+                      tab.run("() => document.querySelector('#sign').outerHTML")])
+    assert signs[0] == signs[1], f"{scheme} colors change the sign"
+
+
 def main():
     signal.signal(signal.SIGALRM, lambda *_: sys.exit("It took over three minutes."))
     signal.alarm(180)
@@ -114,9 +166,11 @@ def main():
                 tab.run(TYPE_WORDS, "Mālō e lelei", "Li’l Bill ♥", "Fresh clams")
                 for pig in ["Mele", "Sione", "Lupe", "Siʻi"]:
                     tab.run(CHOOSE, f"Hold {pig}")
-                tab.run(SET_TIDE, 27)
+                tab.run(ENTER, "#tide", 27)
                 tab.run(SETTLE)
                 check_the_parts_that_vanished(tab, scheme)
+                check_the_whole_page(tab, scheme)
+                check_the_sign_keeps_its_paints(tab, scheme)
 
 
 main()
