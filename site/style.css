@@ -301,3 +301,30 @@ button.paint { min-width: 11rem; border-color: var(--driftwood); background: var
   .tide { gap: 0.5rem; padding-inline: 0.8rem }
   .tide small { display: none }
 }
+
+/* High contrast. The browser leaves the colors of a drawing and of a pressed button alone, and drops
+   a gradient, so these take the person's own colors here. The sign and the sandbox keep their paints. */
+
+@media (forced-colors: active) {
+  h1 g { stroke: CanvasText }
+
+  .bench button[aria-pressed="true"],
+  .family :is(.pick, .hold)[aria-pressed="true"] {
+    forced-color-adjust: none;
+    border-color: HighlightText;
+    outline-color: CanvasText;
+    background: Highlight;
+    color: HighlightText;
+    box-shadow: 0 0 0 1px Highlight;
+  }
+
+  .family [aria-pressed="true"] small { color: inherit }
+
+  /* Left to the browser, a badge's text would get a plate of the page's color behind it. */
+  .family mark, .family .too-deep { forced-color-adjust: none; background: Mark; color: MarkText }
+  .family mark { outline: 1px solid MarkText }
+
+  .tide { --track: CanvasText }
+  .tide input::-webkit-slider-thumb { border-color: CanvasText; background: Canvas }
+  .tide input::-moz-range-thumb { border-color: CanvasText; background: Canvas }
+}

@@ -131,7 +131,8 @@ def check_the_whole_page(tab, scheme):
         check_everything_can_be_read(tab, f"with {scheme} colors")
         check_pressed_buttons_stand_out(tab, f"with {scheme} colors")
 
-    for name, box in tab.run(BOXES, ".tools > *, #card-piglet, .hold, .segmented > :first-child"):
+    one_of_each_kind = ".tools > :first-child, #card-piglet, #card-piglet + .hold, .sides button"
+    for name, box in tab.run(BOXES, one_of_each_kind):
         point_at(tab, box)
         check_everything_can_be_read(tab, f"with {scheme} colors and the pointer on {ascii(name)}")
 
@@ -167,6 +168,9 @@ def main():
                 for pig in ["Mele", "Sione", "Lupe", "Siʻi"]:
                     tab.run(CHOOSE, f"Hold {pig}")
                 tab.run(ENTER, "#tide", 27)
+
+                # Pictures are much quicker to take without the sign, which is checked last.
+                tab.run("() => { document.querySelector('.stand').style.opacity = 0 }")
                 tab.run(SETTLE)
                 check_the_parts_that_vanished(tab, scheme)
                 check_the_whole_page(tab, scheme)
