@@ -36,7 +36,11 @@ fn Phrase.new(text: Str, font_width: fn(Str) -> Size) -> Phrase {
   is_in_a_font = not brush_knows(words.join(" "))
   var runs = Map<(Int, Int), Run>()
   for first in 0..words.size {
+    invariant every _, run in runs { (run.marks is none) == is_in_a_font }
+
     for end in first + 1..=words.size {
+      invariant every _, run in runs { (run.marks is none) == is_in_a_font }
+
       line = words[first..end].join(" ")
       runs[(first, end)] = if is_in_a_font {
         width = font_width(line) + 2 * side_margin
@@ -279,7 +283,11 @@ fn visible_part(text: Str) -> Text {
 
 pub fn brush_knows(text: Str) -> Bool { Run.by_brush(text) is not none }
 
-pub fn Run.new(text: Str) -> Run { Run.by_brush(text) else panic("the brush lacks a character") }
+pub fn Run.new(text: Str) -> Run {
+  claim result.marks is not none
+
+  Run.by_brush(text) else panic("the brush lacks a character")
+}
 
 fn Run.by_brush(text: Str) -> Run? {
   var marks = List<Mark>(), x = side_margin, middle = side_margin
