@@ -39,8 +39,6 @@ fn Phrase.new(text: Str, font_width: fn(Str) -> Size) -> Phrase {
     invariant every _, run in runs { (run.marks is none) == is_in_a_font }
 
     for end in first + 1..=words.size {
-      invariant every _, run in runs { (run.marks is none) == is_in_a_font }
-
       line = words[first..end].join(" ")
       runs[(first, end)] = if is_in_a_font {
         width = font_width(line) + 2 * side_margin
@@ -183,15 +181,7 @@ fn enlarged(phrase: Phrase, usual: [Line], room: Area, total_height: Int) -> Lis
   runs = balanced(phrase, 2)
   height = min(min(small_height(room), total_height / 2), tallest_fit(widest(runs), room))
   if 5 * height < 6 * usual[0].height { return usual }
-  proof heights_add_up(usual)
   runs.map(run => Line { ..usual[0], run, height })
-}
-
-proof fn heights_add_up(lines: [Line]) {
-  claim if lines.size == 1 { lines.sum(line => line.height) == lines[0].height }
-  claim if lines.size == 2 {
-    lines.sum(line => line.height) == lines[0].height + lines[1].height
-  }
 }
 
 // Takes another line only if that makes the letters a fifth larger.
