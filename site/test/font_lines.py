@@ -162,7 +162,7 @@ def check_widths(tab, where):
 
 
 def check_names_are_whole_and_in_shape(tab, where):
-    for name in NAMES + ["מסעדת הדגים"]:
+    for name in NAMES + ["מסעדת הדגים", "مفتوح كل يوم 9:00-17:00"]:
         type_name(tab, name)
         check_widths(tab, where)
         margins = tab.run(MARGINS)
