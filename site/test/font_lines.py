@@ -5,7 +5,6 @@ This is a script because a page test can't measure letters.
 """
 import pathlib
 import random
-import signal
 import sys
 import tempfile
 import time
@@ -15,6 +14,7 @@ sys.dont_write_bytecode = True
 from support import chromium
 from support.page import BOARDS, CHOOSE, TYPE_SIZE, TYPE_WORDS
 from support.server import serve_site
+from support.turns import take_turn
 
 FROM_THE_LEFT = """() => {
   const line = document.querySelector("#words text")
@@ -228,8 +228,7 @@ def check_long_lines_fill_the_room(tab, wide_letter, narrow_letter):
 
 
 def main():
-    signal.signal(signal.SIGALRM, lambda *_: sys.exit("It took over three minutes."))
-    signal.alarm(180)
+    take_turn()
     with tempfile.TemporaryDirectory(ignore_cleanup_errors=True) as profile:
         with chromium.open_tab(profile) as tab:
             tab.call("Emulation.setEmulatedMedia",

@@ -3,7 +3,6 @@
 
 This is a script because a page test can't force colors, or read the screen's pixels.
 """
-import signal
 import sys
 import tempfile
 
@@ -11,6 +10,7 @@ sys.dont_write_bytecode = True
 from support import chromium
 from support.page import CHOOSE, TYPE_WORDS
 from support.server import serve_site
+from support.turns import take_turn
 
 ENTER = """(selector, value) => {
   const field = document.querySelector(selector)
@@ -154,8 +154,7 @@ def check_the_sign_keeps_its_paints(tab, scheme):
 
 
 def main():
-    signal.signal(signal.SIGALRM, lambda *_: sys.exit("It took over three minutes."))
-    signal.alarm(180)
+    take_turn()
     url = serve_site()
     for scheme in ["dark", "light"]:
         with tempfile.TemporaryDirectory(ignore_cleanup_errors=True) as profile:

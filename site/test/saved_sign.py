@@ -4,7 +4,6 @@
 This is a script because a page test can't read the screen's pixels.
 """
 import pathlib
-import signal
 import sys
 import tempfile
 import threading
@@ -14,6 +13,7 @@ sys.dont_write_bytecode = True
 from support import chromium
 from support.page import TYPE_SIZE
 from support.server import serve_site
+from support.turns import take_turn
 
 # These take in every board button, border and set of paints, each layout, and lines in a font.
 # A number is a tide to slide to.
@@ -124,8 +124,7 @@ def check(tab, url, downloads, window, scheme, name, choices, size=None):
 
 
 def main():
-    signal.signal(signal.SIGALRM, lambda *_: sys.exit("It took over three minutes."))
-    signal.alarm(180)
+    take_turn()
     url = serve_site()
     with tempfile.TemporaryDirectory(ignore_cleanup_errors=True) as folder:
         with chromium.open_tab(f"{folder}/profile") as tab:

@@ -3,7 +3,6 @@
 
 This is a script because a page test's clock is simulated.
 """
-import signal
 import statistics
 import sys
 import tempfile
@@ -12,6 +11,7 @@ sys.dont_write_bytecode = True
 from support import chromium
 from support.page import CHOOSE, TYPE_SIZE
 from support.server import serve_site
+from support.turns import take_turn
 
 # The third frame can't begin until the one with the new stripes is on its way to the screen.
 MOVE_TIDE = """async tide => {
@@ -34,8 +34,7 @@ def check(tab, tides, where):
 
 
 def main():
-    signal.signal(signal.SIGALRM, lambda *_: sys.exit("It took over three minutes."))
-    signal.alarm(180)
+    take_turn(alone=True)
     with tempfile.TemporaryDirectory(ignore_cleanup_errors=True) as profile:
         with chromium.open_tab(profile) as tab:
             tab.call("Emulation.setDeviceMetricsOverride", width=1440, height=900,

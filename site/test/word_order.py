@@ -4,7 +4,6 @@
 This is a script because a page test can't tell where a character is.
 """
 import random
-import signal
 import sys
 import tempfile
 
@@ -12,6 +11,7 @@ sys.dont_write_bytecode = True
 from support import chromium
 from support.page import BOARDS, CHOOSE, TYPE_WORDS
 from support.server import serve_site
+from support.turns import take_turn
 
 # Where each character of a <text> is, and whether it faces left, but for spaces and unseen marks.
 PLACES = """text => text.textContent.split("").flatMap((character, at) => {
@@ -113,8 +113,7 @@ def check_wrapping_turns_nothing_round(tab, phrase, field):
 
 
 def main():
-    signal.signal(signal.SIGALRM, lambda *_: sys.exit("It took over three minutes."))
-    signal.alarm(180)
+    take_turn()
     with tempfile.TemporaryDirectory(ignore_cleanup_errors=True) as profile:
         with chromium.open_tab(profile) as tab:
             tab.call("Emulation.setEmulatedMedia",
