@@ -2,10 +2,11 @@ import test_tabs { BrowserTab, css, open_tab }
 import ./boards
 import ./chart { Chart }
 import ./coasts { Coast }
-import ./drawn { drawn_reach, lettered, open_still_tab, saved_file, stripe_points }
+import ./drawn { drawn_reach, lettered, saved_file, stripe_points }
 import ./pigs { Pig }
 import ./reef { Cell }
 import ./sizes { Preset }
+import ./tabs { open_still_tab, stored_text }
 
 with test_tabs
 
@@ -129,8 +130,7 @@ test "two tabs each keep the other's changes" {
 test "a damaged design gives way to the example" {
   tab = open_tab("/")
   tab.type("Tide", "7")
-  saved = tab.stored(:local, "design") else ""
-  tab.store(:local, "design", saved.replace("[700,", "["))
+  tab.store(:local, "design", stored_text(tab).replace("[700,", "["))
   tab.reload()
   expect tab.value("Tide") == "26"
 }

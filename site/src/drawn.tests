@@ -1,30 +1,7 @@
-// Reads the drawing back from the page, for the page tests.
-import json
-import test_tabs { BrowserTab, css, open_blank_tab }
+// Reads the drawing back, from the page or from the file that it saves.
+import test_tabs { BrowserTab, css }
 import ./board { Point }
-import ./design { Design }
 import ./pigs { Pig }
-import ./sizes { BoardSize, Border }
-
-// With reduced motion, the page opens with the border finished and the pigs at rest.
-pub fn open_still_tab() -> BrowserTab {
-  tab = open_blank_tab()
-  tab.set_reduced_motion(true)
-  tab.visit("/")
-  tab
-}
-
-pub fn open_finished(design: Design) -> BrowserTab {
-  tab = open_blank_tab()
-  tab.store(:local, "design", json.encode(design))
-  tab.visit("/")
-  tab.click("Finish painting")
-  tab
-}
-
-pub fn fitted(size: BoardSize, border: Border) -> Design {
-  Design { ..Design.example(), chosen_size: size, border }
-}
 
 pub fn saved_file(tab: BrowserTab) -> Text {
   earlier = tab.downloads().size

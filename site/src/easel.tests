@@ -1,7 +1,9 @@
 import html
 import test_tabs { BrowserTab, css, open_tab, wait }
 import ./boards { in_mm }
-import ./drawn { fitted, open_finished, open_still_tab, stripe_points }
+import ./designs { example_on }
+import ./drawn { stripe_points }
+import ./tabs { open_finished, open_still_tab }
 
 with test_tabs
 
@@ -96,7 +98,7 @@ test "the pigs leave the beach, paint one lap and come to rest" {
 
 test "painting the longest border ends within a minute, even at a frame a second" {
   set_time_limit(480s)
-  tab = open_finished(fitted(each(in_mm(10_000, 1000), in_mm(100, 1000)), :fine))
+  tab = open_finished(example_on(each(in_mm(10_000, 1000), in_mm(100, 1000)), :fine))
   tab.set_frame_rate(1)
   tab.click("Watch them paint")
   wait(30s)

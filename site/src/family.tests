@@ -1,14 +1,13 @@
 import codec
-import json
 import sha256
 import test_tabs { BrowserTab, css, open_blank_tab, open_tab, wait }
 import ./boards
 import ./coasts { Coast }
 import ./design { Design }
-import ./drawn {
-  drawn_reach, fitted, lettered, open_finished, open_still_tab, saved_file, stripe_path,
-}
+import ./designs { example_on, older_text }
+import ./drawn { drawn_reach, lettered, saved_file, stripe_path }
 import ./pigs { Pig }
+import ./tabs { open_design, open_still_tab, open_stored, stored_design }
 
 with test_tabs
 
@@ -77,10 +76,7 @@ fn holds(tab: BrowserTab) -> Text {
 
 // Another visitor's tab, in which no pig is held.
 fn open_unheld(tide: Tide, design: Design = Design.example()) -> BrowserTab {
-  tab = open_blank_tab(browser: "unheld at {tide}")
-  tab.store(:local, "design", json.encode(Design { ..design, tide, holds: Map() }))
-  tab.visit("/")
-  tab
+  open_design(Design { ..design, tide, holds: Map() }, browser: "unheld at {tide}")
 }
 
 fn open_with_runt_held() -> BrowserTab {
@@ -151,7 +147,7 @@ test "a held pig walks each new reef at her own tide" {
     tab.press_in(css("#sandbox"), key)
   }
 
-  unheld = open_unheld(26, json.decode<Design>(tab.stored(:local, "design") else ""))
+  unheld = open_unheld(26, stored_design(tab))
   expect stripe_path(tab, :runt) == stripe_path(unheld, :runt) and stripe_path(tab, :runt) != before
   expect close_stripe(tab, :runt) == close_stripe(unheld, :runt)
 }
@@ -167,7 +163,7 @@ test "four held pigs outlast a change of board and paints, and paint their held 
   for choice in ["Fine", "Gold leaf"] { tab.click(choice) }
   expect holds(tab) == Pig.all.map(pig => "{pig.title}: Held at 26 cm").join(", ")
 
-  at_26 = stripes(open_unheld(26, fitted(boards.in_mm(3000, 600), :fine)))
+  at_26 = stripes(open_unheld(26, example_on(boards.in_mm(3000, 600), :fine)))
   expect stripes(tab) == at_26
   tab.set_frame_rate(1)
   tab.click("Watch them paint")
@@ -175,16 +171,14 @@ test "four held pigs outlast a change of board and paints, and paint their held 
   expect tab.count(css("#sign [stroke-dasharray]")) == 4 and stripes(tab) == at_26
 }
 
-// The hash is of the stripes' paths, as the page drew them before there were holds.
+// The hash is of the stripes' paths, as drawn by the page that stored this design.
 test "an older design has no holds, and holding and picking leave each other alone" {
   set_time_limit(120s)
-  older = `{"words":{"above":"A","name":"Oink","below":"B"},"board":"shopfront","paints":"lagoon",`
-    + "\"reef\":{json.encode(Coast.islets.reef())},\"tide\":33,\"is_molded\":false,"
-    + `"chosen_size":{"width":1900000,"height":900000},"unit":"inches","border":"bold"}`
+  tab = open_stored(older_text("shopfront", Coast.islets.reef(), later_fields: [
+    `"is_molded":false`,
+    `"chosen_size":{"width":1900000,"height":900000},"unit":"inches","border":"bold"`,
+  ]))
 
-  tab = open_blank_tab()
-  tab.store(:local, "design", older)
-  tab.visit("/")
   expect codec.hex(sha256.sha256(stripes(tab).join(""))).starts_with("49326166e0825d0b")
   tab.click(css("#card-piglet"))
   expect holds(tab) == ""

@@ -72,7 +72,7 @@ test "all three lines grow in step with their room, on a wide board or a tall on
   for at, on_bold in heights[0] { expect heights[1][at] >= growth * on_bold }
 }
 
-test "short words have the height that they always had on each button's board" {
+test "short words are 520 units high on each button's board" {
   board = each(boards.shopfront, boards.plank, boards.square, boards.tall)
   words = Words { above: "A", name: "B", below: "C" }
   lines = words.set_in(board.room_for_words(), is_tall: board == boards.tall)
@@ -110,7 +110,7 @@ fn any_phrase(edit rng: random.Rng, letter: Str) -> Text {
   List.filled_by(rng.below(6), _ => letter.repeat(rng.between(1, 7))).join(" ")
 }
 
-// The tallest that two lines of these words could be, by the ticket, with `total` height for both.
+// The tallest that two lines of these words could be, with `total` height for both.
 fn model_two_lines(text: Str, room: Area, total: Int) -> Int {
   words = text.words().list()
   var best = 0

@@ -3,11 +3,13 @@ import unicode
 import ./board { Board }
 import ./boards
 import ./design { Design }
-import ./drawn { fitted, open_finished, saved_file }
+import ./designs { example_on }
+import ./drawn { saved_file }
 import ./ink
 import ./lettering { Words, brush_knows }
 import ./paints { trim }
 import ./sizes { Preset }
+import ./tabs { open_finished }
 
 fn Words.set_in(self, room: Area, is_tall: Bool = false) -> List<Line> {
   @measured(_ => panic("the brush knows these words")).set_in(room, is_tall: is_tall)
@@ -62,7 +64,7 @@ test "on the sign, the words are painted inside their boxes, and the clip is the
     with test_tabs {
   (size, border) = each(boards.choices)
   board = Board(size, border)
-  design = fitted(size, border)
+  design = example_on(size, border)
   tab = open_finished(design)
   lines = design.words.set_in(board.room_for_words(), is_tall: size.is_tall())
   expect_letters_fill_their_boxes(saved_file(tab), lines)

@@ -1,23 +1,16 @@
-import json
 import random
-import test_tabs { BrowserTab, css, open_blank_tab, open_tab }
+import test_tabs { BrowserTab, css, open_tab }
 import ./boards
 import ./chart { Chart }
 import ./coasts { Coast }
-import ./design { Design }
-import ./drawn { lettered, open_still_tab }
+import ./designs { older_text }
+import ./drawn { lettered }
 import ./paints { Paints }
 import ./reef { Reef }
 import ./rough
+import ./tabs { open_still_tab, open_stored, stored_design, stored_reef }
 
 with test_tabs
-
-fn stored_design(tab: BrowserTab) -> Design {
-  stored = tab.stored(:local, "design") else return Design.example()
-  json.decode<Design>(stored)
-}
-
-fn stored_reef(tab: BrowserTab) -> Reef { stored_design(tab).reef }
 
 fn begin_drag(tab: BrowserTab, centimeters_along: F64) {
   tab.point_at(css("#sandbox"), centimeters_along, -800.0)
@@ -232,19 +225,10 @@ test "an undone stroke stays Mine if there was none before it" {
   expect stored_reef(tab) == heaped
 }
 
-// This is all that the page stored before it had Mine.
-fn open_older_design(reef: Reef) -> BrowserTab {
-  tab = open_blank_tab()
-  choices = `"words":{"above":"A","name":"Oink","below":"B"},"board":"tall","paints":"barkcloth"`
-  tab.store(:local, "design", "\{{choices},\"reef\":{json.encode(reef)},\"tide\":33}")
-  tab.visit("/")
-  tab
-}
-
 test "an older design opens as it was, and its reef counts as molded" {
   set_time_limit(120s)
   reef = each(rough.molded(3), coasts.surprise(3))
-  tab = open_older_design(reef)
+  tab = open_stored(older_text("tall", reef))
   before = tab.attribute(css("#sand"), "d")
   expect before == Chart(reef, 33, boards.tall).sand and tab.is_disabled("Mine")
   tab.click("Slope")
@@ -257,7 +241,7 @@ test "an older design opens as it was, and its reef counts as molded" {
 
 test "an older design's reef isn't molded if it's a ready-made one" {
   set_time_limit(120s)
-  tab = open_older_design(each(Coast.all).reef())
+  tab = open_stored(older_text("tall", each(Coast.all).reef()))
   expect tab.is_disabled("Mine")
   tab.click("Surprise")
   expect tab.is_disabled("Mine")

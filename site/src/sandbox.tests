@@ -3,8 +3,10 @@ import test_tabs { BrowserTab, css, open_blank_tab, open_tab, wait }
 import ./boards { in_mm }
 import ./coasts { Coast }
 import ./design { Design }
-import ./drawn { drawn_reach, fitted, open_still_tab, stripe_path }
+import ./designs { example_on }
+import ./drawn { drawn_reach, stripe_path }
 import ./reef { Cell }
+import ./tabs { open_design, open_still_tab, stored_design, stored_reef, stored_text }
 
 with test_tabs
 
@@ -20,9 +22,8 @@ fn point_at(tab: BrowserTab, meters_along: F64, meters_out: F64) {
 
 // How much higher a cell of the stored reef is than it was at first.
 fn rise(tab: BrowserTab, column: Int, row: Int) -> Int {
-  stored = tab.stored(:local, "design") else return 0
   cell = Cell { column, row }
-  json.decode<Design>(stored).reef.height(cell) - Coast.sandbar.reef().height(cell)
+  stored_reef(tab).height(cell) - Coast.sandbar.reef().height(cell)
 }
 
 fn begin_causeway(tab: BrowserTab) {
@@ -139,16 +140,14 @@ test "each gesture that changes the reef is one step to undo" {
     each(Gesture.tap("space"), :hold("space"), :hold("enter"), :drag, :hold_pointer, :surprise)
   tab = open_still_tab()
   perform(tab, gesture)
-  after_one = tab.stored(:local, "design")
+  (after_one, first_reef) = (stored_text(tab), stored_reef(tab))
   perform(tab, gesture)
-  expect tab.stored(:local, "design") != after_one
+  expect stored_text(tab) != after_one
   tab.click("Undo")
-  expect tab.stored(:local, "design") == after_one
+  expect stored_text(tab) == after_one
   tab.click("Undo")
-  first = json.decode<Design>(after_one else "")
-  set_aside = if gesture == :surprise { none } else { first.reef }
-  expect tab.stored(:local, "design")
-    == json.encode(Design { ..Design.example(), is_molded: false, set_aside })
+  set_aside = if gesture == :surprise { none } else { first_reef }
+  expect stored_text(tab) == json.encode(Design { ..Design.example(), is_molded: false, set_aside })
   expect tab.is_disabled("Undo")
 }
 
@@ -178,7 +177,7 @@ test "a first stroke that's under way can't erase another tab's reef" {
   begin_causeway(first)
   second.click("Spit")
   first.pointer_up()
-  expect json.decode<Design>(first.stored(:local, "design") else "").reef == Coast.spit.reef()
+  expect stored_reef(first) == Coast.spit.reef()
 }
 
 test "a molded reef can be brought back after another tab has moved the tide" {
@@ -216,15 +215,18 @@ test "on every board, the view lines up with a straight stretch of the sign's re
 test "the same drag gives the same reef, close view and cards on any board" {
   set_time_limit(240s)
   outcomes = [(1400, 900), (1180, 1080), (1181, 1080), (1080, 1180)].map(((width, height)) => {
-    tab = open_blank_tab(browser: "for {width}")
-    design = Design { ..fitted(in_mm(width, height), :bold), reef: Coast.islets.reef(), tide: 8 }
-    tab.store(:local, "design", json.encode(design))
-    tab.visit("/")
+    design = Design {
+      ..example_on(in_mm(width, height), :bold),
+      reef: Coast.islets.reef(),
+      tide: 8,
+    }
+
+    tab = open_design(design, browser: "for {width}")
     point_at(tab, 3.0, 8.0)
     tab.pointer_down()
     point_at(tab, 6.0, 9.0)
     tab.pointer_up()
-    reef = json.decode<Design>(tab.stored(:local, "design") else "").reef
+    reef = stored_reef(tab)
     expect reef != design.reef
     outcome = (reef, tab.attribute(css("#close-stripe-sow"), "d"), tab.texts(css(".family button")))
     tab.close()

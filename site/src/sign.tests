@@ -2,11 +2,13 @@ import test_tabs { BrowserTab, css }
 import ./boards
 import ./coasts { Coast }
 import ./design { Design }
-import ./drawn { fitted, open_finished, saved_file, stripe_points }
+import ./designs { example_on }
+import ./drawn { saved_file, stripe_points }
 import ./ink { Ink }
 import ./reef { Reef, Spot, sea_width }
 import ./rough { molded, rubble }
 import ./sizes { Preset }
+import ./tabs { open_finished }
 import ./trail { Trail }
 import ./wading { Wader }
 
@@ -53,7 +55,7 @@ test "all round every board, no stripe is drawn in water that's over its pig's c
   board = Board(size, border)
   (reef, tide) =
     each((Coast.islets.reef(), 12), (Coast.islets.reef(), 8), (molded(88), 27), (rubble(5, 2), 40))
-  tab = open_finished(Design { ..fitted(size, border), reef, tide })
+  tab = open_finished(Design { ..example_on(size, border), reef, tide })
   for (pig, chin) in [(Pig.sow, 75), (Pig.yearling, 52), (Pig.piglet, 32), (Pig.runt, 20)] {
     points = stripe_points(tab, pig)
     var sides = Set<Int>()
@@ -79,7 +81,7 @@ test "each stripe is a closed line that makes one lap, and the same trail in eve
   set_time_limit(120s)
   (size, border) = each(boards.choices)
   board = Board(size, border)
-  tab = open_finished(Design { ..fitted(size, border), reef: molded(162), tide: 40 })
+  tab = open_finished(Design { ..example_on(size, border), reef: molded(162), tide: 40 })
   for pig in Pig.all {
     expect drawn.stripe_path(tab, pig).ends_with("Z")
     spots = stripe_points(tab, pig).map(point => seabed_under(board, F64(point.x), F64(point.y)).1)
@@ -137,7 +139,7 @@ test "the sow is whole in the saved sign when she rests at the edge of the sea" 
 test "on the longest boards, the whole sign is in view, and all four pigs are whole" {
   set_time_limit(480s)
   size = each(boards.in_mm(10_000, 1000), boards.in_mm(100, 1000))
-  tab = open_finished(fitted(size, :fine))
+  tab = open_finished(example_on(size, :fine))
   for (width, height) in [(1280, 800), (390, 844)] {
     tab.resize(width, height)
     sign = tab.bounding_box(css("#sign"))
@@ -177,7 +179,7 @@ fn numbers_in(tab: BrowserTab, selector: Str, names: [Str]) -> List<F64> {
 test "the picture has the board's size and proportions, and the frame fills it" {
   set_time_limit(120s)
   (size, border) = each(boards.choices)
-  tab = open_finished(fitted(size, border))
+  tab = open_finished(example_on(size, border))
   for (name, length) in [("width", size.width), ("height", size.height)] {
     stated = tab.attribute(css("#sign"), name) else ""
     expect stated.strip_suffix("mm")?.to_float() == F64(length) / 1000.0

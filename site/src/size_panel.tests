@@ -1,14 +1,15 @@
 import codec
 import json
 import sha256
-import test_tabs { BrowserTab, css, open_blank_tab, open_tab }
+import test_tabs { BrowserTab, css, open_tab }
 import ./coasts { Coast }
-import ./design { Design }
-import ./drawn { lettered, number_in, open_still_tab, saved_file, stripe_path, stripe_points }
+import ./designs { older_text }
+import ./drawn { lettered, number_in, saved_file, stripe_path, stripe_points }
 import ./ink
 import ./paints { Paints }
 import ./pigs { Pig }
 import ./rough
+import ./tabs { open_still_tab, open_stored, stored_reef, stored_text }
 
 with test_tabs
 
@@ -167,7 +168,7 @@ test "what's typed lasts until another tab changes the size or the unit" {
 test "a stored size that breaks the rules gives way to the example" {
   tab = open_tab("/")
   tab.click("Square")
-  saved = tab.stored(:local, "design") else ""
+  saved = stored_text(tab)
   tab.store(:local, "design", saved.replace(`"width":900000`, each(`"width":0`, `"width":9000001`)))
   tab.reload()
   expect fields(tab) == "140 by 90"
@@ -192,7 +193,7 @@ test "a finer border has more stretches, and leaves more room for the words" {
   expect stretches(tab) == (2, 20)
 }
 
-// The hashes are of the stripes' paths, as the page drew them before a board had a size.
+// The hashes are of the stripes' paths, as drawn by the page that stored these designs.
 test "an older design opens at its board's size, with the very same stripes" {
   set_time_limit(120s)
   (board, size, hash) = each(
@@ -202,13 +203,11 @@ test "an older design opens at its board's size, with the very same stripes" {
     ("Tall", "90 by 115", "a99d270b2a5e8fea"),
   )
 
-  older = `{"words":{"above":"A","name":"Oink","below":"B"},"paints":"barkcloth","tide":33,`
-    + "\"board\":\"{board.lower_ascii()}\",\"reef\":{json.encode(Coast.islets.reef())},"
-    + "\"is_molded\":false,\"set_aside\":{json.encode(rough.molded(3))}}"
+  tab = open_stored(older_text(board.lower_ascii(), Coast.islets.reef(), later_fields: [
+    `"is_molded":false`,
+    "\"set_aside\":{json.encode(rough.molded(3))}",
+  ]))
 
-  tab = open_blank_tab()
-  tab.store(:local, "design", older)
-  tab.visit("/")
   expect fields(tab) == size and pressed(tab) == "{board} cm Bold" and tab.value("Tide") == "33"
   expect lettered(tab) == ["A", "Oink", "B"]
   expect tab.attribute(css("#sand"), "fill") == Paints.barkcloth.sand
@@ -219,7 +218,7 @@ test "an older design opens at its board's size, with the very same stripes" {
   tab.click("Medium")
   expect tab.is_disabled("Undo")
   tab.click("Mine")
-  expect json.decode<Design>(tab.stored(:local, "design") else "").reef == rough.molded(3)
+  expect stored_reef(tab) == rough.molded(3)
   tab.click("Undo")
   expect tab.value("Width") == "118" and pressed(tab) == "cm Medium"
 }
@@ -273,7 +272,6 @@ fn letter_sizes(tab: BrowserTab) -> Text {
     .join(" ")
 }
 
-// The sizes on the other boards are from before there were second lines. Tall's Below was 1.318.
 test "Below takes a second line on a board that's taller than it's wide, and on no other" {
   set_time_limit(120s)
   tab = open_tab("/")
