@@ -5,6 +5,7 @@ import ./chart { Chart }
 import ./coasts { Coast }
 import ./designs { older_text }
 import ./drawn { lettered }
+import ./gestures { Step, begin_drag, drag, perform, point_at }
 import ./paints { Paints }
 import ./reef { Reef }
 import ./rough
@@ -12,21 +13,10 @@ import ./tabs { open_still_tab, open_stored, stored_design, stored_reef }
 
 with test_tabs
 
-fn begin_drag(tab: BrowserTab, centimeters_along: F64) {
-  tab.point_at(css("#sandbox"), centimeters_along, -800.0)
-  tab.pointer_down()
-  tab.point_at(css("#sandbox"), centimeters_along, -1000.0)
-}
-
-fn drag(tab: BrowserTab, centimeters_along: F64) {
-  begin_drag(tab, centimeters_along)
-  tab.pointer_up()
-}
-
 test "a molded reef outlasts a look at other reefs, and a reload" {
   set_time_limit(120s)
   tab = open_still_tab()
-  drag(tab, 600.0)
+  drag(tab, 6.0)
   heaped = stored_reef(tab)
   for choice in ["Spit", "Surprise"] { tab.click(choice) }
   surprise = stored_reef(tab)
@@ -36,27 +26,6 @@ test "a molded reef outlasts a look at other reefs, and a reload" {
   expect stored_reef(tab) == heaped and tab.value("Tide") == "40" and tab.is_disabled("Mine")
   tab.click("Undo")
   expect stored_reef(tab) == surprise and tab.is_disabled("Undo") and tab.is_enabled("Mine")
-}
-
-type Step = heap | dig | hold_key | spit | sandbar | surprise | undo | redo | mine | reload
-
-fn perform(tab: BrowserTab, step: Step) {
-  match step {
-    :heap | :dig | :hold_key => {
-      tab.click(if step == :dig { "Dig" } else { "Heap sand" })
-      tab.focus(css("#sandbox"))
-      tab.key_down("space")
-      if step == :hold_key { tab.key_repeat("space") }
-      tab.key_up("space")
-    }
-    :spit => tab.click("Spit")
-    :sandbar => tab.click("Sandbar")
-    :surprise => tab.click("Surprise")
-    :undo => tab.press("ctrl+z")
-    :redo => tab.press("ctrl+shift+z")
-    :mine => if tab.is_enabled("Mine") { tab.click("Mine") }
-    :reload => tab.reload()
-  }
 }
 
 // A reef that Undo and Redo can get to, and what Mine was just before it was made.
@@ -79,7 +48,7 @@ fn expect_mine_to_follow(steps: [Step]) {
       else => if reef != timeline[now].reef {
         now += 1
         timeline.truncate(now)
-        is_molded = step is :heap | :dig | :hold_key | :mine
+        is_molded = step is :heap | :dig | :hold_space | :mine
         timeline.push(Visit { reef, is_molded, mine_before: mine })
       }
     }
@@ -92,11 +61,16 @@ fn expect_mine_to_follow(steps: [Step]) {
   }
 }
 
+// The model knows these. They need no pointer, so the quicker simulated browser can take them.
+const modeled_steps: List<Step> = [
+  :heap, :dig, :hold_space, :spit, :sandbar, :surprise, :undo, :redo, :mine, :reload,
+]
+
 // Each step sends the pigs out again, so there's only time for a few sessions.
 test "after any steps, Mine has the molded reef that the model gives" {
   set_time_limit(240s)
   var rng = random.new(each(1..=3))
-  expect_mine_to_follow(List.filled_by(20, _ => Step.all[rng.below(Step.all.size)]))
+  expect_mine_to_follow(List.filled_by(20, _ => modeled_steps[rng.below(modeled_steps.size)]))
 }
 
 test "no look at other reefs loses the molded one, if each stroke there is undone" {
@@ -107,7 +81,7 @@ test "no look at other reefs loses the molded one, if each stroke there is undon
   heaped = stored_reef(tab)
   for _ in 0..3 {
     perform(tab, [Step.spit, :sandbar, :surprise][rng.below(3)])
-    strokes = List.filled_by(rng.between(1, 2), _ => [Step.dig, :hold_key][rng.below(2)])
+    strokes = List.filled_by(rng.between(1, 2), _ => [Step.dig, :hold_space][rng.below(2)])
     for stroke in strokes { perform(tab, stroke) }
     wavering: List<Step> = if rng.below(2) == 0 { [:undo, :redo] } else { [] }
     for step in wavering + strokes.map(_ => Step.undo) { perform(tab, step) }
@@ -122,7 +96,7 @@ test "Undo and Redo bring back whether a reef was molded" {
   set_time_limit(240s)
   steps: List<Step> = each(
     [:surprise, :heap, :undo],
-    [:heap, :surprise, :hold_key, :undo, :undo, :redo],
+    [:heap, :surprise, :hold_space, :undo, :undo, :redo],
     [:heap, :heap, :undo, :undo, :redo, :redo],
     [:heap, :surprise, :reload, :spit, :undo],
     [:heap, :dig, :spit, :sandbar],
@@ -139,13 +113,13 @@ test "a surprise, a dropped drag and a stroke that moves no sand aren't molding"
   expect tab.is_disabled("Mine")
   tab.click("Surprise")
   expect tab.is_disabled("Mine")
-  begin_drag(tab, 600.0)
+  begin_drag(tab, 6.0)
   tab.press("escape")
   tab.pointer_up()
   expect tab.is_disabled("Mine")
 
   // Nothing is higher than the beach, and the tool doesn't reach past it from here.
-  tab.point_at(css("#sandbox"), 600.0, 90.0)
+  point_at(tab, 6.0, -0.9)
   tab.pointer_down()
   tab.pointer_up()
   tab.click("Spit")
@@ -155,9 +129,9 @@ test "a surprise, a dropped drag and a stroke that moves no sand aren't molding"
 test "a drag that was undone isn't in the reef that Mine brings back" {
   set_time_limit(120s)
   tab = open_still_tab()
-  drag(tab, 600.0)
+  drag(tab, 6.0)
   after_first = stored_reef(tab)
-  drag(tab, 1800.0)
+  drag(tab, 18.0)
   expect stored_reef(tab) != after_first
   for choice in ["Undo", "Islets"] { tab.click(choice) }
   tab.reload()
@@ -170,10 +144,10 @@ test "a drag that was undone isn't in the reef that Mine brings back" {
 test "undoing a stray stroke on another reef gives Mine back, even after a reload" {
   set_time_limit(120s)
   tab = open_still_tab()
-  drag(tab, 600.0)
+  drag(tab, 6.0)
   heaped = stored_reef(tab)
   tab.click("Spit")
-  if each("drag", "space") == "drag" { drag(tab, 1800.0) } else { perform(tab, :heap) }
+  if each("drag", "space") == "drag" { drag(tab, 18.0) } else { perform(tab, :heap) }
   expect stored_reef(tab) != Coast.spit.reef()
   tab.click("Undo")
   if each(false, true) { tab.reload() }
@@ -185,9 +159,9 @@ test "undoing a stray stroke on another reef gives Mine back, even after a reloa
 test "a stroke that's undone and then redone is Mine again" {
   set_time_limit(120s)
   tab = open_still_tab()
-  drag(tab, 600.0)
+  drag(tab, 6.0)
   tab.click("Spit")
-  drag(tab, 1800.0)
+  drag(tab, 18.0)
   dragged = stored_reef(tab)
   for choice in ["Undo", "Redo"] { tab.click(choice) }
   expect stored_reef(tab) == dragged and tab.is_disabled("Mine")
@@ -200,11 +174,11 @@ test "a stroke that's undone and then redone is Mine again" {
 test "Mine comes back once both strokes on a surprise are undone" {
   set_time_limit(120s)
   tab = open_still_tab()
-  drag(tab, 600.0)
+  drag(tab, 6.0)
   heaped = stored_reef(tab)
   tab.click("Surprise")
   surprise = stored_reef(tab)
-  for along in [1200.0, 1800.0] { drag(tab, along) }
+  for along in [12.0, 18.0] { drag(tab, along) }
   tab.click("Undo")
   expect stored_reef(tab) != surprise and tab.is_disabled("Mine")
   tab.click("Undo")
@@ -216,7 +190,7 @@ test "Mine comes back once both strokes on a surprise are undone" {
 test "an undone stroke stays Mine if there was none before it" {
   set_time_limit(120s)
   tab = open_still_tab()
-  drag(tab, 600.0)
+  drag(tab, 6.0)
   heaped = stored_reef(tab)
   tab.click("Undo")
   tab.reload()

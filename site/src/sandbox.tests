@@ -5,31 +5,16 @@ import ./coasts { Coast }
 import ./design { Design }
 import ./designs { example_on }
 import ./drawn { drawn_reach, stripe_path }
+import ./gestures { Step, begin_causeway, in_view, perform, point_at }
 import ./reef { Cell }
 import ./tabs { open_design, open_still_tab, stored_design, stored_reef, stored_text }
 
 with test_tabs
 
-// The sandbox counts in centimeters, from where its stretch begins on the shore.
-fn in_view(meters_along: F64, meters_out: F64) -> (F64, F64) {
-  (meters_along * 100.0, meters_out * -100.0)
-}
-
-fn point_at(tab: BrowserTab, meters_along: F64, meters_out: F64) {
-  (x, y) = in_view(meters_along, meters_out)
-  tab.point_at(css("#sandbox"), x, y)
-}
-
 // How much higher a cell of the stored reef is than it was at first.
 fn rise(tab: BrowserTab, column: Int, row: Int) -> Int {
   cell = Cell { column, row }
   stored_reef(tab).height(cell) - Coast.sandbar.reef().height(cell)
-}
-
-fn begin_causeway(tab: BrowserTab) {
-  point_at(tab, 12.0, 6.0)
-  tab.pointer_down()
-  point_at(tab, 12.0, 13.0)
 }
 
 test "a causeway takes the piglets to the sandbar, and is one step to undo" {
@@ -114,30 +99,9 @@ test "one Undo takes back a held Space" {
   expect rise(tab, 24, 21) == 0
 }
 
-type Gesture = tap(Text) | hold(Text) | drag | hold_pointer | surprise
-
-fn perform(tab: BrowserTab, gesture: Gesture) {
-  tab.focus(css("#sandbox"))
-  match gesture {
-    :tap(name) => tab.press(name)
-    :hold(name) => {
-      tab.key_down(name)
-      for _ in 0..2 { tab.key_repeat(name) }
-      tab.key_up(name)
-    }
-    :drag | :hold_pointer => {
-      begin_causeway(tab)
-      if gesture == :hold_pointer { wait(400ms) }
-      tab.pointer_up()
-    }
-    :surprise => tab.click("Surprise")
-  }
-}
-
 test "each gesture that changes the reef is one step to undo" {
   set_time_limit(120s)
-  gesture =
-    each(Gesture.tap("space"), :hold("space"), :hold("enter"), :drag, :hold_pointer, :surprise)
+  gesture = each(Step.heap, :hold_space, :hold_enter, :causeway, :hold_pointer, :surprise)
   tab = open_still_tab()
   perform(tab, gesture)
   (after_one, first_reef) = (stored_text(tab), stored_reef(tab))
