@@ -3,17 +3,13 @@
 
 This is a script because a page test can't measure letters.
 """
-import pathlib
 import random
 import sys
-import tempfile
-import time
 import unicodedata
 
 sys.dont_write_bytecode = True
-from support import chromium
-from support.page import BOARDS, CHOOSE, TYPE_SIZE, TYPE_WORDS
-from support.server import serve_site
+from support.page import BOARDS, open_page, press, type_name_alone, type_size, type_words
+from support.server import site_url
 from support.turns import take_turn
 
 FROM_THE_LEFT = """() => {
@@ -26,7 +22,7 @@ FROM_THE_LEFT = """() => {
 # Chromium's own answer for the name, and then the direction of its field and of each of its lines.
 DIRECTIONS = """name => {
   const model = Object.assign(document.createElement("p"), { dir: "auto", textContent: name })
-  const field = document.querySelectorAll(".words input")[1]
+  const field = controls.field("Name")
   const drawn = [field, ...document.querySelectorAll("#words text")]
   return [model.matches(":dir(rtl)") ? "rtl" : "ltr", drawn.map(it => getComputedStyle(it).direction)]
 }"""
@@ -77,7 +73,7 @@ MARGINS = """async () => {
 # Each coat of each line that's in a font, and its width as a share of the font's own. The font's own
 # is that of a copy which is left to itself, in a picture that isn't scaled.
 WIDTHS = """async () => {
-  while (!document.querySelector("#sign")) await new Promise(requestAnimationFrame)
+  await controls.waitForSign()
   const span = text => {
     const boxes = Array.from({ length: text.getNumberOfChars() }, (_, at) => text.getExtentOfChar(at))
     return Math.max(...boxes.map(box => box.x + box.width)) - Math.min(...boxes.map(box => box.x))
@@ -93,12 +89,10 @@ WIDTHS = """async () => {
   return widths
 }"""
 
-# No frame is drawn between the two.
+# No frame is drawn between the two, so the page has had no time to measure the name.
 TYPE_AND_SAVE = """name => {
-  const field = document.querySelectorAll(".words input")[1]
-  field.value = name
-  field.dispatchEvent(new Event("input", { bubbles: true }))
-  document.querySelector("header .primary").click()
+  controls.enter("Name", name)
+  controls.press("Save as SVG")
 }"""
 
 # A frame of the same site stands in for another tab.
@@ -107,14 +101,10 @@ STORE_NAME = """async name => {
   const key = Object.keys(storage).find(key => key.endsWith("design"))
   const design = JSON.parse(storage[key])
   storage[key] = JSON.stringify({ ...design, words: { ...design.words, name } })
-  while (!document.querySelector("#sign").ariaLabel.endsWith(name)) await new Promise(requestAnimationFrame)
+  while (!document.querySelector("#sign").ariaLabel.endsWith(name)) await controls.nextFrame()
 }"""
 
 NAMES = ["ШАШЛЫЧНАЯ", "Li’l Bill ♥", "Brutărie", "مخبز النيل", "Ш" * 40, "і" * 40]
-
-
-def type_name(tab, name):
-    tab.run(TYPE_WORDS, "", name, "")
 
 
 def letters_by_script():
@@ -126,7 +116,7 @@ def letters_by_script():
 
 
 def check_a_hebrew_name(tab):
-    type_name(tab, "\u05d0 J \u05d1!")
+    type_name_alone(tab, "\u05d0 J \u05d1!")
     letters = tab.run(FROM_THE_LEFT)
     assert letters == list("!\u05d1 J \u05d0"), f"from the left, the sign has {ascii(letters)}"
 
@@ -135,18 +125,18 @@ def check_every_line_runs_as_its_name_does(tab):
     for script, letters in letters_by_script().items():
         # This takes two lines, both in a font, and the second has only Latin letters.
         name = f"24 {letters[0]} Þingvellir Seyðisfjörður Þorramatur!"
-        type_name(tab, name)
+        type_name_alone(tab, name)
         expected, drawn = tab.run(DIRECTIONS, name)
         assert len(drawn) > 5 and set(drawn) == {expected}, f"{script} should run {expected}"
 
 
 def check_a_low_letter(tab):
-    type_name(tab, "\u06d0")
+    type_name_alone(tab, "\u06d0")
     assert not tab.run(CUT_OFF, ["\u06d0"]), "its dots are cut off"
 
 
 def check_every_letter_is_whole(tab):
-    type_name(tab, "Þ")  # A line this short is as high as the room.
+    type_name_alone(tab, "Þ")  # A line this short is as high as the room.
     scripts = letters_by_script()
     for script in ["LATIN", "GREEK", "CYRILLIC", "HEBREW", "ARABIC"]:
         # Later code points are ligatures and other forms that nobody types.
@@ -163,7 +153,7 @@ def check_widths(tab, where):
 
 def check_names_are_whole_and_in_shape(tab, where):
     for name in NAMES + ["מסעדת הדגים", "مفتوح كل يوم 9:00-17:00"]:
-        type_name(tab, name)
+        type_name_alone(tab, name)
         check_widths(tab, where)
         margins = tab.run(MARGINS)
         assert min(margins) >= 0, f"{ascii(name)} is cut off {where}, with margins of {margins}"
@@ -171,14 +161,14 @@ def check_names_are_whole_and_in_shape(tab, where):
 
 def check_names_on_every_board(tab):
     for board in BOARDS:
-        tab.run(CHOOSE, board)
+        press(tab, board)
         check_names_are_whole_and_in_shape(tab, f"on {board}")
-    tab.run(CHOOSE, "Fine")
+    press(tab, "Fine")
     for size in [("1000", "100"), ("10", "100")]:
-        tab.run(TYPE_SIZE, *size)
+        type_size(tab, *size)
         check_names_are_whole_and_in_shape(tab, f"at {size}")
     for choice in ["Tall", "Bold"]:
-        tab.run(CHOOSE, choice)
+        press(tab, choice)
 
 
 def any_phrase(rng):
@@ -191,29 +181,23 @@ def any_phrase(rng):
 def check_any_words_are_whole_and_in_shape(tab):
     rng = random.Random(1)
     for board in BOARDS:
-        tab.run(CHOOSE, board)
+        press(tab, board)
         for _ in range(15):
             phrases = [any_phrase(rng) for _ in range(3)]
-            tab.run(TYPE_WORDS, *phrases)
+            type_words(tab, *phrases)
             check_widths(tab, f"on {board}")
             assert min(tab.run(MARGINS)) >= 0, f"{ascii(phrases)} is cut off on {board}"
 
 
-def check_words_are_in_shape_however_they_arrive(tab, url, downloads):
+def check_words_are_in_shape_however_they_arrive(tab):
     for number, name in enumerate(NAMES):
-        type_name(tab, "Oink")
-        folder = downloads / str(number)
-        folder.mkdir(parents=True)
-        tab.call("Browser.setDownloadBehavior", behavior="allow", downloadPath=str(folder))
-        tab.run(TYPE_AND_SAVE, name)
-        while not (files := list(folder.glob("*.svg"))):
-            time.sleep(0.05)
-        source = files[0].read_text(encoding="utf-8")
+        type_name_alone(tab, "Oink")
+        source = tab.download(lambda: tab.run(TYPE_AND_SAVE, name)).read_text(encoding="utf-8")
         assert f'pigs. {name}"' in source, f"the file doesn't have {ascii(name)}"
         tab.visit("about:blank")
         tab.run("source => { document.body.innerHTML = source }", source)
         check_widths(tab, "in the file")
-        tab.visit(url)
+        tab.visit(site_url())
         check_widths(tab, "after a reload")
         tab.run(STORE_NAME, NAMES[number - 1])
         check_widths(tab, "from another tab")
@@ -222,28 +206,23 @@ def check_words_are_in_shape_however_they_arrive(tab, url, downloads):
 def check_long_lines_fill_the_room(tab, wide_letter, narrow_letter):
     """No font makes both of these lines as wide as the room, unless it's fitted to them."""
     for letter in [wide_letter, narrow_letter]:
-        type_name(tab, letter * 40)
+        type_name_alone(tab, letter * 40)
         ends = tab.run(MARGINS)[:2]
         assert all(0 <= end < 0.04 for end in ends), f"a line of {ascii(letter)} has ends at {ends}"
 
 
 def main():
     take_turn()
-    with tempfile.TemporaryDirectory(ignore_cleanup_errors=True) as profile:
-        with chromium.open_tab(profile) as tab:
-            tab.call("Emulation.setEmulatedMedia",
-                     features=[{"name": "prefers-reduced-motion", "value": "reduce"}])
-            url = serve_site()
-            tab.visit(url)
-            check_a_hebrew_name(tab)
-            check_every_line_runs_as_its_name_does(tab)
-            check_a_low_letter(tab)
-            check_every_letter_is_whole(tab)
-            check_names_on_every_board(tab)
-            check_long_lines_fill_the_room(tab, "Ш", "і")
-            check_long_lines_fill_the_room(tab, "ש", "ו")
-            check_any_words_are_whole_and_in_shape(tab)
-            check_words_are_in_shape_however_they_arrive(tab, url, pathlib.Path(profile, "saved"))
+    with open_page() as tab:
+        check_a_hebrew_name(tab)
+        check_every_line_runs_as_its_name_does(tab)
+        check_a_low_letter(tab)
+        check_every_letter_is_whole(tab)
+        check_names_on_every_board(tab)
+        check_long_lines_fill_the_room(tab, "Ш", "і")
+        check_long_lines_fill_the_room(tab, "ש", "ו")
+        check_any_words_are_whole_and_in_shape(tab)
+        check_words_are_in_shape_however_they_arrive(tab)
 
 
 main()

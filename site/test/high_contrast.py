@@ -4,22 +4,13 @@
 This is a script because a page test can't force colors, or read the screen's pixels.
 """
 import sys
-import tempfile
 
 sys.dont_write_bytecode = True
-from support import chromium
-from support.page import CHOOSE, TYPE_WORDS
-from support.server import serve_site
+from support.page import PIGS, STILL, enter, open_page, press, type_words
 from support.turns import take_turn
 
-ENTER = """(selector, value) => {
-  const field = document.querySelector(selector)
-  field.value = value
-  field.dispatchEvent(new Event("input", { bubbles: true }))
-}"""
-
 SETTLE = """async () => {
-  await new Promise(requestAnimationFrame)
+  await controls.nextFrame()
   for (const animation of document.getAnimations()) animation.finish()
 }"""
 
@@ -65,11 +56,8 @@ def contrast(luminances):
     return (max(luminances) + 0.05) / (min(luminances) + 0.05)
 
 
-def set_colors(tab, forced, scheme):
-    features = {"forced-colors": forced, "prefers-color-scheme": scheme,
-                "prefers-reduced-motion": "reduce"}
-    tab.call("Emulation.setEmulatedMedia",
-             features=[{"name": name, "value": value} for name, value in features.items()])
+def colors(forced, scheme):
+    return {**STILL, "forced-colors": forced, "prefers-color-scheme": scheme}
 
 
 def luminances(tab, boxes):
@@ -90,7 +78,7 @@ def track_slices(tab):
     return [("the tide's track", [x + 3 + (width - 7) * at / 50, y, 1, height]) for at in range(51)]
 
 
-def check_the_parts_that_vanished(tab, scheme):
+def check_the_parts_with_colors_of_their_own(tab, scheme):
     badges = tab.run(TEXTS, "mark")
     assert sorted(name for name, _ in badges) == ["Sandbar!"] + ["Too deep!"] * 3
     labels = tab.run(TEXTS, "[aria-pressed=true]")
@@ -124,8 +112,8 @@ def check_pressed_buttons_stand_out(tab, where):
 
 def check_the_whole_page(tab, scheme):
     # These bring out the note about the size, a picked card and a Hold that isn't pressed.
-    tab.run(ENTER, ".sides input", "1")
-    tab.run(CHOOSE, "Hold Mele")
+    enter(tab, "Width", "1")
+    press(tab, "Hold Mele")
     for pig in ["yearling", "piglet"]:
         tab.run("pig => document.querySelector(`#card-${pig}`).click()", pig)
         check_everything_can_be_read(tab, f"with {scheme} colors")
@@ -145,7 +133,7 @@ def check_the_sign_keeps_its_paints(tab, scheme):
     }""")
     signs = []
     for forced in ["active", "none"]:
-        set_colors(tab, forced, scheme)
+        tab.set_media(colors(forced, scheme))
         tab.run(SETTLE)
         inside = {"x": 1, "y": 1, "width": 698, "height": 448, "scale": 1}
         signs.append([tab.call("Page.captureScreenshot", clip=inside),
@@ -155,25 +143,19 @@ def check_the_sign_keeps_its_paints(tab, scheme):
 
 def main():
     take_turn()
-    url = serve_site()
     for scheme in ["dark", "light"]:
-        with tempfile.TemporaryDirectory(ignore_cleanup_errors=True) as profile:
-            with chromium.open_tab(profile) as tab:
-                tab.call("Emulation.setDeviceMetricsOverride", width=1400, height=1200,
-                         deviceScaleFactor=2, mobile=False)
-                set_colors(tab, "active", scheme)
-                tab.visit(url)
-                tab.run(TYPE_WORDS, "Mālō e lelei", "Li’l Bill ♥", "Fresh clams")
-                for pig in ["Mele", "Sione", "Lupe", "Siʻi"]:
-                    tab.run(CHOOSE, f"Hold {pig}")
-                tab.run(ENTER, "#tide", 27)
+        with open_page(colors("active", scheme), window=(1400, 1200), pixel_ratio=2) as tab:
+            type_words(tab, "Mālō e lelei", "Li’l Bill ♥", "Fresh clams")
+            for pig in PIGS:
+                press(tab, f"Hold {pig}")
+            enter(tab, "Tide", 27)
 
-                # Pictures are much quicker to take without the sign, which is checked last.
-                tab.run("() => { document.querySelector('.stand').style.opacity = 0 }")
-                tab.run(SETTLE)
-                check_the_parts_that_vanished(tab, scheme)
-                check_the_whole_page(tab, scheme)
-                check_the_sign_keeps_its_paints(tab, scheme)
+            # Pictures are much quicker to take without the sign, which is checked last.
+            tab.run("() => { document.querySelector('.stand').style.opacity = 0 }")
+            tab.run(SETTLE)
+            check_the_parts_with_colors_of_their_own(tab, scheme)
+            check_the_whole_page(tab, scheme)
+            check_the_sign_keeps_its_paints(tab, scheme)
 
 
 main()

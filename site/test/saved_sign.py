@@ -3,47 +3,38 @@
 
 This is a script because a page test can't read the screen's pixels.
 """
-import pathlib
+import dataclasses
 import sys
-import tempfile
-import threading
-import time
 
 sys.dont_write_bytecode = True
-from support import chromium
-from support.page import TYPE_SIZE
-from support.server import serve_site
+from support.page import enter, open_page, press, type_size, visit_page
 from support.turns import take_turn
 
-# These take in every board button, border and set of paints, each layout, and lines in a font.
-# A number is a tide to slide to.
-CASES = [
-    ((1280, 800), "light", "Salty Snout", ["Shopfront", "Lagoon"]),
-    ((1920, 1080), "dark", 'Pā & "Sons"', ["Plank", "Barkcloth", "Spit"]),
-    ((1000, 900), "light", "Þorn; 100% fine <fish>", ["Square", "Gold leaf", "Islets"]),
-    ((390, 900), "dark", "(Þ) שלום 12!", ["Tall", "Ice cream", "Slope"]),
-    ((1280, 800), "light", "مفتوح كل يوم 9:00-17:00", ["Tall", "Lagoon"]),
-    ((1440, 900), "light", "The Reef", ["Bold", "Lagoon"], ("300", "60")),
-    ((1440, 900), "light", "The Reef", ["Medium", "Barkcloth"], ("121.92", "60.33")),
-    ((1440, 900), "light", "W" * 40, ["Fine", "Lagoon"], ("10", "100")),
-    ((1280, 800), "light", "Salty Snout", ["Tall", "Bold", 26, "Hold Siʻi", 5, "Hold Lupe", 12]),
-]
 
-MAKE_SIGN = """async (name, choices) => {
-  const nextFrame = () => new Promise(requestAnimationFrame)
-  while (!document.querySelector("#sign")) await nextFrame()
-  const enter = (field, value) => {
-    field.value = value
-    field.dispatchEvent(new Event("input", { bubbles: true }))
-  }
-  enter(document.querySelectorAll(".words input")[1], name)
-  for (const choice of choices) {
-    await nextFrame()
-    const buttons = [...document.querySelectorAll("button")]
-    if (typeof choice == "number") enter(document.querySelector("#tide"), choice)
-    else buttons.find(button => (button.ariaLabel ?? button.textContent.trim()) == choice).click()
-  }
-}"""
+@dataclasses.dataclass
+class Case:
+    name: str
+    buttons: list[str]
+    window: tuple[int, int] = (1280, 800)
+    scheme: str = "light"
+    size: tuple[str, str] | None = None  # The width and height to type, in centimeters.
+    holds: dict[str, int] = dataclasses.field(default_factory=dict)  # The tide for each held pig.
+    tide: int | None = None
+
+
+# These take in every board button, border and set of paints, each layout, and lines in a font.
+# Each begins with the design that the one before it left.
+CASES = [
+    Case("Salty Snout", ["Shopfront", "Lagoon"]),
+    Case('Pā & "Sons"', ["Plank", "Barkcloth", "Spit"], window=(1920, 1080), scheme="dark"),
+    Case("Þorn; 100% fine <fish>", ["Square", "Gold leaf", "Islets"], window=(1000, 900)),
+    Case("(Þ) שלום 12!", ["Tall", "Ice cream", "Slope"], window=(390, 900), scheme="dark"),
+    Case("مفتوح كل يوم 9:00-17:00", ["Tall", "Lagoon"]),
+    Case("The Reef", ["Bold", "Lagoon"], window=(1440, 900), size=("300", "60")),
+    Case("The Reef", ["Medium", "Barkcloth"], window=(1440, 900), size=("121.92", "60.33")),
+    Case("W" * 40, ["Fine", "Lagoon"], window=(1440, 900), size=("10", "100")),
+    Case("Salty Snout", ["Tall", "Bold"], holds={"Siʻi": 26, "Lupe": 5}, tide=12),
+]
 
 # Chromium stretches an SVG in a page to whole pixels, but not one in a file, so this trims it first.
 # It also smooths edges differently in a sticky element's own layer, so this lets the sign scroll.
@@ -76,7 +67,6 @@ COMPARE = """async (pictures, { x, y, width, height }) => {
   return [screen.filter((pixel, at) => pixel != file[at]).length, new Set(screen).size]
 }"""
 
-
 # Draws the file as a printer would, and returns its size in millimeters, and its corners' opacity.
 PRINT_FILE = """async source => {
   const root = new DOMParser().parseFromString(source, "image/svg+xml").documentElement
@@ -92,23 +82,29 @@ PRINT_FILE = """async source => {
 }"""
 
 
-def check(tab, url, downloads, window, scheme, name, choices, size=None):
-    tab.call("Emulation.setDeviceMetricsOverride", width=window[0], height=window[1],
-             deviceScaleFactor=1, mobile=False)
-    tab.call("Emulation.setEmulatedMedia",
-             features=[{"name": "prefers-color-scheme", "value": scheme}])
-    downloads.mkdir()
-    tab.call("Browser.setDownloadBehavior", behavior="allow", downloadPath=str(downloads))
+def make_sign(tab, case):
+    if case.size:
+        type_size(tab, *case.size)
+    enter(tab, "Name", case.name)
+    for button in case.buttons:
+        press(tab, button)
+    for pig, tide in case.holds.items():
+        enter(tab, "Tide", tide)
+        press(tab, f"Hold {pig}")
+    if case.tide is not None:
+        enter(tab, "Tide", case.tide)
 
-    tab.visit(url)
-    if size:
-        tab.run(TYPE_SIZE, *size)
-    tab.run(MAKE_SIGN, name, choices + ["Save as SVG"])
-    while not (files := list(downloads.glob("*.svg"))):
-        time.sleep(0.05)
+
+def check(tab, case):
+    name = case.name
+    tab.resize(*case.window)
+    tab.set_media({"prefers-color-scheme": case.scheme})
+    visit_page(tab)
+    make_sign(tab, case)
+    file = tab.download(lambda: press(tab, "Save as SVG"))
     place, on_screen = tab.run(FIND_SIGN), tab.screenshot()
 
-    tab.visit(files[0].as_uri())
+    tab.visit(file.as_uri())
     tab.run(PLACE_FILE, place)
     alone = tab.screenshot()
 
@@ -117,19 +113,19 @@ def check(tab, url, downloads, window, scheme, name, choices, size=None):
     assert colors > 1000, f"{name}: the sign on the screen is nearly blank"
     assert different == 0, f"{name}: {different} pixels of the file differ from the screen"
 
-    millimeters, corners = tab.run(PRINT_FILE, files[0].read_text(encoding="utf-8"))
+    millimeters, corners = tab.run(PRINT_FILE, file.read_text(encoding="utf-8"))
     assert corners == [255] * 4, f"{name}: the board shows at a corner, where opacity is {corners}"
-    for typed, printed in zip(size or [], millimeters):
+    for typed, printed in zip(case.size or [], millimeters):
         assert abs(10 * float(typed) - printed) < 0.01, f"{name}: {typed} cm prints as {printed} mm"
 
 
 def main():
     take_turn()
-    url = serve_site()
-    with tempfile.TemporaryDirectory(ignore_cleanup_errors=True) as folder:
-        with chromium.open_tab(f"{folder}/profile") as tab:
-            for number, case in enumerate(CASES):
-                check(tab, url, pathlib.Path(folder, str(number)), *case)
+
+    # Motion isn't reduced, so the pigs are still painting when a sign is saved.
+    with open_page(media={}) as tab:
+        for case in CASES:
+            check(tab, case)
 
 
 main()

@@ -5,21 +5,19 @@ This is a script because a page test's clock is simulated.
 """
 import statistics
 import sys
-import tempfile
 
 sys.dont_write_bytecode = True
-from support import chromium
-from support.page import CHOOSE, TYPE_SIZE
-from support.server import serve_site
+from support.page import PIGS, open_page, press, type_size
 from support.turns import take_turn
+
+REEFS = ["Sandbar", "Spit", "Islets", "Slope"]
 
 # The third frame can't begin until the one with the new stripes is on its way to the screen.
 MOVE_TIDE = """async tide => {
   const runt = () => document.querySelector("#stripe-runt").getAttribute("d")
-  const [slider, before, start] = [document.querySelector("#tide"), runt(), performance.now()]
-  slider.value = tide
-  slider.dispatchEvent(new Event("input", { bubbles: true }))
-  for (let frame = 0; frame < 3; frame++) await new Promise(requestAnimationFrame)
+  const [before, start] = [runt(), performance.now()]
+  controls.enter("Tide", tide)
+  for (let frame = 0; frame < 3; frame++) await controls.nextFrame()
   const time = performance.now() - start
   if (runt() == before) throw Error("the stripe wasn't redrawn")
   return time
@@ -35,27 +33,21 @@ def check(tab, tides, where):
 
 def main():
     take_turn(alone=True)
-    with tempfile.TemporaryDirectory(ignore_cleanup_errors=True) as profile:
-        with chromium.open_tab(profile) as tab:
-            tab.call("Emulation.setDeviceMetricsOverride", width=1440, height=900,
-                     deviceScaleFactor=1, mobile=False)
-            tab.call("Emulation.setEmulatedMedia",
-                     features=[{"name": "prefers-reduced-motion", "value": "reduce"}])
-            tab.visit(serve_site())
-            for size in [("1000", "100"), ("10", "100")]:
-                tab.run(TYPE_SIZE, *size)
-                tab.run(CHOOSE, "Fine")
-                for reef in ["Sandbar", "Spit", "Islets", "Slope"]:
-                    tab.run(CHOOSE, reef)
-                    check(tab, [0, 19, 8, 26, 45], f"on {reef}, at {size}")
+    with open_page(window=(1440, 900)) as tab:
+        for size in [("1000", "100"), ("10", "100")]:
+            type_size(tab, *size)
+            press(tab, "Fine")
+            for reef in REEFS:
+                press(tab, reef)
+                check(tab, [0, 19, 8, 26, 45], f"on {reef}, at {size}")
 
-            # Held pigs that are driven back are the most work, since each walks twice.
-            tab.run(MOVE_TIDE, 0)
-            for pig in ["Mele", "Sione", "Lupe", "Siʻi"]:
-                tab.run(CHOOSE, f"Hold {pig}")
-            for reef in ["Sandbar", "Spit", "Islets", "Slope"]:
-                tab.run(CHOOSE, reef)
-                check(tab, [33, 19, 8, 26, 45], f"on {reef}, with every pig held")
+        # Held pigs that are driven back are the most work, since each walks twice.
+        tab.run(MOVE_TIDE, 0)
+        for pig in PIGS:
+            press(tab, f"Hold {pig}")
+        for reef in REEFS:
+            press(tab, reef)
+            check(tab, [33, 19, 8, 26, 45], f"on {reef}, with every pig held")
 
 
 main()

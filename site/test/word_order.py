@@ -5,12 +5,9 @@ This is a script because a page test can't tell where a character is.
 """
 import random
 import sys
-import tempfile
 
 sys.dont_write_bytecode = True
-from support import chromium
-from support.page import BOARDS, CHOOSE, TYPE_WORDS
-from support.server import serve_site
+from support.page import BOARDS, open_page, press, type_words
 from support.turns import take_turn
 
 # Where each character of a <text> is, and whether it faces left, but for spaces and unseen marks.
@@ -61,9 +58,9 @@ def from_the_right(lines):
 
 
 def check_opening_hours(tab, phrase, words):
-    tab.run(TYPE_WORDS, *words)
+    type_words(tab, *words)
     for board in BOARDS:
-        tab.run(CHOOSE, board)
+        press(tab, board)
         lines = lines_of(tab, phrase)
         read = from_the_right(lines)
 
@@ -73,9 +70,9 @@ def check_opening_hours(tab, phrase, words):
 
 
 def check_brackets(tab, name):
-    tab.run(TYPE_WORDS, ABOVE, name, BELOW)
+    type_words(tab, ABOVE, name, BELOW)
     for board in BOARDS:
-        tab.run(CHOOSE, board)
+        press(tab, board)
         lines = lines_of(tab, name)
         read = from_the_right(lines)
         assert read.endswith("5891)"), f"from the right, {board} has {ascii(read)}"
@@ -102,7 +99,7 @@ def as_seen(characters):
 
 
 def check_wrapping_turns_nothing_round(tab, phrase, field):
-    tab.run(TYPE_WORDS, *[phrase if at == field else "" for at in range(3)])
+    type_words(tab, *[phrase if at == field else "" for at in range(3)])
     unbroken = tab.run(UNBROKEN, phrase)
     for line in lines_of(tab, phrase):
         count = len(line["characters"])
@@ -114,21 +111,17 @@ def check_wrapping_turns_nothing_round(tab, phrase, field):
 
 def main():
     take_turn()
-    with tempfile.TemporaryDirectory(ignore_cleanup_errors=True) as profile:
-        with chromium.open_tab(profile) as tab:
-            tab.call("Emulation.setEmulatedMedia",
-                     features=[{"name": "prefers-reduced-motion", "value": "reduce"}])
-            tab.visit(serve_site())
-            for phrase in HOURS:
-                check_opening_hours(tab, phrase, [ABOVE, NAME, phrase])
-                check_opening_hours(tab, phrase, [ABOVE, phrase, BELOW])
-            for name in PIZZAS:
-                check_brackets(tab, name)
+    with open_page() as tab:
+        for phrase in HOURS:
+            check_opening_hours(tab, phrase, [ABOVE, NAME, phrase])
+            check_opening_hours(tab, phrase, [ABOVE, phrase, BELOW])
+        for name in PIZZAS:
+            check_brackets(tab, name)
 
-            rng = random.Random(1)
-            tab.run(CHOOSE, "Tall")
-            for _ in range(400):
-                check_wrapping_turns_nothing_round(tab, any_phrase(rng), rng.choice([0, 1, 1, 2]))
+        rng = random.Random(1)
+        press(tab, "Tall")
+        for _ in range(400):
+            check_wrapping_turns_nothing_round(tab, any_phrase(rng), rng.choice([0, 1, 1, 2]))
 
 
 main()

@@ -3,12 +3,16 @@ import contextlib
 import itertools
 import json
 import os
+import pathlib
 import shutil
 import subprocess
+import tempfile
+import time
 
 
 class Tab:
-    def __init__(self, browser):
+    def __init__(self, browser, folder):
+        self.folder = folder
         self.browser, self.ids, self.unread, self.session = browser, itertools.count(), b"", {}
         target = self.call("Target.createTarget", url="about:blank")
         self.session = self.call("Target.attachToTarget", flatten=True, **target)
@@ -50,9 +54,26 @@ class Tab:
     def screenshot(self):
         return self.call("Page.captureScreenshot")["data"]
 
+    def resize(self, width, height, pixel_ratio=1):
+        self.call("Emulation.setDeviceMetricsOverride", width=width, height=height,
+                  deviceScaleFactor=pixel_ratio, mobile=False)
 
-@contextlib.contextmanager
-def open_tab(profile):
+    def set_media(self, features):
+        """Answers media queries with these features, in place of any that were set before."""
+        self.call("Emulation.setEmulatedMedia",
+                  features=[{"name": name, "value": value} for name, value in features.items()])
+
+    def download(self, steps):
+        """Takes steps that save an SVG file, and returns its path."""
+        downloads = pathlib.Path(tempfile.mkdtemp(dir=self.folder))
+        self.call("Browser.setDownloadBehavior", behavior="allow", downloadPath=str(downloads))
+        steps()
+        while not (files := list(downloads.glob("*.svg"))):
+            time.sleep(0.05)
+        return files[0]
+
+
+def command(profile):
     names = [os.environ.get("CHROME"), os.environ.get("CHROME_PATH"),
              "chromium", "chromium-browser", "google-chrome"]
     program = next((name for name in names if name and shutil.which(name)), None)
@@ -63,6 +84,13 @@ def open_tab(profile):
         flags.append("--no-sandbox")
 
     # Chromium talks on descriptors 3 and 4.
-    command = ["sh", "-c", 'exec "$@" 3<&0 4>&1 </dev/null >/dev/null 2>&1', "sh", program, *flags]
-    with subprocess.Popen(command, stdin=subprocess.PIPE, stdout=subprocess.PIPE) as browser:
-        yield Tab(browser)  # It exits when the pipe is closed.
+    return ["sh", "-c", 'exec "$@" 3<&0 4>&1 </dev/null >/dev/null 2>&1', "sh", program, *flags]
+
+
+@contextlib.contextmanager
+def open_tab():
+    """Starts a Chromium that has stored nothing yet."""
+    with tempfile.TemporaryDirectory(ignore_cleanup_errors=True) as folder:
+        with subprocess.Popen(command(f"{folder}/profile"),
+                              stdin=subprocess.PIPE, stdout=subprocess.PIPE) as browser:
+            yield Tab(browser, folder)  # It exits when the pipe is closed.
