@@ -5,27 +5,12 @@ This is a script because a page test can't measure letters.
 """
 import random
 import sys
-import unicodedata
 
 sys.dont_write_bytecode = True
+from support.letters import letters_by_script
 from support.page import BOARDS, open_page, press, type_name_alone, type_size, type_words
 from support.server import site_url
 from support.turns import take_turn
-
-FROM_THE_LEFT = """() => {
-  const line = document.querySelector("#words text")
-  return [...line.textContent]
-    .map((letter, at) => [line.getExtentOfChar(at).x, letter])
-    .sort((a, b) => a[0] - b[0]).map(pair => pair[1])
-}"""
-
-# Chromium's own answer for the name, and then the direction of its field and of each of its lines.
-DIRECTIONS = """name => {
-  const model = Object.assign(document.createElement("p"), { dir: "auto", textContent: name })
-  const field = controls.field("Name")
-  const drawn = [field, ...document.querySelectorAll("#words text")]
-  return [model.matches(":dir(rtl)") ? "rtl" : "ltr", drawn.map(it => getComputedStyle(it).direction)]
-}"""
 
 # The letters whose top or bottom would be clipped, in any coat of the line that's on the sign.
 CUT_OFF = """letters => {
@@ -105,29 +90,6 @@ STORE_NAME = """async name => {
 }"""
 
 NAMES = ["ШАШЛЫЧНАЯ", "Li’l Bill ♥", "Brutărie", "مخبز النيل", "Ш" * 40, "і" * 40]
-
-
-def letters_by_script():
-    scripts = {}
-    for letter in map(chr, range(0x20000)):
-        if unicodedata.category(letter) in ("Lu", "Ll", "Lo"):
-            scripts.setdefault(unicodedata.name(letter, "?").split()[0], []).append(letter)
-    return scripts
-
-
-def check_a_hebrew_name(tab):
-    type_name_alone(tab, "\u05d0 J \u05d1!")
-    letters = tab.run(FROM_THE_LEFT)
-    assert letters == list("!\u05d1 J \u05d0"), f"from the left, the sign has {ascii(letters)}"
-
-
-def check_every_line_runs_as_its_name_does(tab):
-    for script, letters in letters_by_script().items():
-        # This takes two lines, both in a font, and the second has only Latin letters.
-        name = f"24 {letters[0]} Þingvellir Seyðisfjörður Þorramatur!"
-        type_name_alone(tab, name)
-        expected, drawn = tab.run(DIRECTIONS, name)
-        assert len(drawn) > 5 and set(drawn) == {expected}, f"{script} should run {expected}"
 
 
 def check_a_low_letter(tab):
@@ -214,8 +176,6 @@ def check_long_lines_fill_the_room(tab, wide_letter, narrow_letter):
 def main():
     take_turn()
     with open_page() as tab:
-        check_a_hebrew_name(tab)
-        check_every_line_runs_as_its_name_does(tab)
         check_a_low_letter(tab)
         check_every_letter_is_whole(tab)
         check_names_on_every_board(tab)

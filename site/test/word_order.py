@@ -1,5 +1,5 @@
 #!/usr/bin/env python3
-"""Reads phrases that wrap back from the sign, in the order that Chromium draws their characters.
+"""Checks which way the words on the sign run, by the order that Chromium draws their characters.
 
 This is a script because a page test can't tell where a character is.
 """
@@ -7,8 +7,25 @@ import random
 import sys
 
 sys.dont_write_bytecode = True
-from support.page import BOARDS, open_page, press, type_words
+from support.letters import letters_by_script
+from support.page import BOARDS, open_page, press, type_name_alone, type_words
 from support.turns import take_turn
+
+# The characters of the sign's first line in a font.
+FROM_THE_LEFT = """() => {
+  const line = document.querySelector("#words text")
+  return [...line.textContent]
+    .map((letter, at) => [line.getExtentOfChar(at).x, letter])
+    .sort((a, b) => a[0] - b[0]).map(pair => pair[1])
+}"""
+
+# Chromium's own answer for the name, and then the direction of its field and of each of its lines.
+DIRECTIONS = """name => {
+  const model = Object.assign(document.createElement("p"), { dir: "auto", textContent: name })
+  const field = controls.field("Name")
+  const drawn = [field, ...document.querySelectorAll("#words text")]
+  return [model.matches(":dir(rtl)") ? "rtl" : "ltr", drawn.map(it => getComputedStyle(it).direction)]
+}"""
 
 # Where each character of a <text> is, and whether it faces left, but for spaces and unseen marks.
 PLACES = """text => text.textContent.split("").flatMap((character, at) => {
@@ -44,6 +61,21 @@ PIZZAS = ["פיצה (מאז 1985)", "بيتزا (منذ 1985)"]
 
 WORDS = ["פתוח", "יום", "مفتوح", "يوم", "Pizza", "Bar", "Кафе", "9:00", "17:00", "9:00-17:00", "1985",
          "١٩٨٥", "50%", "$5", "+1", "-", "&", "♥", "!", "24/7", "Bar,", "יום."]
+
+
+def check_a_hebrew_name(tab):
+    type_name_alone(tab, "\u05d0 J \u05d1!")
+    letters = tab.run(FROM_THE_LEFT)
+    assert letters == list("!\u05d1 J \u05d0"), f"from the left, the sign has {ascii(letters)}"
+
+
+def check_every_line_runs_as_its_name_does(tab):
+    for script, letters in letters_by_script().items():
+        # This takes two lines, both in a font, and the second has only Latin letters.
+        name = f"24 {letters[0]} Þingvellir Seyðisfjörður Þorramatur!"
+        type_name_alone(tab, name)
+        expected, drawn = tab.run(DIRECTIONS, name)
+        assert len(drawn) > 5 and set(drawn) == {expected}, f"{script} should run {expected}"
 
 
 def lines_of(tab, phrase):
@@ -112,6 +144,8 @@ def check_wrapping_turns_nothing_round(tab, phrase, field):
 def main():
     take_turn()
     with open_page() as tab:
+        check_a_hebrew_name(tab)
+        check_every_line_runs_as_its_name_does(tab)
         for phrase in HOURS:
             check_opening_hours(tab, phrase, [ABOVE, NAME, phrase])
             check_opening_hours(tab, phrase, [ABOVE, phrase, BELOW])
