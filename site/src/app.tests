@@ -166,3 +166,23 @@ test "the sea is drawn for the chosen reef, tide and board" {
   expect tab.attribute(css("#sand"), "d") == chart.sand
   expect tab.attribute(css("#shallows-piglet"), "d") == chart.shallows[2]
 }
+
+// README.md gives this as its example.
+test "a long sign for The Reef is made and saved" {
+  set_time_limit(120s)
+  tab = open_tab("/")
+  for (field, text) in [("Above", "Since 1985"), ("Name", "The Reef"), ("Below", "Open late")] {
+    tab.type(field, text)
+  }
+
+  tab.type("Width", "300")
+  tab.type("Height", "60")
+  tab.click("Fine")
+  tab.type("Tide", "19")
+  expect tab.texts(css("#capitals")) == ["The Name’s capitals are 19.04 cm tall."]
+  expect tab.texts(css("#card-piglet :is(.fact, mark)"))[1..] == ["Wades 16.2 m out", "Sandbar!"]
+  expect tab.texts(css("#card-runt :is(.fact, mark)"))[1..] == ["Wades 6.6 m out"]
+  file = saved_file(tab)
+  expect file.contains(` width="3000mm"`) and file.contains(` height="600mm"`)
+  expect tab.downloads()[0].name == "the-reef-sign.svg"
+}

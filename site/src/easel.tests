@@ -116,3 +116,10 @@ test "the design can change while they paint" {
   tab.click("Finish painting")
   expect unfinished_stripes(tab) == 0
 }
+
+test "a file's name has just the letters of the shop's name" {
+  tab = open_still_tab()
+  tab.type("Name", "Li’l Bill ♥")
+  tab.click("Save as SVG")
+  expect tab.downloads()[0].name == "li-l-bill-sign.svg"
+}

@@ -188,6 +188,12 @@ test "an older design has no holds, and holding and picking leave each other alo
     == [Pig.piglet]
 }
 
+test "an older design that has holds opens with them" {
+  held = `"holds":[["runt",40],["sow",33]]`
+  tab = open_stored(older_text("plank", Coast.islets.reef(), later_fields: [held]))
+  expect holds(tab) == "Mele: Held at 33 cm, Siʻi: Held at 40 cm"
+}
+
 test "on a phone, each Hold can be pressed, and covers none of its card's words" {
   set_time_limit(120s)
   tab = open_blank_tab()

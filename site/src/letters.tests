@@ -9,7 +9,7 @@ import ./ink
 import ./lettering { Words, brush_knows }
 import ./paints { trim }
 import ./sizes { Preset }
-import ./tabs { open_finished }
+import ./tabs { open_design, open_finished }
 
 fn Words.set_in(self, room: Area, is_tall: Bool = false) -> List<Line> {
   @measured(_ => panic("the brush knows these words")).set_in(room, is_tall: is_tall)
@@ -140,4 +140,22 @@ test "prices and European names are painted inside their boxes, and saved withou
     lines = words.set_in(board.room_for_words(), is_tall: preset.size().is_tall())
     expect_letters_fill_their_boxes(file, lines)
   }
+}
+
+// The path and the place of each stroke in one coat of the name, which the brush has to know.
+fn strokes_of_name(name: Str) -> List<(Text?, Text?)> {
+  words = Words { above: "", name, below: "" }
+  tab = open_design(Design { ..Design.example(), words }, browser: name)
+  expect not tab.is_visible(css("#font-note"))
+  coat = "#words > g > g:first-child"
+  List.filled_by(tab.count(css("{coat} > path")), at => {
+    stroke = css("{coat} > path:nth-child({at + 1})")
+    (tab.attribute(stroke, "d"), tab.attribute(stroke, "transform"))
+  })
+}
+
+test "a typed i is painted as I, and İ gets its dot" with test_tabs {
+  (plain, dotted) = (strokes_of_name("SIMIT EVI"), strokes_of_name("SİMİT EVİ"))
+  expect plain.size == 9 and strokes_of_name("Simit Evi") == plain
+  expect dotted.size == 12 and dotted.filter(stroke => stroke.0 != "M0 -50V-45") == plain
 }

@@ -221,6 +221,22 @@ test "an older design's reef isn't molded if it's a ready-made one" {
   expect tab.is_disabled("Mine")
 }
 
+test "an older design that says whether its reef is molded is believed" {
+  set_time_limit(120s)
+  (reef, is_molded) = each((Coast.spit.reef(), true), (rough.molded(3), false))
+  tab = open_stored(older_text("tall", reef, later_fields: ["\"is_molded\":{is_molded}"]))
+  tab.click("Slope")
+  expect tab.is_enabled("Mine") == is_molded
+}
+
+test "Undo takes back the last 200 changes, and no more" {
+  set_time_limit(480s)
+  tab = open_still_tab()
+  for change in 0..205 { tab.click(["Spit", "Islets", "Slope"][change % 3]) }
+  for _ in 0..200 { tab.click("Undo") }
+  expect tab.is_disabled("Undo") and stored_reef(tab) == Coast.islets.reef()
+}
+
 test "two tabs share one molded reef" {
   set_time_limit(120s)
   (first, second) = (open_tab("/"), open_tab("/"))

@@ -4,7 +4,7 @@ import ./boards { in_mm }
 import ./coasts { Coast }
 import ./design { Design }
 import ./designs { example_on }
-import ./drawn { drawn_reach, stripe_path }
+import ./drawn { drawn_reach, number_in, stripe_path }
 import ./gestures { Step, begin_causeway, in_view, perform, point_at }
 import ./reef { Cell }
 import ./tabs { open_design, open_still_tab, stored_design, stored_reef, stored_text }
@@ -57,6 +57,24 @@ test "Escape or Undo drops a stroke that's under way" {
   expect stripe_path(tab, :runt) == before and tab.is_disabled("Undo")
 }
 
+test "leaving the window ends a stroke and keeps it, though the button is still down" {
+  set_time_limit(120s)
+  tab = open_still_tab()
+  begin_causeway(tab)
+  tab.hide()
+  (kept, sand) = (stored_reef(tab), tab.attribute(css("#sand"), "d"))
+  expect kept != Coast.sandbar.reef()
+  tab.show()
+  wait(1s)
+  point_at(tab, 3.0, 5.0)
+  expect tab.attribute(css("#sand"), "d") == sand
+  tab.pointer_up()
+  expect stored_reef(tab) == kept
+  tab.click("Undo")
+  expect stored_reef(tab) == Coast.sandbar.reef()
+  expect tab.is_disabled("Undo") and tab.is_enabled("Mine")
+}
+
 test "a second finger neither draws nor ends the first one's stroke" {
   tab = open_blank_tab()
   tab.add_touch_screen()
@@ -86,6 +104,37 @@ test "the keyboard molds too" {
   expect rise(tab, 16, 23) == 0
   tab.press("ctrl+shift+z")
   expect rise(tab, 16, 23) == 59
+}
+
+test "the right button, Ctrl+Space and Alt+Space don't mold" {
+  tab = open_still_tab()
+  point_at(tab, 12.0, 10.0)
+  tab.right_click(css("#sandbox"))
+  for key in ["ctrl+space", "alt+space"] { tab.press_in(css("#sandbox"), key) }
+  expect stored_reef(tab) == Coast.sandbar.reef() and tab.is_disabled("Undo")
+}
+
+// In centimeters, along the shore and out from it.
+fn cursor(tab: BrowserTab) -> (F64, F64) {
+  (number_in(tab, "#sandbox .cursor", "cx"), -number_in(tab, "#sandbox .cursor", "cy"))
+}
+
+test "the arrows take the cursor round the stretch, and stop at the shore and the sea's edge" {
+  set_time_limit(120s)
+  tab = open_still_tab()
+  tab.focus(css("#sandbox"))
+  expect cursor(tab) == (1200.0, 1050.0)
+  for (key, presses, place) in [
+    ("right", 23, (1100.0, 1050.0)),
+    ("right", 1, (1200.0, 1050.0)),
+    ("up", 30, (1200.0, 2100.0)),
+    ("down", 30, (1200.0, 0.0)),
+  ] {
+    for _ in 0..presses { tab.press(key) }
+    expect cursor(tab) == place
+  }
+
+  expect stored_reef(tab) == Coast.sandbar.reef() and tab.is_disabled("Undo")
 }
 
 test "one Undo takes back a held Space" {

@@ -126,6 +126,17 @@ test "a refused width gets a note, disables Save, and leaves the sign as it was"
   }
 }
 
+test "a refused width leaves the last good one that was passed on the way" {
+  set_time_limit(120s)
+  tab = open_tab("/")
+  tab.type("Width", "")
+  tab.type("Width", "50.123")
+  expect note(tab) == "Width takes digits, with up to two decimals, such as 59.5."
+  expect tab.is_disabled("Save as SVG") and stated(tab) == "501.2mm by 900mm"
+  tab.reload()
+  expect fields(tab) == "50.12 by 90" and note(tab) == ""
+}
+
 test "a side is refused until the other suits it" {
   set_time_limit(120s)
   tab = open_tab("/")
@@ -221,6 +232,26 @@ test "an older design opens at its board's size, with the very same stripes" {
   expect stored_reef(tab) == rough.molded(3)
   tab.click("Undo")
   expect tab.value("Width") == "118" and pressed(tab) == "cm Medium"
+}
+
+test "an older design keeps its board's size until another is chosen" {
+  set_time_limit(120s)
+  tab = open_stored(older_text("plank", Coast.islets.reef()))
+  tab.type("Name", "The Reef")
+  tab.click("inches")
+  tab.reload()
+  expect fields(tab) == "74.8 by 35.43"
+  tab.click("Square")
+  tab.reload()
+  expect fields(tab) == "35.43 by 35.43"
+}
+
+test "an older design that names a board and has a size opens at that size" {
+  tab = open_stored(older_text("plank", Coast.islets.reef(), later_fields: [
+    `"chosen_size":{"width":900000,"height":900000},"unit":"inches","border":"bold","holds":[]`,
+  ]))
+
+  expect fields(tab) == "35.43 by 35.43" and pressed(tab) == "Square inches Bold"
 }
 
 // The E is the third stroke of the name's fourth coat, which lies over the three of its shadow.
