@@ -10,23 +10,21 @@ import ./wading { Tide }
 
 pub data Design {
   words: Words,
-  // All that an older design says of its size. It counts only until a size is chosen.
-  board: Preset,
+  size: BoardSize,
+  unit: Unit,
+  border: Border,
   paints: Paints,
   reef: Reef,
+  origin: Origin,
   tide: Tide,
-  // Whether a stroke made the reef. Older designs don't say.
-  is_molded: Bool? = none,
-  // The reef that Mine brings back, while one that isn't molded is on the sign.
-  set_aside: Reef? = none,
-  chosen_size: BoardSize? = none,
-  unit: Unit = :cm,
-  border: Border = :bold,
   // The tide that each held pig is held at.
-  holds: Map<Pig, Tide> = Map(),
+  holds: Map<Pig, Tide>,
 }
 
-pub Design is Json
+// Where the design's reef came from. Its heights can't tell that, since a surprise is random. A
+// molded reef is itself Mine. Any other is only being tried, and Mine is kept beside it.
+pub type Origin = molded | tried(mine: Reef?)
+pub Origin is Json
 
 // A reef, and whether a stroke made it. The heights can't tell that, since a surprise is random.
 pub data Seabed { reef: Reef, is_molded: Bool }
@@ -42,14 +40,16 @@ pub fn Design.example() -> Design {
       name: "Salty Snout",
       below: "Fresh clams & cold coconuts",
     },
-    board: :shopfront,
+    size: Preset.shopfront.size(),
+    unit: :cm,
+    border: :bold,
     paints: :lagoon,
     reef: Coast.sandbar.reef(),
+    origin: :tried(none),
     tide: 26,
+    holds: Map(),
   }
 }
-
-pub fn Design.size(self) -> BoardSize { @chosen_size else @board.size() }
 
 // Holds a pig at the slider's tide, or lets it go if it's held.
 pub fn Design.toggle_hold(edit self, pig: Pig) {
@@ -62,15 +62,14 @@ pub fn Design.toggle_hold(edit self, pig: Pig) {
   if @holds.swap_remove(pig) is none { @holds[pig] = @tide }
 }
 
-pub fn Design.seabed(self) -> Seabed {
-  Seabed { reef: @reef, is_molded: @is_molded else (not is_ready_made(@reef)) }
-}
-
-fn is_ready_made(reef: Reef) -> Bool { Coast.all.any(coast => coast.reef() == reef) }
+pub fn Design.seabed(self) -> Seabed { Seabed { reef: @reef, is_molded: @origin is :molded } }
 
 // The one molded reef that's kept, which may be on the sign now.
 pub fn Design.mine(self) -> Reef? {
-  if @seabed().is_molded { @reef } else { @set_aside }
+  match @origin {
+    :molded => @reef
+    :tried(mine) => mine
+  }
 }
 
 pub fn Design.show(edit self, seabed: Seabed) {
@@ -79,12 +78,10 @@ pub fn Design.show(edit self, seabed: Seabed) {
 
   // Trying another reef never loses the molded one, or changes anything else on the sign.
   claim if not seabed.is_molded { @mine() == old @mine() }
-  claim (@words, @board, @paints, @tide) == old (@words, @board, @paints, @tide)
-  claim (@chosen_size, @unit, @border, @holds) == old (@chosen_size, @unit, @border, @holds)
+  claim identical(self, Design { ..old self, reef: @reef, origin: @origin })
 
-  @set_aside = if seabed.is_molded { none } else { @mine() }
+  @origin = if seabed.is_molded { :molded } else { :tried(@mine()) }
   @reef = seabed.reef
-  @is_molded = seabed.is_molded
 }
 
 pub fn Design.checkpoint(self) -> Checkpoint { Checkpoint { seabed: @seabed(), mine: @mine() } }
@@ -92,12 +89,11 @@ pub fn Design.checkpoint(self) -> Checkpoint { Checkpoint { seabed: @seabed(), m
 // Takes back one change. If that was a stroke, the reef that it pushed out is Mine again.
 pub fn Design.go_back(edit self, before: Checkpoint) {
   claim @seabed() == before.seabed
-  claim (@words, @board, @paints, @tide) == old (@words, @board, @paints, @tide)
-  claim (@chosen_size, @unit, @border, @holds) == old (@chosen_size, @unit, @border, @holds)
+  claim identical(self, Design { ..old self, reef: @reef, origin: @origin })
 
   was_first_stroke = @seabed().is_molded and not before.seabed.is_molded
   @show(before.seabed)
-  if was_first_stroke and before.mine is not none { @set_aside = before.mine }
+  if was_first_stroke and before.mine is not none { @origin = :tried(before.mine) }
 }
 
 // Undoing a change never loses the reef that was Mine before it. If there was none, a stroke stays.
@@ -114,3 +110,44 @@ spec fn undone(design: Design, change: Seabed) -> Design {
   later.go_back(design.checkpoint())
   later
 }
+
+// The rest of this file is about how a design is stored, and opens those from earlier pages.
+
+pub Design is Json {
+  is_saved = true
+  version = 2
+
+  fn upgrade(take old: DesignV1) -> Design {
+    is_molded = old.is_molded else (not is_ready_made(old.reef))
+    Design {
+      words: old.words,
+      size: old.chosen_size else old.board.size(),
+      unit: old.unit,
+      border: old.border,
+      paints: old.paints,
+      reef: old.reef,
+      origin: if is_molded { :molded } else { :tried(old.set_aside) },
+      tide: old.tide,
+      holds: old.holds,
+    }
+  }
+}
+
+fn is_ready_made(reef: Reef) -> Bool { Coast.all.any(coast => coast.reef() == reef) }
+
+// The first page stored only the fields that have no default here.
+data DesignV1 {
+  words: Words,
+  board: Preset,
+  paints: Paints,
+  reef: Reef,
+  tide: Tide,
+  is_molded: Bool? = none,
+  set_aside: Reef? = none,
+  chosen_size: BoardSize? = none,
+  unit: Unit = :cm,
+  border: Border = :bold,
+  holds: Map<Pig, Tide> = Map(),
+}
+
+pub DesignV1 is Json

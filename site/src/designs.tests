@@ -5,7 +5,7 @@ import ./reef { Reef }
 import ./sizes { BoardSize, Border }
 
 pub fn example_on(size: BoardSize, border: Border) -> Design {
-  Design { ..Design.example(), chosen_size: size, border }
+  Design { ..Design.example(), size, border }
 }
 
 // A design as the first page stored it. `later_fields` has any that a later page added, as JSON.

@@ -159,8 +159,8 @@ test "each gesture that changes the reef is one step to undo" {
   tab.click("Undo")
   expect stored_text(tab) == after_one
   tab.click("Undo")
-  set_aside = if gesture == :surprise { none } else { first_reef }
-  expect stored_text(tab) == json.encode(Design { ..Design.example(), is_molded: false, set_aside })
+  mine = if gesture == :surprise { none } else { first_reef }
+  expect stored_text(tab) == json.encode(Design { ..Design.example(), origin: :tried(mine) })
   expect tab.is_disabled("Undo")
 }
 

@@ -19,7 +19,7 @@ import ./wading { Tide, Wader }
 live saved = storage.slot("design", Design.example(), on.outside_change: follow_other_tab())
 var history = undo.History<Checkpoint>.new(max_steps: 200)
 var stroke: Stroke? = none
-pub var entry = Entry(@saved.value.size(), @saved.value.unit)
+pub var entry = Entry(@saved.value.size, @saved.value.unit)
 
 // The saved reef that the history and the stroke lead from.
 var known_reef = @saved.value.reef
@@ -29,7 +29,7 @@ var phrases = font.measure(@saved.value.words)
 
 // Each part is a value of its own, so that typing a word doesn't send the pigs out again.
 pub live words = @saved.value.words
-pub live size = @saved.value.size()
+pub live size = @saved.value.size
 pub live border = @saved.value.border
 pub live paints = @saved.value.paints
 pub live tide: Tide = @saved.value.tide
@@ -69,7 +69,7 @@ pub fn type_side(field: Field, text: Str) {
   if @refusal is none { store_size(@entry.size) }
 }
 
-fn store_size(size: BoardSize) { @saved.change(it => it.chosen_size = size) }
+fn store_size(size: BoardSize) { @saved.change(it => it.size = size) }
 
 pub fn set_unit(unit: Unit) {
   if unit == @entry.unit { return }
