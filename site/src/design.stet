@@ -26,12 +26,6 @@ pub data Design {
 pub type Origin = molded | tried(mine: Reef?)
 pub Origin is Json
 
-// A reef, and whether a stroke made it. The heights can't tell that, since a surprise is random.
-pub data Seabed { reef: Reef, is_molded: Bool }
-
-// What Undo keeps from just before a change to the reef.
-pub data Checkpoint { seabed: Seabed, mine: Reef? }
-
 // The tide is just too high for the piglet, so a small slide down wins her the sandbar.
 pub fn Design.example() -> Design {
   Design {
@@ -62,7 +56,7 @@ pub fn Design.toggle_hold(edit self, pig: Pig) {
   if @holds.swap_remove(pig) is none { @holds[pig] = @tide }
 }
 
-pub fn Design.seabed(self) -> Seabed { Seabed { reef: @reef, is_molded: @origin is :molded } }
+pub fn Design.is_molded(self) -> Bool { @origin is :molded }
 
 // The one molded reef that's kept, which may be on the sign now.
 pub fn Design.mine(self) -> Reef? {
@@ -72,42 +66,40 @@ pub fn Design.mine(self) -> Reef? {
   }
 }
 
-pub fn Design.show(edit self, seabed: Seabed) {
-  claim @seabed() == seabed
-  claim if seabed.is_molded { @mine() == seabed.reef }
+pub fn Design.show(edit self, reef: Reef, is_molded: Bool) {
+  claim @reef == reef and @is_molded() == is_molded
+  claim if is_molded { @mine() == reef }
 
   // Trying another reef never loses the molded one, or changes anything else on the sign.
-  claim if not seabed.is_molded { @mine() == old @mine() }
+  claim if not is_molded { @mine() == old @mine() }
   claim identical(self, Design { ..old self, reef: @reef, origin: @origin })
 
-  @origin = if seabed.is_molded { :molded } else { :tried(@mine()) }
-  @reef = seabed.reef
+  @origin = if is_molded { :molded } else { :tried(@mine()) }
+  @reef = reef
 }
 
-pub fn Design.checkpoint(self) -> Checkpoint { Checkpoint { seabed: @seabed(), mine: @mine() } }
-
-// Takes back one change. If that was a stroke, the reef that it pushed out is Mine again.
-pub fn Design.go_back(edit self, before: Checkpoint) {
-  claim @seabed() == before.seabed
+// Takes back one change to the reef. `before` is the design as it was just before that change.
+pub fn Design.go_back(edit self, before: Design) {
+  claim @reef == before.reef and @is_molded() == before.is_molded()
   claim identical(self, Design { ..old self, reef: @reef, origin: @origin })
 
-  was_first_stroke = @seabed().is_molded and not before.seabed.is_molded
-  @show(before.seabed)
-  if was_first_stroke and before.mine is not none { @origin = :tried(before.mine) }
+  // A change that showed a molded reef made that one Mine, so the earlier Mine comes back, if there
+  // was one. Any other change left Mine alone.
+  mine = if @is_molded() { before.mine() else @reef } else { @mine() }
+  @origin = if before.is_molded() { :molded } else { :tried(mine) }
+  @reef = before.reef
 }
 
 // Undoing a change never loses the reef that was Mine before it. If there was none, a stroke stays.
-pub proof fn undo_gives_mine_back(design: Design, change: Seabed) {
-  claim if design.mine() is not none { undone(design, change).mine() == design.mine() }
-  claim if design.mine() is none and change.is_molded {
-    undone(design, change).mine() == change.reef
-  }
+pub proof fn undo_gives_mine_back(design: Design, reef: Reef, is_molded: Bool) {
+  claim if design.mine() is not none { undone(design, reef, is_molded).mine() == design.mine() }
+  claim if design.mine() is none and is_molded { undone(design, reef, is_molded).mine() == reef }
 }
 
-spec fn undone(design: Design, change: Seabed) -> Design {
+spec fn undone(design: Design, reef: Reef, is_molded: Bool) -> Design {
   var later = design
-  later.show(change)
-  later.go_back(design.checkpoint())
+  later.show(reef, is_molded)
+  later.go_back(design)
   later
 }
 

@@ -3,7 +3,7 @@ import storage
 import extra/undo
 import ./board { Board }
 import ./chart { Chart }
-import ./design { Checkpoint, Design, Seabed }
+import ./design { Design }
 import ./entry { Entry, Field }
 import ./font
 import ./lettering { Words }
@@ -17,9 +17,11 @@ import ./trail { Trail }
 import ./wading { Tide, Wader }
 
 live saved = storage.slot("design", Design.example(), on.outside_change: follow_other_tab())
-var history = undo.History<Checkpoint>.new(max_steps: 200)
 var stroke: Stroke? = none
 pub var entry = Entry(@saved.value.size, @saved.value.unit)
+
+// The design before each change to the reef. Undo and Redo bring back only its reef and Mine.
+var history = undo.History<Design>.new(max_steps: 200)
 
 // The saved reef that the history and the stroke lead from.
 var known_reef = @saved.value.reef
@@ -86,41 +88,42 @@ pub fn set_tide(tide: Tide) { @saved.change(it => it.tide = tide) }
 pub fn toggle_hold(pig: Pig) { @saved.change(it => it.toggle_hold(pig)) }
 
 // For a ready-made reef or a surprise.
-pub fn try_reef(reef: Reef) { change_seabed(Seabed { reef, is_molded: false }) }
+pub fn try_reef(reef: Reef) { change_reef(reef, is_molded: false) }
 
-pub fn mold_reef(reef: Reef) { change_seabed(Seabed { reef, is_molded: true }) }
+pub fn mold_reef(reef: Reef) { change_reef(reef, is_molded: true) }
 
 // Makes a change a part of the one before it, so that one Undo takes back both.
-pub fn amend_reef(reef: Reef) { store_seabed(Seabed { reef, is_molded: true }) }
+pub fn amend_reef(reef: Reef) { store_reef(reef, it => it.show(reef, is_molded: true)) }
 
 pub fn restore_mine() {
   if @saved.value.mine() is some(mine) { mold_reef(mine) }
 }
 
-fn change_seabed(seabed: Seabed) {
+fn change_reef(reef: Reef, is_molded: Bool) {
   cancel_stroke()
-  if seabed.reef == @saved.value.reef { return }
-  @history.record(@saved.value.checkpoint())
-  store_seabed(seabed)
-}
-
-fn store_seabed(seabed: Seabed) {
-  @known_reef = seabed.reef
-  @saved.change(it => it.show(seabed))
+  if reef == @saved.value.reef { return }
+  @history.record(@saved.value)
+  store_reef(reef, it => it.show(reef, is_molded))
 }
 
 pub fn undo_reef() {
   if @is_molding { return cancel_stroke() }
-  var restored = @saved.value.checkpoint()
-  if not @history.undo(edit restored) { return }
-  @known_reef = restored.seabed.reef
-  @saved.change(it => it.go_back(restored))
+  var before = copy @saved.value
+  if @history.undo(edit before) { store_reef(before.reef, it => it.go_back(before)) }
 }
 
 pub fn redo_reef() {
   if @is_molding { return }
-  var restored = @saved.value.checkpoint()
-  if @history.redo(edit restored) { store_seabed(restored.seabed) }
+  var after = copy @saved.value
+  if @history.redo(edit after) {
+    store_reef(after.reef, it => it.show(after.reef, after.is_molded()))
+  }
+}
+
+// Stores a change that puts `reef` on the sign, so that it isn't later taken for another tab's.
+fn store_reef(reef: Reef, change: pure fn(edit Design)) {
+  @known_reef = reef
+  @saved.change(change)
 }
 
 // Edits that were made from an older size or reef would erase the other tab's.
