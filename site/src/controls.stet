@@ -1,9 +1,10 @@
 // The controls for the tide, the words and the paints.
 import icons { Icon }
-import ./lettering { Wording, Words, most_letters, unknown_characters }
+import ./font_note { unknown_characters }
 import ./paints { Paints }
 import ./studio
 import ./wading { highest_tide }
+import ./words { Wording, Words, most_letters }
 
 pub view TideSlider() {
   <div class="tide">

@@ -1,12 +1,12 @@
 // Everything that someone chooses about their sign. The rest is worked out from this.
 import json { Json }
 import ./coasts { Coast }
-import ./lettering { Words }
 import ./paints { Paints }
 import ./pigs { Pig }
 import ./reef { Reef }
 import ./sizes { BoardSize, Border, Preset, Unit }
 import ./wading { Tide }
+import ./words { Words }
 
 pub data Design {
   words: Words,

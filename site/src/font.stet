@@ -1,6 +1,7 @@
 // The font that stands in for the brush. Just which one that is depends on the computer.
 import browser
-import ./lettering { Phrases, Words }
+import ./lettering { Phrases }
+import ./words { Words }
 
 pub const family: Literal = "sans-serif"
 pub const weight: Literal = "bold"
@@ -11,7 +12,7 @@ pub const size = 108
 // Most signs have no line in a font, so the canvas isn't made until one needs it.
 pub fn measure(words: Words) -> Phrases {
   var ruler: OffscreenCanvasRenderingContext2D? = none
-  words.measured(line => {
+  Phrases(words, line => {
     pen = ruler else new_ruler()
     ruler = pen
     pen.measure_text(line).width.round().to_int() else panic("a width is a number")

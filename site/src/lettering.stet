@@ -1,70 +1,22 @@
-// Sets the words on the island, as large as they'll go.
-import json { Json }
-import unicode
-import ./alphabet
+// Lays the words out in lines, as large as they'll go in the room on the island.
 import ./board { Area }
-import ./direction { pinned_line, runs_leftward }
+import ./phrase { Phrase, Run }
+import ./words { Words }
 
 // These are in the alphabet's units. A line has room for accents, the brush and the shadow.
 pub const line_height = 176
 pub const headroom = 42
-pub const side_margin = 36
 pub const name_brush = 23
-const letter_gap = 38
-
-// More than this would be too small to read. A field counts in units of up to three bytes.
-pub const most_letters = 40
-pub type Wording = Text where it.size <= 3 * most_letters
-
-pub data Words { above: Wording, name: Wording, below: Wording }
-pub Words is Json
-
-pub data Mark { x: Int, strokes: Literal, is_accent: Bool = false }
-
-// A line's letters. `marks` is none if a font has to stand in for the brush.
-// `pinned` is what the font is given, if the text alone wouldn't run as it does in its phrase.
-pub data Run { text: Text, marks: List<Mark>?, width: Int, pinned: Text? = none } where width > 0
-
-// Above, Name or Below. `runs` has every line that it could be broken into, by the range of its
-// words.
-type Phrase { word_count: Int, runs: Map<(Int, Int), Run>, is_in_a_font: Bool, runs_leftward: Bool }
-  claim every _, run in @runs { (run.marks is none) == @is_in_a_font }
-
-// If the brush lacks any character, the whole phrase is in a font.
-fn Phrase.new(text: Str, font_width: fn(Str) -> Size) -> Phrase {
-  words = words_of(text)
-  is_in_a_font = not brush_knows(words.join(" "))
-  var runs = Map<(Int, Int), Run>()
-  for first in 0..words.size {
-    invariant every _, run in runs { (run.marks is none) == is_in_a_font }
-
-    for end in first + 1..=words.size {
-      line = words[first..end].join(" ")
-      runs[(first, end)] = if is_in_a_font {
-        width = font_width(line) + 2 * side_margin
-        Run { text: line, marks: none, width, pinned: pinned_line(words, first, end) }
-      } else {
-        Run(line)
-      }
-    }
-  }
-
-  Phrase { word_count: words.size, runs, is_in_a_font, runs_leftward: runs_leftward(text) }
-}
-
-fn Phrase.run(self, first: Int, end: Int) -> Run {
-  @runs.get((first, end)) else panic("it has no such words")
-}
 
 // The words, ready to be set in any room.
 pub type Phrases { above: Phrase, name: Phrase, below: Phrase }
 
 // `font_width` is only asked about lines that are in a font.
-pub fn Words.measured(self, font_width: fn(Str) -> Size) -> Phrases {
+pub fn Phrases.new(words: Words, font_width: fn(Str) -> Size) -> Phrases {
   Phrases {
-    above: Phrase(@above, font_width),
-    name: Phrase(@name, font_width),
-    below: Phrase(@below, font_width),
+    above: Phrase(words.above, font_width),
+    name: Phrase(words.name, font_width),
+    below: Phrase(words.below, font_width),
   }
 }
 
@@ -101,7 +53,7 @@ spec fn are_plain(lines: [Line]) -> Bool {
 }
 
 spec fn are_in_one_hand(lines: [Line]) -> Bool {
-  every line in lines { (line.run.marks is none) == (lines[0].run.marks is none) }
+  every line in lines { line.run.is_in_a_font() == lines[0].run.is_in_a_font() }
 }
 
 // `is_tall` is whether the board is taller than it's wide. The room is rounded, so it can't tell.
@@ -119,8 +71,8 @@ pub fn Phrases.set_in(self, room: Area, is_tall: Bool = false) -> List<Line> {
     // Above is offered half of the spare height, Below the rest, and Above what Below leaves.
     available = 2 * room.half_height - height_of(name)
     spare = available - height_of(above) - height_of(below)
-    set_aside = height_of(enlarged(@above, above, room, height_of(above) + spare / 2))
-    below = enlarged(@below, below, room, available - set_aside)
+    offered = height_of(enlarged(@above, above, room, height_of(above) + spare / 2))
+    below = enlarged(@below, below, room, available - offered)
     above = enlarged(@above, above, room, available - height_of(below))
   }
 
@@ -146,7 +98,7 @@ fn Phrases.name_lines(self, room: Area) -> List<Line> {
 // above and below them. It's none if there's no name, or if any of it is in a font.
 pub fn capitals_height(lines: [Line]) -> F64? {
   name = lines.filter(line => line.is_name)
-  if name.any(line => line.run.marks is none) { return none }
+  if name.any(line => line.run.is_in_a_font()) { return none }
   F64((try name.first()).height * (100 + name_brush)) / F64(line_height)
 }
 
@@ -222,7 +174,7 @@ fn widest(runs: [Run]) -> Int {
 // be.
 fn balanced(phrase: Phrase, count: Int, first: Int = 0) -> List<Run> {
   claim result.size == count
-  claim every run in result { (run.marks is none) == phrase.is_in_a_font }
+  claim every run in result { run.is_in_a_font() == phrase.is_in_a_font() }
 
   if count == 1 { return [phrase.run(first, phrase.word_count)] }
   choices = List.filled_by(phrase.word_count - first - count + 1, extra => {
@@ -253,79 +205,4 @@ fn stacked(lines: [Line], room: Area) -> List<Line> {
   }
 
   placed
-}
-
-// A control character, or one that an SVG file can't hold, counts as a space.
-pub fn words_of(text: Str) -> List<Text> {
-  var clean = ""
-  for letter in text.chars {
-    is_forbidden = letter < ' ' or letter is '\u{7f}'..='\u{9f}' | '\u{fffe}' | '\u{ffff}'
-    clean.push_char(if is_forbidden { ' ' } else { letter })
-  }
-
-  unicode.words(clean).filter(word => not visible_part(word).is_empty()).map(word => "{word}")
-}
-
-// Leaves out joiners, soft hyphens and the like, which only a font has a use for.
-fn visible_part(text: Str) -> Text {
-  unicode.split_where(text, letter => unicode.is_default_ignorable(letter)).join("")
-}
-
-pub fn brush_knows(text: Str) -> Bool { Run.by_brush(text) is not none }
-
-pub fn Run.new(text: Str) -> Run {
-  claim result.marks is not none
-
-  Run.by_brush(text) else panic("the brush lacks a character")
-}
-
-fn Run.by_brush(text: Str) -> Run? {
-  var marks = List<Mark>(), x = side_margin, middle = side_margin
-  var base = ' ', accents = List<Char>()
-  for letter in unicode.nfd(unicode.upper(visible_part(text))).chars {
-    if (alphabet.accent(letter) else alphabet.special_mark(base, letter)) is some(strokes) {
-      // The brush can't stack two accents on the same side of a letter.
-      if accents.any(other => alphabet.hangs_below(other) == alphabet.hangs_below(letter)) {
-        return none
-      }
-
-      accents.push(letter)
-      marks.push(Mark { x: middle, strokes, is_accent: true })
-      continue
-    }
-
-    glyph = try alphabet.glyph(letter)
-    x -= alphabet.kerning(base, not accents.is_empty(), letter)
-    marks.push(Mark { x, strokes: glyph.strokes })
-    base = letter
-    accents.clear()
-    middle = x + glyph.width / 2
-    x += glyph.width + letter_gap
-  }
-
-  Run { text, marks, width: max(x - letter_gap, side_margin) + side_margin }
-}
-
-// The characters that put these lines in a font, in order, and each as it was first typed.
-pub fn unknown_characters(lines: [Line]) -> List<Text> {
-  var found = Map<Text, Text>()
-  for line in lines {
-    if line.run.marks is not none { continue }
-    for character in characters_of(line.run.text) {
-      if brush_knows(character) { continue }
-      _ = found.get_or_insert(unicode.nfd(visible_part(character)), character)
-    }
-  }
-
-  found.values()
-}
-
-// A letter with its accents is one character, even if something unseen comes between them.
-fn characters_of(text: Str) -> List<Text> {
-  var seen = ""
-  for piece in unicode.graphemes(text) {
-    if not visible_part(piece).is_empty() { seen.add(piece) }
-  }
-
-  unicode.graphemes(seen).list().map(character => "{character}")
 }

@@ -1,34 +1,15 @@
 import random
+import unicode
 import ./board { Board }
 import ./boards
 import ./design
+import ./layouts { even_width, lines_in, named }
+import ./phrase { Hand }
 import ./sizes { Border }
-
-// Only a browser has fonts, so these tests use one whose letters are all as wide as each other.
-fn even_width(text: Str) -> Size { 63 * unicode.display_width(text) }
-
-fn Words.set_in(self, room: Area, is_tall: Bool = false) -> List<Line> {
-  @measured(even_width).set_in(room, is_tall: is_tall)
-}
-
-fn named(name: Str) -> Words { Words { above: "", name, below: "" } }
+import ./words { words_of }
 
 fn texts(words: Words, board: Board) -> List<Text> {
-  words.set_in(board.room_for_words()).map(line => line.run.text)
-}
-
-test "letters are spaced by their widths" {
-  run = Run("hi")
-  expect (run.marks else []).map(mark => mark.x) == [36, 132] and run.width == 168
-}
-
-test "Tongan is lettered by hand, with each accent over its letter" {
-  expect brush_knows("Nukuʻalofa")
-  expect (Run("ā").marks else []).map(mark => (mark.x, mark.is_accent)) == [(36, false), (69, true)]
-}
-
-test "another script falls back on a font" {
-  expect Phrase("豚 Bar", even_width).run(0, 2) == Run { text: "豚 Bar", marks: none, width: 450 }
+  lines_in(words, board.room_for_words()).map(line => line.run.text)
 }
 
 test "a line in a font grows, shrinks and wraps by the width that the font gives it" {
@@ -40,7 +21,7 @@ test "a line in a font grows, shrinks and wraps by the width that the font gives
     (1000, [("Þ", 577), ("Þ", 577), ("Þ", 577)]),
   )
 
-  phrases = named("Þ Þ Þ").measured(text => per_letter * text.char_count())
+  phrases = Phrases(named("Þ Þ Þ"), text => per_letter * text.char_count())
   expect phrases.set_in(room).map(line => (line.run.text[..], line.height)) == lines
 }
 
@@ -52,8 +33,8 @@ test "a name breaks to suit the board" {
 }
 
 test "lines are stacked about the middle" {
-  lines =
-    Words { above: "A", name: "B", below: "C" }.set_in(Area { half_width: 5000, half_height: 3300 })
+  room = Area { half_width: 5000, half_height: 3300 }
+  lines = lines_in(Words { above: "A", name: "B", below: "C" }, room)
   expect lines.map(line => (line.top, line.height)) == [(-3300, 1040), (-2260, 4520), (2260, 1040)]
 }
 
@@ -62,7 +43,7 @@ test "all three lines grow in step with their room, on a wide board or a tall on
   words = design.Design.example().words
   heights = [Border.bold, Border.fine].map(border => {
     board = Board(size, border)
-    words.set_in(board.room_for_words(), is_tall: size.is_tall())
+    lines_in(words, board.room_for_words(), is_tall: size.is_tall())
       .map(line => F64(line.height) / F64(board.edge().half_height))
   })
 
@@ -75,14 +56,14 @@ test "all three lines grow in step with their room, on a wide board or a tall on
 test "short words are 520 units high on each button's board" {
   board = each(boards.shopfront, boards.plank, boards.square, boards.tall)
   words = Words { above: "A", name: "B", below: "C" }
-  lines = words.set_in(board.room_for_words(), is_tall: board == boards.tall)
+  lines = lines_in(words, board.room_for_words(), is_tall: board == boards.tall)
   expect (lines[0].height, lines[2].height) == (520, 520)
 }
 
 const clams = "Fresh clams & cold coconuts"
 
 fn heights_in_tall_room(words: Words, half_height: Int) -> List<Int> {
-  words.set_in(Area { half_width: 1650, half_height }, is_tall: true).map(line => line.height)
+  lines_in(words, Area { half_width: 1650, half_height }, is_tall: true).map(line => line.height)
 }
 
 // In these rooms, the name takes 2,186 units, and each small line would take 232.
@@ -99,7 +80,7 @@ test "Above and Below share the spare height, and either can have what the other
 
 test "a second line is taken at exactly a fifth larger, and not under that" {
   room = Area { half_width: 1650, half_height: 2850 }
-  usual: List<Line> = [Line { run: Run(clams), top: 0, height: 230 }]
+  usual: List<Line> = [Line { run: Run.by_brush(clams), top: 0, height: 230 }]
   expect enlarged(Phrase(clams, even_width), usual, room, 552).map(line => line.height)
     == [276, 276]
   expect enlarged(Phrase(clams, even_width), usual, room, 551) == usual
@@ -115,7 +96,10 @@ fn model_two_lines(text: Str, room: Area, total: Int) -> Int {
   words = text.words().list()
   var best = 0
   for split in 1..words.size {
-    width = max(Run(words[..split].join(" ")).width, Run(words[split..].join(" ")).width)
+    width = max(
+      Run.by_brush(words[..split].join(" ")).width,
+      Run.by_brush(words[split..].join(" ")).width,
+    )
     best = max(best, 2 * room.half_width * 176 / width)
   }
 
@@ -133,7 +117,7 @@ test "on a tall board, small words grow by a fifth whenever they can, and the na
     below: any_phrase(edit rng, "B"),
   }
 
-  (usual, lines) = (words.set_in(room), words.set_in(room, is_tall: true))
+  (usual, lines) = (lines_in(words, room), lines_in(words, room, is_tall: true))
   spare = 2 * room.half_height - lines.sum(line => line.height)
   for (letter, text) in [("A", words.above), ("N", words.name), ("B", words.below)] {
     (before, after) = (lines_of(letter, usual), lines_of(letter, lines))
@@ -153,7 +137,7 @@ fn lines_of(letter: Str, lines: [Line]) -> List<Line> {
 
 test "a second line runs the same way as the first" {
   words = Words { above: "", name: "", below: "שלום שלום שלום fish & chips" }
-  lines = words.set_in(boards.tall.room_for_words(), is_tall: true)
+  lines = lines_in(words, boards.tall.room_for_words(), is_tall: true)
   expect lines.map(line => line.runs_leftward) == [true, true]
 }
 
@@ -162,69 +146,18 @@ expect texts(named("a\u{1}b"), boards.plank) == ["a b"]
 
 test "no word is lost" (shape: u16, words: Words, is_tall: Bool) {
   written = words_of("{words.above} {words.name} {words.below}")
-  lines = words.set_in(boards.any_board(shape).room_for_words(), is_tall: is_tall)
+  lines = lines_in(words, boards.any_board(shape).room_for_words(), is_tall: is_tall)
   expect lines.map(line => line.run.text).join(" ") == written.join(" ")
 }
 
-const readme: [u8] = embed "../../README.md"
-
-fn listed(heading: Str) -> List<Text> {
-  rest = readme.utf8_lossy()
-    .lines()
-    .filter_map(line => line.strip_prefix("    {heading}:").map(list => words_of(list)))
-  rest.first() else panic("README.md has no such list")
-}
-
-test "the brush knows just the characters that README.md lists" {
-  var letters = List<Text>(), accents = List<Text>()
-  for code in 0x21..=0x10ffff {
-    character = Char.of(code) else continue
-    if alphabet.glyph(character) is not none { letters.push("{character}") }
-    if alphabet.accent(character) is not none { accents.push("{character}") }
-  }
-
-  expect letters == (listed("Letters") + listed("Punctuation")).sorted()
-  expect accents == listed("Accents").map(letter => "{unicode.nfd(letter)[1..]}").sorted()
-}
-
-test "what README.md lists is painted by hand, in either case, and the rest is set in a font" {
-  for known in listed("Letters")
-      + listed("Accents")
-      + listed("Special letters")
-      + listed("Punctuation") {
-    expect brush_knows("{known} {unicode.lower(known)}")
-  }
-
-  for unknown in listed("In a font") {
-    expect not brush_knows("Bar {unknown}") and not brush_knows(unicode.lower(unknown))
-  }
-}
-
-test "no mark but an accent is painted on a letter, unless README.md lists the pair" {
-  specials = listed("Special letters").map(letter => unicode.nfd(letter))
-  accents = listed("Accents").map(letter => "{unicode.nfd(letter)[1..]}")
-  for code in 0x300..=0x33f {
-    mark = "{Char(code)}"
-    for letter in listed("Letters") + listed("Punctuation") + [""] {
-      is_listed = accents.has(mark) or specials.has(letter + mark)
-      expect brush_knows(letter + mark) == is_listed
-    }
-  }
-}
-
-test "two accents aren't painted on top of each other" {
-  expect not brush_knows(each("Huế", "ǖ", "é\u{327}\u{300}", "ç\u{327}"))
-  expect brush_knows("ḉéé")
-}
-
 test "a pasted name with a no-break space is painted by hand" {
-  lines = named("Salty\u{a0}Snout").set_in(boards.plank.room_for_words())
-  expect lines.size == 1 and lines[0].run.marks is not none
+  lines = lines_in(named("Salty\u{a0}Snout"), boards.plank.room_for_words())
+  expect lines.size == 1 and not lines[0].run.is_in_a_font()
 }
 
-fn painted(name: Str) -> List<(List<Mark>?, Int, Int)> {
-  lines = Words { above: "", name, below: "x" }.set_in(boards.square.room_for_words())
-  lines.map(line => (line.run.marks, line.top, line.height))
+fn painted(name: Str) -> List<(Hand, Int, Int)> {
+  lines = lines_in(Words { above: "", name, below: "x" }, boards.square.room_for_words())
+  lines.map(line => (line.run.hand, line.top, line.height))
 }
 
 test "every kind of space is painted as a space, and whatever else is unseen as nothing" {
@@ -242,37 +175,6 @@ test "a line in a font keeps the unseen characters that shape its letters" {
   expect texts(named(name), boards.plank) == [name]
 }
 
-test "a price and a Danish name are painted by hand" {
-  expect brush_knows(each("Chips £3 · 10% off", "Bjørn’s Fish"))
-}
-
-// Letters, marks and unseen characters, which can combine in awkward ways.
-const pieces: List<Text> = [
-  "a",
-  "g",
-  "Ø",
-  "é",
-  "ш",
-  "♥",
-  " ",
-  "\u{301}",
-  "\u{306}",
-  "\u{328}",
-  "\u{ad}",
-  "\u{200d}",
-]
-
-test "a line is in a font just when a character of its phrase is named" (
-  shape: u16,
-  picks: List<u8>,
-) {
-  name = picks.first_items(30).map(pick => pieces[pick % pieces.size]).join("")
-  lines = named(name).set_in(boards.any_board(shape).room_for_words())
-  unknown = unknown_characters(lines)
-  expect lines.all(line => unknown.is_empty() == (line.run.marks is not none))
-  expect unknown.all(character => visible_part(name).contains(visible_part(character).trim()))
-}
-
 test "each phrase is all in the brush or all in a font, whatever the other two are in" (seed: u32) {
   var rng = random.new(seed)
   (size, border) = boards.of_any_kind(seed)
@@ -281,11 +183,9 @@ test "each phrase is all in the brush or all in a font, whatever the other two a
     endings.map(ending => letter.repeat(rng.between(1, 7)) + ending).join(" ")
   }) else panic("there are three phrases")
 
-  lines = Words { above, name, below }.set_in(
-    Board(size, border).room_for_words(),
-    is_tall: size.is_tall(),
-  )
+  room = Board(size, border).room_for_words()
+  lines = lines_in(Words { above, name, below }, room, is_tall: size.is_tall())
   for (letter, text) in [("A", above), ("N", name), ("B", below)] {
-    expect lines_of(letter, lines).all(line => (line.run.marks is none) == text.contains("♥"))
+    expect lines_of(letter, lines).all(line => line.run.is_in_a_font() == text.contains("♥"))
   }
 }

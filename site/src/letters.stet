@@ -1,9 +1,11 @@
 // Paints the words, with a block shadow under the larger ones and a gleam on top.
 import ./alphabet { accent_scale }
 import ./board { Area }
+import ./brush { side_margin }
 import ./font
-import ./lettering { Line, Run, headroom, line_height, name_brush, side_margin }
+import ./lettering { Line, headroom, line_height, name_brush }
 import ./paints { Trim }
+import ./phrase { Run }
 
 pub view Letters(lines: [Line], room: Area, trim: Trim) {
   // A font's letters can be any height, so they're cut off where the room ends.
@@ -22,7 +24,7 @@ pub view Letters(lines: [Line], room: Area, trim: Trim) {
 
 // A heading for the page, in the same hand as the sign.
 pub view Masthead(text: Str) {
-  run = Run(text)
+  run = Run.by_brush(text)
 
   <svg
     viewBox="0 -20 {run.width} 145"
@@ -49,7 +51,7 @@ view PaintedLine(line: Line, trim: Trim) {
         <Coat run={line.run} offset={depth} color={trim.shade} width={name_brush}/>
       }
       <Coat run={line.run} color={trim.letters} width={name_brush}/>
-      if line.run.marks is not none {
+      if not line.run.is_in_a_font() {
         <g stroke-opacity="0.5"><Coat run={line.run} offset={-4} color="#fff" width={3}/></g>
       }
     } else {
@@ -71,26 +73,27 @@ view Coat(run: Run, color: Literal, width: Int, offset: Int = 0) {
 }
 
 view Strokes(run: Run) {
-  if run.marks is some(marks) {
-    for index, mark in marks key index {
+  match run.hand {
+    :brush(marks) => for index, mark in marks key index {
       size = if mark.is_accent { accent_scale } else { 1.0 }
       <path d={mark.strokes} transform="translate({mark.x} 0) scale({size})"/>
     }
-  } else {
-    // The length is this computer's own for the line. It keeps the line whole in another's font.
-    <text
-      x={run.width / 2}
-      y="80"
-      text-anchor="middle"
-      textLength={run.width - 2 * side_margin}
-      lengthAdjust="spacingAndGlyphs"
-      font-family={font.family}
-      font-size={font.size}
-      font-weight={font.weight}
-      fill="currentColor"
-      stroke="none"
-    >
-      {run.pinned else run.text}
-    </text>
+    :font(text) => {
+      // The length is this computer's own for the line. It keeps the line whole in another's font.
+      <text
+        x={run.width / 2}
+        y="80"
+        text-anchor="middle"
+        textLength={run.width - 2 * side_margin}
+        lengthAdjust="spacingAndGlyphs"
+        font-family={font.family}
+        font-size={font.size}
+        font-weight={font.weight}
+        fill="currentColor"
+        stroke="none"
+      >
+        {text}
+      </text>
+    }
   }
 }

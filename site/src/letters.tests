@@ -2,17 +2,19 @@ import test_tabs { css }
 import unicode
 import ./board { Board }
 import ./boards
+import ./brush { brush_knows }
 import ./design { Design }
 import ./designs { example_on }
 import ./drawn { saved_file }
 import ./ink
-import ./lettering { Words, brush_knows }
+import ./lettering { Phrases }
 import ./paints { trim }
 import ./sizes { Preset }
 import ./tabs { open_design, open_finished }
+import ./words { Words }
 
-fn Words.set_in(self, room: Area, is_tall: Bool = false) -> List<Line> {
-  @measured(_ => panic("the brush knows these words")).set_in(room, is_tall: is_tall)
+fn brush_lines(words: Words, room: Area, is_tall: Bool = false) -> List<Line> {
+  Phrases(words, _ => panic("the brush knows these words")).set_in(room, is_tall: is_tall)
 }
 
 // This measures the paint as if there were no clip, which would hide whatever spilled.
@@ -53,7 +55,7 @@ test "every letter and accent is painted inside its line's box, at either end of
   middle = "M".repeat(each(1, 37))
   for end in ends {
     words = Words { above: "{end}{middle}H{end}", name: "{end}{middle}{end}", below: "" }
-    lines = words.set_in(room)
+    lines = brush_lines(words, room)
     expect lines.size == 2
     svg = Letters.html(lines, room, trim(:lagoon))
     expect_letters_fill_their_boxes(svg.text(), lines)
@@ -66,7 +68,7 @@ test "on the sign, the words are painted inside their boxes, and the clip is the
   board = Board(size, border)
   design = example_on(size, border)
   tab = open_finished(design)
-  lines = design.words.set_in(board.room_for_words(), is_tall: size.is_tall())
+  lines = brush_lines(design.words, board.room_for_words(), is_tall: size.is_tall())
   expect_letters_fill_their_boxes(saved_file(tab), lines)
   (x, y) = (board.across.half_length + 450, board.down.half_length + 450)
   for (name, value) in [("x", -x), ("y", -y), ("width", 2 * x), ("height", 2 * y)] {
@@ -76,7 +78,7 @@ test "on the sign, the words are painted inside their boxes, and the clip is the
 
 // The least gap between the paint of two letters of a name, with their accents and their shadows.
 fn gap_between(left: Str, right: Str) -> F64 {
-  line = Line { run: Run("{left}{right}"), top: 0, height: line_height, is_name: true }
+  line = Line { run: Run.by_brush("{left}{right}"), top: 0, height: line_height, is_name: true }
   strokes = ink.strokes_in(PaintedLine.html(line, trim(:lagoon)).text())
   per_coat = strokes.size / 5
 
@@ -113,7 +115,7 @@ test "no pair that's set closer touches, whatever accents it has" {
 
 test "pairs that are set closer are painted inside their line's box" {
   room = each(boards.samples).room_for_words()
-  lines = Words { above: "TJ", name: "LT LY AV TA PA", below: "AW" }.set_in(room)
+  lines = brush_lines(Words { above: "TJ", name: "LT LY AV TA PA", below: "AW" }, room)
   expect_letters_fill_their_boxes(Letters.html(lines, room, trim(:lagoon)).text(), lines)
 }
 
@@ -122,7 +124,7 @@ test "40 W's in each field stay in the room, on the longest boards" {
 
   // The lines are told apart by their text, and are painted in capitals.
   words = Words { above: "w".repeat(40), name: "W".repeat(40), below: "Ww".repeat(20) }
-  lines = words.set_in(room)
+  lines = brush_lines(words, room)
   expect lines.size == 3
   expect_letters_fill_their_boxes(Letters.html(lines, room, trim(:lagoon)).text(), lines)
 }
@@ -137,7 +139,7 @@ test "prices and European names are painted inside their boxes, and saved withou
     tab.click(preset.label)
     file = saved_file(tab)
     expect not tab.is_visible(css("#font-note")) and not file.contains("<text")
-    lines = words.set_in(board.room_for_words(), is_tall: preset.size().is_tall())
+    lines = brush_lines(words, board.room_for_words(), is_tall: preset.size().is_tall())
     expect_letters_fill_their_boxes(file, lines)
   }
 }

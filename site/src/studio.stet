@@ -6,7 +6,6 @@ import ./chart { Chart }
 import ./design { Design }
 import ./entry { Entry, Field }
 import ./font
-import ./lettering { Words }
 import ./molding { Stroke, Tool }
 import ./paints { Paints }
 import ./pigs { Pig }
@@ -15,6 +14,7 @@ import ./sizes { BoardSize, Border, Unit }
 import ./stripe { Stripe }
 import ./trail { Trail }
 import ./wading { Tide, Wader }
+import ./words { Words }
 
 live saved = storage.slot("design", Design.example(), on.outside_change: follow_other_tab())
 var stroke: Stroke? = none
