@@ -1,6 +1,7 @@
 // Wraps the stretch of seabed around the island. Stretches run clockwise from the top left, and
 // each corner is one whole stretch that's bent through a quarter turn.
 import ./corner { a_corner_never_tears, a_corner_stands_out, round_corner }
+import ./measures { border_depth, clearance, corner_radius, line_clearance, room_margin, scale }
 import ./reef { Spot, sea_width, stretch_length }
 import ./side { Side, a_side_never_tears, a_spot_keeps_its_column }
 import ./sizes { BoardSize, Border }
@@ -30,22 +31,6 @@ pub fn Board.new(size: BoardSize, border: Border) -> Board {
   }
 }
 
-// One unit on the board is this many millimeters of seabed, except along a long side's shore.
-pub const scale = 10
-pub const stretch_width = stretch_length / scale
-pub const corner_radius = 800
-pub const sea_radius = corner_radius + sea_width / scale
-const frame_width = 220
-
-// From the center of a corner to the edge of the board.
-pub const border_depth = sea_radius + frame_width
-
-// No part of the seabed comes this near to the room for the words.
-pub const clearance = 100
-
-// A straight line that's drawn for one stride cuts a corner a little, but keeps this far from it.
-pub const line_clearance = 90
-
 pub fn Board.stretches(self) -> Int { 2 * (@across.stretches + @down.stretches + 2) }
 
 // The rectangle that reaches `margin` past the centers of the four corners.
@@ -55,7 +40,7 @@ pub fn Board.area(self, margin: Int) -> Area {
 
 pub fn Board.edge(self) -> Area { @area(border_depth) }
 
-pub fn Board.room_for_words(self) -> Area { @area(450) }
+pub fn Board.room_for_words(self) -> Area { @area(room_margin) }
 
 pub fn Area.shorter_half(self) -> Int { min(@half_width, @half_height) }
 
@@ -98,6 +83,44 @@ fn Board.place_in_first_half(self, stretch: Int, along: Int, out: Int) -> Point 
     Point { x: right + outward, y: bottom + forward }
   }
 }
+
+// Places a line that's given for the first stretch in another one.
+pub fn Board.place_line(self, spots: [Spot], stretch: Int) -> List<Point> {
+  claim result.size == spots.size
+  claim every at in 0..spots.size { result[at] == @place(spots[at].repeat(stretch)) }
+  claim if spots.all(spot => spot.out >= 0) {
+    every point in result { @room_for_words().is_clear_of(point, clearance) }
+  }
+
+  spots.map(spot => @place(spot.repeat(stretch)))
+}
+
+// Repeats a line in every stretch, as one ring around the island that begins in stretch `first`.
+pub fn Board.ring(self, spots: [Spot], first: Int = 0) -> List<Point> {
+  claim result.size == @stretches() * spots.size
+  claim every index in 0..result.size {
+    result[index] == @place(spots[index % spots.size].repeat(first + index / spots.size))
+  }
+
+  claim if spots.all(spot => spot.out >= 0) {
+    every point in result { @room_for_words().is_clear_of(point, clearance) }
+  }
+
+  var points = List<Point>()
+  for stretch in 0..@stretches() {
+    invariant points.size == stretch * spots.size
+    invariant every index in 0..points.size {
+      points[index] == @place(spots[index % spots.size].repeat(first + index / spots.size))
+    }
+
+    points.append(@place_line(spots, first + stretch))
+  }
+
+  points
+}
+
+// The rest of this file proves that the border never tears, that it keeps clear of the words, and
+// that each spot is drawn over its own cell.
 
 spec fn Point.touches(self, other: Point) -> Bool {
   (@x - other.x).abs() <= 2 and (@y - other.y).abs() <= 2
@@ -222,43 +245,4 @@ proof fn a_stretch_is_drawn_over_its_cells(board: Board, stretch: Int, along: In
   if board.on_a_side(stretch, along) is some((side, from_start)) {
     a_spot_keeps_its_column(side, from_start)
   }
-}
-
-// Places a line that's given for the first stretch in another one.
-pub fn Board.place_line(self, spots: [Spot], stretch: Int) -> List<Point> {
-  claim result.size == spots.size
-  claim every at in 0..spots.size { result[at] == @place(spots[at].repeat(stretch)) }
-  claim if spots.all(spot => spot.out >= 0) {
-    every point in result { @room_for_words().is_clear_of(point, clearance) }
-  }
-
-  spots.map(spot => @place(spot.repeat(stretch)))
-}
-
-// Repeats a line in every stretch, as one ring around the island that begins in stretch `first`.
-pub fn Board.ring(self, spots: [Spot], first: Int = 0) -> List<Point> {
-  claim result.size == @stretches() * spots.size
-  claim every index in 0..result.size {
-    result[index] == @place(spots[index % spots.size].repeat(first + index / spots.size))
-  }
-
-  claim if spots.all(spot => spot.out >= 0) {
-    every point in result { @room_for_words().is_clear_of(point, clearance) }
-  }
-
-  var points = List<Point>()
-  for stretch in 0..@stretches() {
-    invariant points.size == stretch * spots.size
-    invariant every index in 0..points.size {
-      points[index] == @place(spots[index % spots.size].repeat(first + index / spots.size))
-    }
-
-    points.append(@place_line(spots, first + stretch))
-  }
-
-  points
-}
-
-pub fn closed_path(points: [Point]) -> Text {
-  "M{points.map(point => "{point.x},{point.y}").join(" ")}Z"
 }

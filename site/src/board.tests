@@ -1,4 +1,5 @@
 import ./boards
+import ./measures { sea_radius }
 
 fn at(stretches: F64, out: Int) -> (Int, Int) {
   point = boards.shopfront.place(Spot { along: (stretches * 24_000.0).to_int_clamped(), out })

@@ -1,5 +1,5 @@
 // The shapes that the sea is drawn from. Each shade of water ends at one pig's chin.
-import ./board { Board, closed_path }
+import ./board { Board, Point }
 import ./contours
 import ./pigs { Pig }
 import ./reef { Reef }
@@ -18,4 +18,8 @@ pub fn Chart.new(reef: Reef, tide: Tide, board: Board) -> Chart {
 
 fn seabed_above(height: Int, reef: Reef, board: Board) -> Text {
   contours.outlines(reef, height, board).map(outline => closed_path(outline)).join("")
+}
+
+pub fn closed_path(points: [Point]) -> Text {
+  "M{points.map(point => "{point.x},{point.y}").join(" ")}Z"
 }

@@ -1,5 +1,5 @@
 // Bends one stretch of seabed through a quarter turn.
-import ./board { corner_radius, scale }
+import ./measures { corner_radius, scale }
 import ./reef { sea_width, stretch_length }
 import ./wading { longest_stride }
 
@@ -57,7 +57,8 @@ fn bend_at(from_end: Int) -> Bend {
 }
 
 // Until a stride past its middle, a corner is still well beyond the side that it's turning from.
-// From a stride before, it's well beyond the side that it's turning to.
+// From a stride before, it's well beyond the side that it's turning to. The 540 is the
+// room's margin of 450 and a line's clearance of 90, so a stride there keeps clear of the words.
 pub proof fn a_corner_stands_out(along: Int, out: Int) {
   require 0 <= along <= stretch_length and 0 <= out <= sea_width
   claim if along <= stretch_length / 2 + longest_stride { round_corner(along, out).1 >= 540 }

@@ -1,6 +1,6 @@
 // The coats that a stripe is painted in. A shadow below and a gleam above make it look like a bead
 // of wet paint.
-import ./board { line_clearance }
+import ./measures { line_clearance }
 import ./pigs { Pig }
 
 pub table brush_width(pig: Pig) -> Int {

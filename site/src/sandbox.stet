@@ -1,7 +1,8 @@
 // A close view of one stretch along the top of the sign, where the seabed is molded. It's drawn
 // from the sign's own reef and trails, but always on one board, so that it keeps its shape.
-import ./board { Board, scale, stretch_width }
+import ./board { Board }
 import ./chart { Chart }
+import ./measures { scale, stretch_width }
 import ./molding { Tool, tool_radius }
 import ./pigs { Pig }
 import ./reef { Reef, Spot, sea_width, stretch_length }

@@ -1,9 +1,10 @@
 // The straight part of one side of the board, between its corners, and the stretches that fill it.
-import ./board { border_depth, stretch_width }
+import ./measures { border_depth, stretch_width }
 import ./reef { cell_size, stretch_length }
 import ./sizes { Border, Length, most_ratio }
 
-// A stretch is never more than a third longer or shorter than usual.
+// A stretch is never more than a third longer or shorter than usual. The most that a side can have
+// is 63, with a Fine border on a board that's ten times as long as it's wide.
 pub type Side { pub readonly stretches: Int, pub readonly half_length: Int }
   claim 1 <= @stretches <= 63 and 800 * @stretches <= @half_length <= 1600 * @stretches
 

@@ -1,9 +1,10 @@
 // The sign itself. It's saved just as it's drawn, so nothing in it may rely on a style sheet.
-import ./board { Area, Board, closed_path, sea_radius }
-import ./chart { Chart }
+import ./board { Area, Board }
+import ./chart { Chart, closed_path }
 import ./enamel { Coat }
 import ./lettering { Line }
 import ./letters { Letters }
+import ./measures { sea_radius }
 import ./paints { Paints, trim }
 import ./pigs { Pig }
 import ./portrait { Portrait }

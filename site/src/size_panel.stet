@@ -1,7 +1,8 @@
 // The controls for the size of the board, and for its border.
-import ./board { Board, sea_radius }
+import ./board { Board }
 import ./entry { Field, Refusal }
 import ./lettering { capitals_height }
+import ./measures { sea_radius }
 import ./sizes { Border, Preset, Unit, longest_side, shortest_side }
 import ./studio
 

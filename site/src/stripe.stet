@@ -1,8 +1,8 @@
 // The enamel that one pig leaves all the way round the board, and where the pig is along it.
 import ./board {
-  Board, Point, a_spot_is_drawn_over_its_cell, a_stride_keeps_clear, clearance, goes_round_again,
-  line_clearance,
+  Board, Point, a_spot_is_drawn_over_its_cell, a_stride_keeps_clear, goes_round_again,
 }
+import ./measures { clearance, line_clearance }
 import ./pigs { Pig }
 import ./reef { Cell }
 import ./trail { Trail }
