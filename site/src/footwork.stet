@@ -56,7 +56,7 @@ pub fn footprints(wader: Wader, trip: Trip) -> List<Spot> {
 
 // A pig leaves and arrives along the beach, so that one trip flows into the next without a kink.
 fn turn_at(home: Spot, trip: Trip) -> Peg {
-  radius = trip.turning_room * cell_size
+  radius = trip.turn_cells * cell_size
   Peg { center: Spot { ..home, out: home.out + radius }, radius: F64(radius) }
 }
 

@@ -22,4 +22,4 @@ pub fn Pig.home(self, trip: Int) -> Cell {
 }
 
 // How many cells it takes the pig to swing from along the beach to facing the sea.
-pub fn Pig.turning_room(self) -> Int { 2 + @curl / 1000 }
+pub fn Pig.turn_cells(self) -> Int { 2 + @curl / 1000 }

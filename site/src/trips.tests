@@ -29,7 +29,7 @@ test "one trip follows a spit out of its lane, and the others stay by the shore"
 test "a curl tightens to fit a narrow spit" {
   reef = Reef.shaped(cell => if 22 <= cell.column <= 26 { 300 } else { -900 })
   curl = plan(Wader { pig: :sow, reef, tide: 30 })[0].curl
-  expect curl.cell.column == 24 and curl.radius == 1250 - toe_room
+  expect curl.cell.column == 24 and curl.radius == 1250 - toe_gap
 }
 
 test "at most one trip leaves its lane" (pig: Pig, tide: Tide, seed: u16) {
@@ -59,5 +59,5 @@ test "of the curls that are far enough out, a pig takes a roomy one over the far
 test "the sow tightens her turn for a causeway that begins right in front of her home" {
   reef = Reef.shaped(cell => if cell.column <= 2 and cell.row <= 30 { 300 } else { -900 })
   trip = plan(Wader { pig: :sow, reef, tide: 60 })[0]
-  expect trip.curl.reach() == 15_250 and trip.turning_room < 5
+  expect trip.curl.reach() == 15_250 and trip.turn_cells < 5
 }
