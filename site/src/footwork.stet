@@ -2,10 +2,10 @@
 //
 // The line is drawn taut like a string that's wound round three pegs: the curl, and a turn at each
 // end. A footprint only moves if the strides on both sides of it have good footing.
-import ./contours { Brink }
+import ./chin_line { ChinLine }
 import ./reef { Cell, Spot, cell_size }
 import ./trips { Curl, Trip }
-import ./wading { Wader, is_one_stride, water_level }
+import ./wading { Wader, is_one_stride }
 
 const step_length = 300.0
 const shuffle_length = 60.0
@@ -16,7 +16,7 @@ const unseen_bend = 12.0
 
 data Peg { center: Spot, radius: F64 }
 
-data Footing { wader: read Wader, chin_line: Brink }
+data Footing { wader: read Wader, chin_line: ChinLine }
 
 // Whether a pig that's safely at `from` may stride to `to`. The chin line that's drawn cuts into
 // some cells that it could stand in, so it heeds both.
@@ -26,18 +26,8 @@ fn Footing.allows(self, from: Spot, to: Spot) -> Bool {
   @wader.can_stride(from, to) and not @chin_line.is_crossed(from, to)
 }
 
-fn chin_line_of(wader: Wader) -> Brink {
-  Brink(wader.reef, water_level(wader.tide) - wader.pig.chin)
-}
-
-// The spots are at most a stride apart.
-pub fn crosses_chin_line(wader: Wader, spots: [Spot]) -> Bool {
-  chin_line = chin_line_of(wader)
-  any at in 1..spots.size { chin_line.is_crossed(spots[at - 1], spots[at]) }
-}
-
 pub fn footprints(wader: Wader, trip: Trip) -> List<Spot> {
-  footing = Footing { wader, chin_line: chin_line_of(wader) }
+  footing = Footing { wader, chin_line: ChinLine(wader) }
   var spots = in_short_steps(outline(trip))
   last = spots.size - 1
   curl = Peg { center: trip.curl.cell.center(), radius: F64(trip.curl.radius) }

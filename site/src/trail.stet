@@ -1,5 +1,6 @@
 // A pig's whole walk through one stretch. The planning and the footwork only propose a line, and
 // this file decides whether it's walked, so nothing else has to be proved.
+import ./chin_line { ChinLine }
 import ./footwork
 import ./pigs { Pig }
 import ./reef { Cell, Spot, columns, stretch_length }
@@ -79,7 +80,7 @@ fn can_walk(wader: Wader, spots: [Spot]) -> Bool {
 
 // Whether a line that was planned at a lower tide is still safe, and is drawn inside the chin line.
 fn can_retrace(wader: Wader, spots: [Spot]) -> Bool {
-  can_walk(wader, spots) and not footwork.crosses_chin_line(wader, spots)
+  can_walk(wader, spots) and not ChinLine(wader).is_crossed_along(spots)
 }
 
 // No reef is known to need this, but it's safe on all of them.
