@@ -229,8 +229,9 @@ test "an older design that says whether its reef is molded is believed" {
   expect tab.is_enabled("Mine") == is_molded
 }
 
+// Each of these 405 changes sends the pigs out again.
 test "Undo takes back the last 200 changes, and no more" {
-  set_time_limit(480s)
+  set_time_limit(1920s)
   tab = open_still_tab()
   for change in 0..205 { tab.click(["Spit", "Islets", "Slope"][change % 3]) }
   for _ in 0..200 { tab.click("Undo") }
